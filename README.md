@@ -1,0 +1,2 @@
+# undelete
+A heap that keeps freed blocks recoverable until their bytes are really needed. SPEC.md describes it.
