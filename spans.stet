@@ -1,0 +1,98 @@
+// The map of a heap: which bytes are live, freed or empty. It's kept apart from the bytes
+// themselves, so a freed block needs no header and survives untouched.
+
+pub type SpanId = index of Spans.slots
+
+// A live block has a serial number that no other block of its heap has ever had.
+pub type State = hole | live(Int)
+
+pub data Span { start: Size, size: Size, previous: SpanId, next: SpanId, state: State }
+
+// The spans cover the heap in a ring, in order of address, and no two holes are neighbors.
+// A block of no bytes has a span outside the ring, so that it never keeps two holes apart.
+pub type Spans { slots: List<Span>, vacant: List<SpanId> = [] }
+
+// This span closes the ring. It starts where the heap ends, and counts as live, so that nothing
+// merges with it. Blocks' serial numbers start at 1, so no handle matches it.
+pub const edge = SpanId(0)
+
+pub fn Spans.new(capacity: Size) -> Spans {
+  var spans = Spans {
+    slots: [Span { start: capacity, size: 0, previous: edge, next: edge, state: :live(0) }],
+  }
+
+  if capacity > 0 { spans.add_hole(edge, 0, capacity) }
+  spans
+}
+
+pub fn Spans.at(self, id: SpanId) -> read Span { @slots[id] }
+
+pub fn Spans.first(self) -> SpanId { edge.next }
+
+pub fn Spans.is_live(self, id: SpanId, serial: Int) -> Bool {
+  @slots.get(Int(id)) is some(span) and span.state == :live(serial)
+}
+
+// Makes a live block at the start of a hole. Returns none if no hole fits.
+pub fn Spans.occupy(edit self, size: Size, serial: Int) -> SpanId? {
+  if size == 0 {
+    return @store(Span { start: 0, size, previous: edge, next: edge, state: :live(serial) })
+  }
+
+  id = try @find_hole(size)
+  spare = id.size - size
+  id.size = size
+  id.state = :live(serial)
+  if spare > 0 { @add_hole(id, id.start + size, spare) }
+  id
+}
+
+// Turns a block into empty space, and merges it with the holes beside it.
+pub fn Spans.release(edit self, id: SpanId) {
+  require @slots[id].state is not :hole
+
+  id.state = :hole
+  if id.size == 0 {
+    @vacant.push(id)
+    return
+  }
+
+  if id.next.state is :hole { @absorb_next(id) }
+  if id.previous.state is :hole { @absorb_next(id.previous) }
+}
+
+fn Spans.find_hole(self, size: Size) -> SpanId? {
+  var id = @first()
+  while id != edge {
+    if id.state is :hole and id.size >= size { return id }
+    id = id.next
+  }
+
+  none
+}
+
+fn Spans.add_hole(edit self, previous: SpanId, start: Size, size: Size) {
+  next = previous.next
+  id = @store(Span { start, size, previous, next, state: :hole })
+  previous.next = id
+  next.previous = id
+}
+
+fn Spans.absorb_next(edit self, id: SpanId) {
+  absorbed = id.next
+  next = absorbed.next
+  id.size += absorbed.size
+  id.next = next
+  next.previous = id
+  @vacant.push(absorbed)
+}
+
+fn Spans.store(edit self, span: Span) -> SpanId {
+  if @vacant.pop() is some(id) {
+    @slots[id] = span
+    return id
+  }
+
+  @slots.push(span)
+  SpanId(@slots.size - 1)
+}

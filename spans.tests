@@ -1,0 +1,72 @@
+// Draws the spans in order, as in "live 4, hole 6".
+fn Spans.drawing(self) -> Text {
+  @in_order()
+    .map(span => "{if span.state is :hole { "hole" } else { "live" }} {span.size}")
+    .join(", ")
+}
+
+fn Spans.in_order(self) -> List<Span> {
+  var found = List<Span>(), id = @first()
+  while id != edge {
+    found.push(@at(id))
+    id = @at(id).next
+  }
+
+  found
+}
+
+fn Spans.must_occupy(edit self, size: Size) -> SpanId {
+  @occupy(size, 1) else panic("no hole fits")
+}
+
+test "a block is cut from the start of a hole, and only if it fits" {
+  var spans = Spans(10)
+  _ = spans.must_occupy(4)
+  expect spans.drawing() == "live 4, hole 6"
+  expect spans.occupy(7, 2) is none
+  _ = spans.must_occupy(6)
+  expect spans.drawing() == "live 4, live 6"
+}
+
+test "a released block merges with the holes on both sides" {
+  var spans = Spans(10)
+  left = spans.must_occupy(2)
+  middle = spans.must_occupy(3)
+  spans.release(left)
+  expect spans.drawing() == "hole 2, live 3, hole 5"
+  spans.release(middle)
+  expect spans.drawing() == "hole 10"
+}
+
+test "a steady turnover needs no more slots" {
+  var spans = Spans(10)
+  for n in 0..100 { spans.release(spans.must_occupy(n % 10)) }
+  expect spans.slots.size == 3
+}
+
+type Step = occupy(u8) | release(u8)
+
+test "the spans always tile the heap, with no two holes together" (
+  capacity: u8,
+  steps: List<Step>,
+) {
+  var spans = Spans(capacity), live = List<SpanId>()
+  for step in steps {
+    match step {
+      :occupy(size) => if spans.occupy(size % 32, 1) is some(id) { live.push(id) }
+      :release(pick) => if not live.is_empty() {
+        spans.release(live.swap_remove(Int(pick) % live.size))
+      }
+    }
+
+    var end = 0
+    for span in spans.in_order() {
+      expect span.start == end and span.size > 0
+      expect spans.at(spans.at(span.next).previous) == span
+      expect span.state is not :hole or spans.at(span.next).state is not :hole
+      end += span.size
+    }
+
+    expect end == capacity
+  }
+}
