@@ -1,10 +1,12 @@
 // The map of a heap: which bytes are live, freed or empty. It's kept apart from the bytes
 // themselves, so a freed block needs no header and survives untouched.
 
+import ./groups { GroupId }
+
 pub type SpanId = index of Spans.slots
 
 // A live block has a serial number that no other block of its heap has ever had.
-pub type State = hole | live(Int)
+pub type State = hole | live(Int) | freed(GroupId)
 
 pub data Span { start: Size, size: Size, previous: SpanId, next: SpanId, state: State }
 
@@ -45,6 +47,13 @@ pub fn Spans.occupy(edit self, size: Size, serial: Int) -> SpanId? {
   id.state = :live(serial)
   if spare > 0 { @add_hole(id, id.start + size, spare) }
   id
+}
+
+// Moves a block between live and freed. It stays where it is.
+pub fn Spans.relabel(edit self, id: SpanId, state: State) {
+  require @slots[id].state is not :hole, state is not :hole
+
+  id.state = state
 }
 
 // Turns a block into empty space, and merges it with the holes beside it.

@@ -1,3 +1,130 @@
 // A heap that keeps freed blocks recoverable until their bytes are really needed.
+//
+//     var heap = UndoHeap(1 << 20)
+//     tile = heap.allocate(4096)
+//     heap.bytes(tile).fill(200)
+//     ticket = heap.free(tile, value: 5)
+//     heap.restore(ticket)  // This fails with Gone if the tile's bytes were needed meanwhile.
+//
+// Nothing ties a Block or a Ticket to one heap, so use it only with the heap that it came from.
 
 pub module
+
+import ./groups { Group, GroupId, Groups }
+import ./spans { SpanId, Spans }
+
+// What it would cost to lose a group, in any unit that you like.
+pub type Value = Int where it >= 0
+
+// Refers to a block. It's refused while the block is freed, and works again once it's restored.
+pub type Block { span: SpanId, serial: Int }
+
+// Refers to a group of freed blocks. It can restore them once.
+pub type Ticket { group: GroupId, serial: Int }
+
+Block is Equal
+Ticket is Equal
+
+// The live blocks leave no stretch of this many bytes.
+pub data NoRoom { size: Size }
+
+// A block has already been freed, or is listed twice in one group.
+pub data NotLive { block: Block }
+
+// A ticket's blocks were overwritten, or the ticket has already been restored or discarded.
+pub data Gone {}
+
+NoRoom is Shown {
+  fn text(self) -> Text {
+    "the live blocks leave no room for {@size.with_noun("byte")}"
+  }
+}
+
+NotLive is Shown {
+  fn text(self) -> Text { "the block has already been freed" }
+}
+
+Gone is Shown {
+  fn text(self) -> Text { "the ticket's blocks are gone" }
+}
+
+pub type UndoHeap { memory: List<u8>, spans: Spans, groups: Groups, last_serial: Int = 0 }
+
+// All of the capacity is there for blocks, since the heap keeps its own records elsewhere.
+pub fn UndoHeap.new(capacity: Size) -> UndoHeap {
+  UndoHeap { memory: List.filled(capacity, u8(0)), spans: Spans(capacity), groups: Groups() }
+}
+
+// Returns a block of exactly this size. Its bytes are whatever was there before.
+pub fn UndoHeap.allocate(edit self, size: Size) -> Block fails NoRoom {
+  serial = @next_serial()
+  span = @spans.occupy(size, serial) else fail NoRoom { size }
+  Block { span, serial }
+}
+
+pub fn UndoHeap.is_live(self, block: Block) -> Bool { @spans.is_live(block.span, block.serial) }
+
+// Returns where a live block starts in the heap. That never changes.
+pub fn UndoHeap.offset(self, block: Block) -> Size fails NotLive {
+  if not @is_live(block) { fail NotLive { block } }
+  @spans.at(block.span).start
+}
+
+// Returns a live block's bytes, to read or to change in place.
+pub fn UndoHeap.bytes(self, block: Block) -> edit [u8] fails NotLive {
+  start = @offset(block)
+  @memory[start..start + @spans.at(block.span).size]
+}
+
+// Frees a block as a group of its own.
+pub fn UndoHeap.free(edit self, block: Block, value: Value) -> Ticket fails NotLive {
+  @free_group([block], value)
+}
+
+// Frees blocks that are only useful together. The value is that of the whole group.
+pub fn UndoHeap.free_group(edit self, blocks: [Block], value: Value) -> Ticket fails NotLive {
+  serial = @next_serial()
+  group = @groups.add(Group { serial, value, blocks })
+  for done, block in blocks {
+    // Checking each block as it's freed also catches one that's listed twice.
+    if not @is_live(block) {
+      @revive(blocks[..done])
+      _ = @groups.remove(group)
+      fail NotLive { block }
+    }
+
+    @spans.relabel(block.span, :freed(group))
+  }
+
+  Ticket { group, serial }
+}
+
+pub fn UndoHeap.can_restore(self, ticket: Ticket) -> Bool {
+  @groups.has(ticket.group, ticket.serial)
+}
+
+// Makes a ticket's blocks live again, and returns them in the order that they were given.
+pub fn UndoHeap.restore(edit self, ticket: Ticket) -> ignorable List<Block> fails Gone {
+  if not @can_restore(ticket) { fail Gone {} }
+  blocks = @groups.remove(ticket.group)
+  @revive(blocks)
+  blocks
+}
+
+// Gives up a ticket, so that its blocks become empty space. It does nothing if they're gone.
+pub fn UndoHeap.discard(edit self, ticket: Ticket) {
+  if @can_restore(ticket) { @destroy(ticket.group) }
+}
+
+fn UndoHeap.revive(edit self, blocks: [Block]) {
+  for block in blocks { @spans.relabel(block.span, :live(block.serial)) }
+}
+
+fn UndoHeap.destroy(edit self, group: GroupId) {
+  for block in @groups.remove(group) { @spans.release(block.span) }
+}
+
+fn UndoHeap.next_serial(edit self) -> Int {
+  @last_serial += 1
+  @last_serial
+}
