@@ -1,11 +1,11 @@
 // The groups of freed blocks that can still be restored.
 
-import ./undelete { Block, Value }
+import ./undelete { Block }
 
 pub type GroupId = index of Groups.slots
 
 // Serial numbers rise in the order that groups are freed, and are never reused.
-pub data Group { serial: Int, value: Value, blocks: List<Block> }
+pub data Group { serial: Int, blocks: List<Block> }
 
 pub type Groups { slots: List<Group?> = [], vacant: List<GroupId> = [] }
 

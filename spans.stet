@@ -2,17 +2,29 @@
 // themselves, so a freed block needs no header and survives untouched.
 
 import ./groups { GroupId }
+import ./undelete { Value }
 
 pub type SpanId = index of Spans.slots
 
 // A live block has a serial number that no other block of its heap has ever had.
-pub type State = hole | live(Int) | freed(GroupId)
+pub type State = hole | live(Int) | freed(Freed)
+
+// A freed block carries all that a search needs to know of its group, so a search only reads spans.
+// The group's nearest members on each side tell a window whether it has already counted the group.
+// Where there's no such member, the field has the address of that end of the heap.
+pub data Freed {
+  group: GroupId,
+  serial: Int,
+  value: Value,
+  previous_member_end: Size,
+  next_member_start: Size,
+}
 
 pub data Span { start: Size, size: Size, previous: SpanId, next: SpanId, state: State }
 
 // The spans cover the heap in a ring, in order of address, and no two holes are neighbors.
 // A block of no bytes has a span outside the ring, so that it never keeps two holes apart.
-pub type Spans { slots: List<Span>, vacant: List<SpanId> = [] }
+pub type Spans { pub readonly slots: List<Span>, vacant: List<SpanId> = [] }
 
 // This span closes the ring. It starts where the heap ends, and counts as live, so that nothing
 // merges with it. Blocks' serial numbers start at 1, so no handle matches it.
@@ -27,12 +39,14 @@ pub fn Spans.new(capacity: Size) -> Spans {
   spans
 }
 
-pub fn Spans.at(self, id: SpanId) -> read Span { @slots[id] }
+pub fn Spans.end_of(self, id: SpanId) -> Size { id.start + id.size }
+
+pub fn Spans.capacity(self) -> Size { edge.start }
 
 pub fn Spans.first(self) -> SpanId { edge.next }
 
 pub fn Spans.is_live(self, id: SpanId, serial: Int) -> Bool {
-  @slots.get(Int(id)) is some(span) and span.state == :live(serial)
+  @slots.get(Int(id)) is some(span) and span.state is :live(found) and found == serial
 }
 
 // Makes a live block at the start of a hole. Returns none if no hole fits.

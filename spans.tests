@@ -8,8 +8,8 @@ fn Spans.drawing(self) -> Text {
 fn Spans.in_order(self) -> List<Span> {
   var found = List<Span>(), id = @first()
   while id != edge {
-    found.push(@at(id))
-    id = @at(id).next
+    found.push(@slots[id])
+    id = id.next
   }
 
   found
@@ -62,8 +62,8 @@ test "the spans always tile the heap, with no two holes together" (
     var end = 0
     for span in spans.in_order() {
       expect span.start == end and span.size > 0
-      expect spans.at(spans.at(span.next).previous) == span
-      expect span.state is not :hole or spans.at(span.next).state is not :hole
+      expect spans.slots[spans.slots[span.next].previous] == span
+      expect span.state is not :hole or spans.slots[span.next].state is not :hole
       end += span.size
     }
 

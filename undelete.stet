@@ -11,7 +11,8 @@
 pub module
 
 import ./groups { Group, GroupId, Groups }
-import ./spans { SpanId, Spans }
+import ./spans { Freed, SpanId, Spans }
+import ./window
 
 // What it would cost to lose a group, in any unit that you like.
 pub type Value = Int where it >= 0
@@ -55,10 +56,18 @@ pub fn UndoHeap.new(capacity: Size) -> UndoHeap {
   UndoHeap { memory: List.filled(capacity, u8(0)), spans: Spans(capacity), groups: Groups() }
 }
 
-// Returns a block of exactly this size. Its bytes are whatever was there before.
+// Returns a block of exactly this size. Its bytes are whatever was there before. If no hole fits,
+// it sacrifices the groups in the stretch that loses the least value.
 pub fn UndoHeap.allocate(edit self, size: Size) -> Block fails NoRoom {
   serial = @next_serial()
-  span = @spans.occupy(size, serial) else fail NoRoom { size }
+  if @spans.occupy(size, serial) is some(span) { return Block { span, serial } }
+
+  stretch = window.cheapest(@spans, @spans.first(), @spans.capacity(), size)
+    else fail NoRoom { size }
+
+  for group in window.groups_in(@spans, stretch.first, size) { @destroy(group) }
+
+  span = @spans.occupy(size, serial) else panic("clearing a stretch leaves a hole that fits")
   Block { span, serial }
 }
 
@@ -67,13 +76,13 @@ pub fn UndoHeap.is_live(self, block: Block) -> Bool { @spans.is_live(block.span,
 // Returns where a live block starts in the heap. That never changes.
 pub fn UndoHeap.offset(self, block: Block) -> Size fails NotLive {
   if not @is_live(block) { fail NotLive { block } }
-  @spans.at(block.span).start
+  block.span.start
 }
 
 // Returns a live block's bytes, to read or to change in place.
 pub fn UndoHeap.bytes(self, block: Block) -> edit [u8] fails NotLive {
   start = @offset(block)
-  @memory[start..start + @spans.at(block.span).size]
+  @memory[start..start + block.span.size]
 }
 
 // Frees a block as a group of its own.
@@ -83,17 +92,25 @@ pub fn UndoHeap.free(edit self, block: Block, value: Value) -> Ticket fails NotL
 
 // Frees blocks that are only useful together. The value is that of the whole group.
 pub fn UndoHeap.free_group(edit self, blocks: [Block], value: Value) -> Ticket fails NotLive {
+  if blocks.first_where(block => not @is_live(block)) is some(block) { fail NotLive { block } }
+  members = blocks.sorted_by(block => (@spans.end_of(block.span), block.serial))
+  for at in 1..members.size {
+    if members[at] == members[at - 1] { fail NotLive { block: members[at] } }
+  }
+
   serial = @next_serial()
-  group = @groups.add(Group { serial, value, blocks })
-  for done, block in blocks {
-    // Checking each block as it's freed also catches one that's listed twice.
-    if not @is_live(block) {
-      @revive(blocks[..done])
-      _ = @groups.remove(group)
-      fail NotLive { block }
+  group = @groups.add(Group { serial, blocks })
+  var previous_member_end: Size = 0
+  for at, block in members {
+    next_member_start = if members.get(at + 1) is some(next) {
+      next.span.start
+    } else {
+      @spans.capacity()
     }
 
-    @spans.relabel(block.span, :freed(group))
+    freed = Freed { group, serial, value, previous_member_end, next_member_start }
+    @spans.relabel(block.span, :freed(freed))
+    previous_member_end = @spans.end_of(block.span)
   }
 
   Ticket { group, serial }
@@ -107,17 +124,13 @@ pub fn UndoHeap.can_restore(self, ticket: Ticket) -> Bool {
 pub fn UndoHeap.restore(edit self, ticket: Ticket) -> ignorable List<Block> fails Gone {
   if not @can_restore(ticket) { fail Gone {} }
   blocks = @groups.remove(ticket.group)
-  @revive(blocks)
+  for block in blocks { @spans.relabel(block.span, :live(block.serial)) }
   blocks
 }
 
 // Gives up a ticket, so that its blocks become empty space. It does nothing if they're gone.
 pub fn UndoHeap.discard(edit self, ticket: Ticket) {
   if @can_restore(ticket) { @destroy(ticket.group) }
-}
-
-fn UndoHeap.revive(edit self, blocks: [Block]) {
-  for block in blocks { @spans.relabel(block.span, :live(block.serial)) }
 }
 
 fn UndoHeap.destroy(edit self, group: GroupId) {

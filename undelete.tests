@@ -56,3 +56,73 @@ test "a block of no bytes fits in a full heap, and is freed and restored like an
   expect heap.text(empty) == ""
   expect heap.allocate(1) fails NoRoom { size: 1 }
 }
+
+// Builds a full heap from a picture with one letter for each block of one byte. "#" is live, "." is
+// empty, and "a", "b" and so on are groups, which are freed in that order with the given values.
+// Then it allocates, and returns the letters of the groups that were lost.
+fn sacrificed(picture: Str, values: [Value], size: Size) -> Text {
+  var heap = UndoHeap(picture.size)
+  cells = List.filled_by(picture.size, at => (picture[at], heap.allocate(1)))
+  for (letter, block) in cells {
+    if letter == '.' { heap.discard(heap.free(block, value: 0)) }
+  }
+
+  var tickets = List<Ticket>()
+  for at, value in values {
+    members = cells.filter(((letter, _)) => letter == 'a' + at).map(((_, block)) => block)
+    tickets.push(heap.free_group(members, value))
+  }
+
+  _ = heap.allocate(size)
+  var lost = ""
+  for at, ticket in tickets {
+    if not heap.can_restore(ticket) { lost.add("{Char(u8('a' + at))}") }
+  }
+
+  lost
+}
+
+const most = Int.max_value()
+
+test sacrificed {
+  // A hole that fits is used, even if a group is worth nothing.
+  "aa#..", [0], 2                              => ""
+  // Holes and freed neighbors make up a stretch together.
+  "#.a.#bbb", [1, 2], 3                        => "a"
+  // The total decides, and not the cheapest member of a stretch.
+  "ab#cc", [1, 9, 7], 2                        => "c"
+  "ab#cc", [3, 3, 7], 2                        => "ab"
+  // A group counts once, however its blocks are interleaved.
+  "aba#ccc", [4, 1, 6], 3                      => "ab"
+  // A group still counts after one of its blocks has left the window.
+  "abac#ddd", [9, 1, 1, 5], 3                  => "d"
+  // A tie loses the fewest groups, and then the oldest.
+  "ab#cc", [0, 0, 0], 2                        => "c"
+  "cab", [5, 5, 5], 1                          => "a"
+  // Totals can be larger than any Int.
+  "abc#dee", [most, most, most, most, most], 3 => "de"
+}
+
+test "losing one block loses its group, whose other blocks become empty space" {
+  var heap = UndoHeap(7)
+  left = heap.add("abc")
+  other = heap.add("-")
+  right = heap.add("def")
+  ticket = heap.free_group([left, right], value: 1)
+  other_ticket = heap.free(other, value: 2)
+
+  _ = heap.add("xyz")
+  expect heap.restore(ticket) fails Gone {}
+  expect not heap.is_live(left) and not heap.is_live(right)
+  _ = heap.add("uvw")
+  expect heap.restore(other_ticket) == [other] and heap.text(other) == "-"
+}
+
+test "a request that can't be met sacrifices nothing" {
+  var heap = UndoHeap(5)
+  left = heap.add("ab")
+  _ = heap.add("#")
+  ticket = heap.free_group([left, heap.add("cd")], value: 0)
+  expect heap.allocate(each(3, 6, 1 << 56)) fails NoRoom { .. }
+  expect heap.can_restore(ticket)
+}
