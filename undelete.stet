@@ -49,7 +49,14 @@ Gone is Shown {
   fn text(self) -> Text { "the ticket's blocks are gone" }
 }
 
-pub type UndoHeap { memory: List<u8>, spans: Spans, groups: Groups, last_serial: Int = 0 }
+// The two counts give out serial numbers. Groups have their own, since theirs also breaks ties.
+pub type UndoHeap {
+  memory: List<u8>,
+  spans: Spans,
+  groups: Groups,
+  requests_made: Int = 0,
+  groups_freed: Int = 0,
+}
 
 // All of the capacity is there for blocks, since the heap keeps its own records elsewhere.
 pub fn UndoHeap.new(capacity: Size) -> UndoHeap {
@@ -59,7 +66,8 @@ pub fn UndoHeap.new(capacity: Size) -> UndoHeap {
 // Returns a block of exactly this size. Its bytes are whatever was there before. If no hole fits,
 // it sacrifices the groups in the stretch that loses the least value.
 pub fn UndoHeap.allocate(edit self, size: Size) -> Block fails NoRoom {
-  serial = @next_serial()
+  @requests_made += 1
+  serial = @requests_made
   if @spans.occupy(size, serial) is some(span) { return Block { span, serial } }
 
   stretch = window.cheapest(@spans, @spans.first(), @spans.capacity(), size)
@@ -98,7 +106,8 @@ pub fn UndoHeap.free_group(edit self, blocks: [Block], value: Value) -> Ticket f
     if members[at] == members[at - 1] { fail NotLive { block: members[at] } }
   }
 
-  serial = @next_serial()
+  @groups_freed += 1
+  serial = @groups_freed
   group = @groups.add(Group { serial, blocks })
   var previous_member_end: Size = 0
   for at, block in members {
@@ -135,9 +144,4 @@ pub fn UndoHeap.discard(edit self, ticket: Ticket) {
 
 fn UndoHeap.destroy(edit self, group: GroupId) {
   for block in @groups.remove(group) { @spans.release(block.span) }
-}
-
-fn UndoHeap.next_serial(edit self) -> Int {
-  @last_serial += 1
-  @last_serial
 }

@@ -1,0 +1,186 @@
+// Checks a heap against a model that's written from SPEC.md. The model knows who owns each byte,
+// and judges each placement by trying every address. It uses only the public calls.
+
+import random
+import undelete { Block, Gone, NoRoom, NotLive, Ticket, UndoHeap, Value }
+
+type Owner = nobody | live | group(Int)
+
+data ModelBlock { handle: Block, start: Size, contents: List<u8>, is_live: Bool = true }
+
+// Its members are positions in the model's list of blocks.
+data ModelGroup { ticket: Ticket, members: List<Int>, value: Value, is_intact: Bool = true }
+
+// Blocks and groups stay in their lists for good, so that stale handles keep being tried.
+type Model {
+  heap: UndoHeap,
+  owners: List<Owner>,
+  blocks: List<ModelBlock> = [],
+  groups: List<ModelGroup> = [],
+  sacrifices: Int = 0,
+}
+
+fn Model.new(capacity: Size) -> Model {
+  Model { heap: UndoHeap(capacity), owners: List.filled(capacity, Owner.nobody) }
+}
+
+// Returns the groups that a block here would overwrite, or none if a live block is in the way.
+fn Model.victims(self, start: Size, size: Size) -> List<Int>? {
+  var found = List<Int>()
+  for owner in @owners[start..start + size] {
+    match owner {
+      :nobody => {}
+      :live => return none
+      :group(group) => found.push_unique(group)
+    }
+  }
+
+  found
+}
+
+// The total value, and then the tie-breakers: how many groups, and how recently they were freed.
+fn Model.price(self, victims: [Int]) -> (i128, Int, Int) {
+  var total: i128 = 0
+  for group in victims { total += @groups[group].value }
+  (total, victims.size, victims.sum())
+}
+
+fn Model.allocate(edit self, size: Size) {
+  var prices = List<(i128, Int, Int)>()
+  for start in 0..=@owners.size - size {
+    if @victims(start, size) is some(victims) { prices.push(@price(victims)) }
+  }
+
+  lowest = prices.min() else {
+    expect @heap.allocate(size) fails NoRoom { .. }
+    return
+  }
+
+  handle = @heap.allocate(size)
+  start = @heap.offset(handle)
+  victims = @victims(start, size) else panic("a live block was overwritten")
+  expect @price(victims) == lowest
+  for group in victims { @end_group(group, :nobody) }
+  @sacrifices += victims.size
+
+  contents = List.filled_by(size, at => u8.wrap(@blocks.size * 31 + at))
+  @heap.bytes(handle).copy_from(contents)
+  @owners[start..start + size].fill(:live)
+  @blocks.push(ModelBlock { handle, start, contents })
+}
+
+fn Model.free(edit self, members: [Int], value: Value) {
+  handles = members.map(member => @blocks[member].handle)
+  if Set.of(members).size < members.size or members.any(member => not @blocks[member].is_live) {
+    expect @heap.free_group(handles, value) fails NotLive { .. }
+    return
+  }
+
+  ticket = if handles is [only] {
+    @heap.free(only, value)
+  } else {
+    @heap.free_group(handles, value)
+  }
+
+  for member in members { @give(member, :group(@groups.size)) }
+  @groups.push(ModelGroup { ticket, members, value })
+}
+
+fn Model.restore(edit self, at: Int) {
+  group = @groups[at]
+  if not group.is_intact {
+    expect @heap.restore(group.ticket) fails Gone {}
+    return
+  }
+
+  expect @heap.restore(group.ticket) == group.members.map(member => @blocks[member].handle)
+  @end_group(at, :live)
+}
+
+fn Model.discard(edit self, at: Int) {
+  @heap.discard(@groups[at].ticket)
+  if @groups[at].is_intact { @end_group(at, :nobody) }
+}
+
+fn Model.end_group(edit self, at: Int, new_owner: Owner) {
+  @groups[at].is_intact = false
+  for member in copy @groups[at].members { @give(member, new_owner) }
+}
+
+fn Model.give(edit self, member: Int, owner: Owner) {
+  edit block = @blocks[member]
+  block.is_live = owner is :live
+  @owners[block.start..block.start + block.contents.size].fill(owner)
+}
+
+fn Model.check(self) {
+  for group in @groups { expect @heap.can_restore(group.ticket) == group.is_intact }
+  for block in @blocks {
+    expect @heap.is_live(block.handle) == block.is_live
+    if block.is_live {
+      expect @heap.offset(block.handle) == block.start
+      expect @heap.bytes(block.handle) == block.contents
+    }
+  }
+}
+
+// A pick counts back from the newest block or group, whether or not that's still in use.
+type Pick = Int where 0 <= it <= 7
+type Picks = List<Pick> where it.size <= 4
+type Small = Int where 0 <= it <= 6
+
+type Step =
+  | allocate(Small)
+  | free(Pick, Value)
+  | free_group(Picks, Small)
+  | restore(Pick)
+  | discard(Pick)
+
+fn picked(pick: Pick, count: Int) -> Int { count - 1 - pick % count }
+
+test "any calls, with stale handles too, agree with the model" (
+  capacity: Small,
+  steps: List<Step>,
+) {
+  var model = Model(capacity * 3)
+  model.allocate(0)
+  model.free([], 0)
+  for step in steps {
+    match step {
+      :allocate(size) => model.allocate(size)
+      :free(pick, value) => model.free([picked(pick, model.blocks.size)], value)
+      :free_group(picks, value) =>
+        model.free(picks.map(pick => picked(pick, model.blocks.size)), value)
+      :restore(pick) => model.restore(picked(pick, model.groups.size))
+      :discard(pick) => model.discard(picked(pick, model.groups.size))
+    }
+
+    model.check()
+  }
+}
+
+// Generated steps seldom fill a heap with freed blocks. This keeps one full of them, in groups
+// whose members are scattered, and with values that either tie often or seldom do.
+test "a long, crowded run agrees with the model" (seed: u32) {
+  var rng = random.new(seed), model = Model(240)
+  largest = rng.between(2, 12)
+  top_value = [0, 3, 1000][rng.below(3)]
+  for step in 0..600 {
+    live = List.filled_by(model.blocks.size, at => at).filter(at => model.blocks[at].is_live)
+    roll = rng.below(20)
+    if live.size > 10 {
+      model.free(rng.sample(live, rng.between(1, 3)), rng.between(0, top_value))
+    } else if roll == 0 and model.groups.size > 0 {
+      model.restore(model.groups.size - 1 - rng.below(min(model.groups.size, 20)))
+    } else if roll == 1 and model.groups.size > 0 {
+      model.discard(rng.below(model.groups.size))
+    } else {
+      model.allocate(rng.between(1, if roll == 2 { 4 * largest } else { largest }))
+    }
+
+    if step % 20 == 0 { model.check() }
+  }
+
+  model.check()
+  expect model.sacrifices > 0
+}
