@@ -2,6 +2,7 @@
 // themselves, so a freed block needs no header and survives untouched.
 
 import ./groups { GroupId }
+import ./holes { Holes }
 import ./undelete { Value }
 
 pub type SpanId = index of Spans.slots
@@ -24,7 +25,7 @@ pub data Span { start: Size, size: Size, previous: SpanId, next: SpanId, state: 
 
 // The spans cover the heap in a ring, in order of address, and no two holes are neighbors.
 // A block of no bytes has a span outside the ring, so that it never keeps two holes apart.
-pub type Spans { pub readonly slots: List<Span>, vacant: List<SpanId> = [] }
+pub type Spans { pub readonly slots: List<Span>, vacant: List<SpanId> = [], holes: Holes }
 
 // This span closes the ring. It starts where the heap ends, and counts as live, so that nothing
 // merges with it. Blocks' serial numbers start at 1, so no handle matches it.
@@ -33,6 +34,7 @@ pub const edge = SpanId(0)
 pub fn Spans.new(capacity: Size) -> Spans {
   var spans = Spans {
     slots: [Span { start: capacity, size: 0, previous: edge, next: edge, state: :live(0) }],
+    holes: Holes(capacity),
   }
 
   if capacity > 0 { spans.add_hole(edge, 0, capacity) }
@@ -55,7 +57,8 @@ pub fn Spans.occupy(edit self, size: Size, serial: Int) -> SpanId? {
     return @store(Span { start: 0, size, previous: edge, next: edge, state: :live(serial) })
   }
 
-  id = try @find_hole(size)
+  id = try @holes.find(size)
+  @holes.remove(id, id.size)
   spare = id.size - size
   id.size = size
   id.state = :live(serial)
@@ -80,18 +83,19 @@ pub fn Spans.release(edit self, id: SpanId) {
     return
   }
 
-  if id.next.state is :hole { @absorb_next(id) }
-  if id.previous.state is :hole { @absorb_next(id.previous) }
-}
-
-fn Spans.find_hole(self, size: Size) -> SpanId? {
-  var id = @first()
-  while id != edge {
-    if id.state is :hole and id.size >= size { return id }
-    id = id.next
+  if id.next.state is :hole {
+    @holes.remove(id.next, id.next.size)
+    @absorb_next(id)
   }
 
-  none
+  var merged = id
+  if id.previous.state is :hole {
+    merged = id.previous
+    @holes.remove(merged, merged.size)
+    @absorb_next(merged)
+  }
+
+  @holes.add(merged, merged.size)
 }
 
 fn Spans.add_hole(edit self, previous: SpanId, start: Size, size: Size) {
@@ -99,6 +103,7 @@ fn Spans.add_hole(edit self, previous: SpanId, start: Size, size: Size) {
   id = @store(Span { start, size, previous, next, state: :hole })
   previous.next = id
   next.previous = id
+  @holes.add(id, size)
 }
 
 fn Spans.absorb_next(edit self, id: SpanId) {
