@@ -4,6 +4,7 @@
 import ./groups { GroupId }
 import ./holes { Holes }
 import ./undelete { Value }
+import ./zones { Zones }
 
 pub type SpanId = index of Spans.slots
 
@@ -25,16 +26,26 @@ pub data Span { start: Size, size: Size, previous: SpanId, next: SpanId, state: 
 
 // The spans cover the heap in a ring, in order of address, and no two holes are neighbors.
 // A block of no bytes has a span outside the ring, so that it never keeps two holes apart.
-pub type Spans { pub readonly slots: List<Span>, vacant: List<SpanId> = [], holes: Holes }
+pub type Spans {
+  pub readonly slots: List<Span>,
+  vacant: List<SpanId> = [],
+  holes: Holes,
+  pub readonly zones: Zones,
+}
 
 // This span closes the ring. It starts where the heap ends, and counts as live, so that nothing
 // merges with it. Blocks' serial numbers start at 1, so no handle matches it.
 pub const edge = SpanId(0)
 
+// The zones are cut finer as spans multiply, so that on average each has between this many and a
+// few times more.
+const spans_per_zone = 4
+
 pub fn Spans.new(capacity: Size) -> Spans {
   var spans = Spans {
     slots: [Span { start: capacity, size: 0, previous: edge, next: edge, state: :live(0) }],
     holes: Holes(capacity),
+    zones: Zones(capacity, 1),
   }
 
   if capacity > 0 { spans.add_hole(edge, 0, capacity) }
@@ -62,6 +73,7 @@ pub fn Spans.occupy(edit self, size: Size, serial: Int) -> SpanId? {
   spare = id.size - size
   id.size = size
   id.state = :live(serial)
+  @zones.note_change(id.start)
   if spare > 0 { @add_hole(id, id.start + size, spare) }
   id
 }
@@ -71,6 +83,7 @@ pub fn Spans.relabel(edit self, id: SpanId, state: State) {
   require @slots[id].state is not :hole, state is not :hole
 
   id.state = state
+  @zones.note_change(id.start)
 }
 
 // Turns a block into empty space, and merges it with the holes beside it.
@@ -83,6 +96,7 @@ pub fn Spans.release(edit self, id: SpanId) {
     return
   }
 
+  @zones.note_change(id.start)
   if id.next.state is :hole {
     @holes.remove(id.next, id.next.size)
     @absorb_next(id)
@@ -104,6 +118,17 @@ fn Spans.add_hole(edit self, previous: SpanId, start: Size, size: Size) {
   previous.next = id
   next.previous = id
   @holes.add(id, size)
+  @zones.add(id, start, previous.start)
+  if @slots.size >= 2 * spans_per_zone * @zones.limit { @rezone() }
+}
+
+fn Spans.rezone(edit self) {
+  @zones = Zones(@capacity(), @slots.size / spans_per_zone)
+  var id = @first()
+  while id != edge {
+    @zones.add(id, id.start, id.previous.start)
+    id = id.next
+  }
 }
 
 fn Spans.absorb_next(edit self, id: SpanId) {
@@ -112,6 +137,7 @@ fn Spans.absorb_next(edit self, id: SpanId) {
   id.size += absorbed.size
   id.next = next
   next.previous = id
+  @zones.remove(absorbed, absorbed.start, next, next.start)
   @vacant.push(absorbed)
 }
 

@@ -1,3 +1,5 @@
+import random
+
 // Draws the spans in order, as in "live 4, hole 6".
 fn Spans.drawing(self) -> Text {
   @in_order()
@@ -69,4 +71,36 @@ test "the spans always tile the heap, with no two holes together" (
 
     expect end == capacity
   }
+}
+
+test "the zones know their first spans, and the journal has every change" (seed: u32) {
+  var rng = random.new(seed), live = List<SpanId>()
+  var spans = Spans(rng.between(200, 300))
+  for _ in 0..300 {
+    before = copy spans
+    if rng.below(3) > 0 {
+      if spans.occupy(rng.between(1, 6), 1) is some(id) { live.push(id) }
+    } else if not live.is_empty() {
+      spans.release(live.swap_remove(rng.below(live.size)))
+    }
+
+    now = spans.in_order()
+    width = 1 << spans.zones.shift
+    for from in 0..spans.capacity() by width {
+      until = min(from + width, spans.capacity())
+      expected = now.first_where(span => from <= span.start < until)
+      expect spans.zones.first_in(from, until).map(id => spans.slots[id].start) == expected?.start
+    }
+
+    if spans.zones.limit != before.zones.limit { continue }
+    count = spans.zones.changes - before.zones.changes
+    noted = List.filled_by(count, n => spans.zones.address_of(before.zones.changes + n))
+    old_states = Set.of(before.in_order().map(span => (span.start, span.state is :hole)))
+    new_states = Set.of(now.map(span => (span.start, span.state is :hole)))
+    for (start, _) in old_states.difference(new_states).union(new_states.difference(old_states)) {
+      expect noted.has(start)
+    }
+  }
+
+  expect spans.zones.limit > 1
 }
