@@ -10,6 +10,7 @@
 
 pub module
 
+import ./finder { Finder }
 import ./groups { Group, GroupId, Groups }
 import ./spans { Freed, SpanId, Spans }
 import ./window
@@ -54,6 +55,7 @@ pub type UndoHeap {
   memory: List<u8>,
   spans: Spans,
   groups: Groups,
+  finder: Finder = Finder(),
   requests_made: Int = 0,
   groups_freed: Int = 0,
 }
@@ -70,9 +72,7 @@ pub fn UndoHeap.allocate(edit self, size: Size) -> Block fails NoRoom {
   serial = @requests_made
   if @spans.occupy(size, serial) is some(span) { return Block { span, serial } }
 
-  stretch = window.cheapest(@spans, @spans.first(), @spans.capacity(), size)
-    else fail NoRoom { size }
-
+  stretch = @finder.cheapest(@spans, size) else fail NoRoom { size }
   for group in window.groups_in(@spans, stretch.first, size) { @destroy(group) }
 
   span = @spans.occupy(size, serial) else panic("clearing a stretch leaves a hole that fits")
