@@ -8,7 +8,7 @@ import ./window { Stretch }
 
 // Each set of floors costs memory, and has to catch up with every change. Past this many, the one
 // that was used longest ago is dropped.
-const max_entries = 32
+const max_entries = 16
 
 // `waste` counts the zones that were swept because the floors were for a smaller size.
 data Entry { floors: Floors, waste: Int = 0, last_used: Int = 0 }
