@@ -93,6 +93,26 @@ pub fn UndoHeap.bytes(self, block: Block) -> edit [u8] fails NotLive {
   @memory[start..start + block.span.size]
 }
 
+// Lends one block's bytes to change and another's to read, as a copy or a filter needs.
+pub fn UndoHeap.edit_from<E>(
+  edit self,
+  target: Block,
+  source: Block,
+  change: fn(edit [u8], [u8]) fails E,
+) fails NotLive | E {
+  require target != source
+
+  to = @offset(target)
+  from = @offset(source)
+  to_end = @spans.end_of(target.span)
+  from_end = @spans.end_of(source.span)
+  if to_end <= from {
+    change(edit @memory[..from][to..to_end], @memory[from..from_end])
+  } else {
+    change(edit @memory[to..to_end], @memory[..to][from..from_end])
+  }
+}
+
 // Frees a block as a group of its own.
 pub fn UndoHeap.free(edit self, block: Block, value: Value) -> Ticket fails NotLive {
   @free_group([block], value)

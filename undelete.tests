@@ -126,3 +126,22 @@ test "a request that can't be met sacrifices nothing" {
   expect heap.allocate(each(3, 6, 1 << 56)) fails NoRoom { .. }
   expect heap.can_restore(ticket)
 }
+
+test "a block can be written from another, whichever comes first" {
+  var heap = UndoHeap(8)
+  blocks = [heap.add("left"), heap.add(""), heap.add("ri")]
+  target = blocks[each(0..3)]
+  source = blocks[each(0..3)]
+  if target == source { return }
+
+  original = heap.text(source)
+  heap.edit_from(target, source, (edit to, from) => {
+    expect from == original.bytes
+    to.fill('!')
+  })
+
+  expect heap.text(target) == "!".repeat(heap.bytes(target).size) and heap.text(source) == original
+
+  _ = heap.free(each(target, source), value: 1)
+  expect heap.edit_from(target, source, (edit _, _) => {}) fails NotLive { .. }
+}
