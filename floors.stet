@@ -68,6 +68,8 @@ fn Floors.descend(self, spans: Spans, node: Size, edit search: Search) {
   }
 
   cheaper = 2 * node + Int(@tree[2 * node + 1] < @tree[2 * node])
+
+  // allow(may-not-terminate): each call goes one level down a tree of at most 32 levels.
   @descend(spans, cheaper, edit search)
   @descend(spans, cheaper ^ 1, edit search)
 }

@@ -59,6 +59,8 @@ pub type UndoHeap {
   requests_made: Int = 0,
   groups_freed: Int = 0,
 }
+  // The heap never writes a byte itself, so a freed block is intact until it's given away.
+  claim every pub method except [bytes, edit_from] { @memory == old @memory }
 
 // All of the capacity is there for blocks, since the heap keeps its own records elsewhere.
 pub fn UndoHeap.new(capacity: Size) -> UndoHeap {
@@ -68,6 +70,10 @@ pub fn UndoHeap.new(capacity: Size) -> UndoHeap {
 // Returns a block of exactly this size. Its bytes are whatever was there before. If no hole fits,
 // it sacrifices the groups in the stretch that loses the least value.
 pub fn UndoHeap.allocate(edit self, size: Size) -> Block fails NoRoom {
+  claim if fails {
+    identical(@spans, old @spans) and identical(@groups, old @groups)
+  }
+
   @requests_made += 1
   serial = @requests_made
   if @spans.occupy(size, serial) is some(span) { return Block { span, serial } }
@@ -115,11 +121,19 @@ pub fn UndoHeap.edit_from<E>(
 
 // Frees a block as a group of its own.
 pub fn UndoHeap.free(edit self, block: Block, value: Value) -> Ticket fails NotLive {
+  claim fails == not (old self).is_live(block)
+  claim if succeeds { @can_restore(result) } else { identical(self, old self) }
+
   @free_group([block], value)
 }
 
 // Frees blocks that are only useful together. The value is that of the whole group.
 pub fn UndoHeap.free_group(edit self, blocks: [Block], value: Value) -> Ticket fails NotLive {
+  claim if succeeds { @can_restore(result) } else { identical(self, old self) }
+  claim if succeeds {
+    every block in blocks { (old self).is_live(block) }
+  }
+
   if blocks.first_where(block => not @is_live(block)) is some(block) { fail NotLive { block } }
   members = blocks.sorted_by(block => (@spans.end_of(block.span), block.serial))
   for at in 1..members.size {
@@ -151,6 +165,13 @@ pub fn UndoHeap.can_restore(self, ticket: Ticket) -> Bool {
 
 // Makes a ticket's blocks live again, and returns them in the order that they were given.
 pub fn UndoHeap.restore(edit self, ticket: Ticket) -> ignorable List<Block> fails Gone {
+  claim fails == not (old self).can_restore(ticket)
+  claim if fails { identical(self, old self) }
+  claim not @can_restore(ticket)
+  claim every other: Ticket {
+    other == ticket or @can_restore(other) == (old self).can_restore(other)
+  }
+
   if not @can_restore(ticket) { fail Gone {} }
   blocks = @groups.remove(ticket.group)
   for block in blocks { @spans.relabel(block.span, :live(block.serial)) }
@@ -159,6 +180,11 @@ pub fn UndoHeap.restore(edit self, ticket: Ticket) -> ignorable List<Block> fail
 
 // Gives up a ticket, so that its blocks become empty space. It does nothing if they're gone.
 pub fn UndoHeap.discard(edit self, ticket: Ticket) {
+  claim not @can_restore(ticket)
+  claim every other: Ticket {
+    other == ticket or @can_restore(other) == (old self).can_restore(other)
+  }
+
   if @can_restore(ticket) { @destroy(ticket.group) }
 }
 
