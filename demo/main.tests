@@ -1,0 +1,14 @@
+import system { FakeLog, FakeStdout }
+
+test "only the edit that's worth least can't be undone" {
+  var stdout = FakeStdout.new()
+  code = with Console = edit stdout, Log = FakeLog.new() { main() }
+  expect code == 0
+  expect stdout.out.utf8_lossy().lines()[4..] == [
+    "burn (worth 40)        80  20 185 185   can undo: retouch, brighten, burn",
+    "undo burn              80  80 185 185   can undo: retouch, brighten",
+    "undo brighten          50  50 155 155   can undo: retouch",
+    "undo invert: gone      50  50 155 155   can undo: retouch",
+    "undo retouch          100 100 155 155   can undo: nothing",
+  ]
+}
