@@ -145,3 +145,11 @@ test "a block can be written from another, whichever comes first" {
   _ = heap.free(each(target, source), value: 1)
   expect heap.edit_from(target, source, (edit _, _) => {}) fails NotLive { .. }
 }
+
+test "each failure says what went wrong" {
+  expect NoRoom { size: 1 }.text() == "the live blocks leave no room for 1 byte"
+  expect Gone {}.text() == "the ticket's blocks are gone"
+
+  var heap = UndoHeap(1)
+  expect NotLive { block: heap.add("a") }.text() == "the block has already been freed"
+}

@@ -1,4 +1,5 @@
 import system { FakeLog, FakeStdout }
+import undelete { NoRoom }
 
 test "only the edit that's worth least can't be undone" {
   var stdout = FakeStdout.new()
@@ -11,4 +12,12 @@ test "only the edit that's worth least can't be undone" {
     "undo invert: gone      50  50 155 155   can undo: retouch",
     "undo retouch          100 100 155 155   can undo: nothing",
   ]
+}
+
+test "an edit that doesn't fit leaves the photo, and the room, as they were" {
+  var editor = Editor()
+  _ = editor.heap.allocate(6 * tile_size)
+  expect editor.apply("clear", first: 0, count: 4, value: 1, filter: _ => 0) fails NoRoom { .. }
+  expect editor.tiles.all(tile => editor.heap.bytes(tile)[0] == 100)
+  expect editor.heap.allocate(2 * tile_size) succeeds
 }
