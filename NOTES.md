@@ -12,3 +12,14 @@
 5. When something has to go, I lose the least total value, with each group counted once.
 6. A call that's refused costs me nothing.
 7. An old handle or ticket never reaches the bytes of a newer block.
+
+## Other rules
+- If stretches lose the same value, the one with the fewest groups is chosen, and then the one whose groups were freed earliest on average.
+- When a group is sacrificed, all of its blocks become empty space, even those outside the stretch.
+- A value of 0 is still recoverable, and is only sacrificed when no hole fits.
+- Among holes that fit, one of the smallest is used, give or take an eighth of its size.
+- Blocks never move, so a request can fail though enough bytes are free in total.
+- Sizes are exact, with no rounding or alignment. A block may have no bytes, and a group no blocks. A group with no bytes is never sacrificed, so it lasts until it's restored or discarded.
+- A group that lists a block twice is refused with `NotLive`.
+- `Gone` doesn't say whether a ticket was overwritten, restored or discarded.
+- A heap can track 2^32 blocks and holes at once, or as many groups, and panics past that. Their records would fill hundreds of gigabytes first.
