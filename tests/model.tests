@@ -69,6 +69,29 @@ fn Model.allocate(edit self, size: Size) {
   @blocks.push(ModelBlock { handle, start, contents })
 }
 
+// Overwrites all that `edit_from` lends to change, with bytes that depend on all that it lends.
+fn Model.edit_from(edit self, target: Int, source: Int) {
+  if target == source { return }  // Callers are required not to do this.
+
+  to = @blocks[target]
+  from = @blocks[source]
+  if not (to.is_live and from.is_live) {
+    expect @heap.edit_from(to.handle, from.handle, (edit bytes, _) => bytes.fill(0)) fails NotLive {
+      ..,
+    }
+
+    return
+  }
+
+  contents = to.contents.map(byte => u8.wrap(1 + Int(byte) + from.contents.sum(each => Int(each))))
+  @heap.edit_from(to.handle, from.handle, (edit changed, original) => {
+    expect changed == to.contents and original == from.contents
+    changed.copy_from(contents)
+  })
+
+  @blocks[target].contents = contents
+}
+
 fn Model.free(edit self, members: [Int], value: Value) {
   handles = members.map(member => @blocks[member].handle)
   if Set.of(members).size < members.size or members.any(member => not @blocks[member].is_live) {
@@ -120,6 +143,9 @@ fn Model.check(self) {
     if block.is_live {
       expect @heap.offset(block.handle) == block.start
       expect @heap.bytes(block.handle) == block.contents
+    } else {
+      expect @heap.offset(block.handle) fails NotLive { .. }
+      expect @heap.bytes(block.handle) fails NotLive { .. }
     }
   }
 }
@@ -131,6 +157,7 @@ type Small = Int where 0 <= it <= 6
 
 type Step =
   | allocate(Small)
+  | edit_from(Pick, Pick)
   | free(Pick, Value)
   | free_group(Picks, Small)
   | restore(Pick)
@@ -148,6 +175,8 @@ test "any calls, with stale handles too, agree with the model" (
   for step in steps {
     match step {
       :allocate(size) => model.allocate(size)
+      :edit_from(target, source) =>
+        model.edit_from(picked(target, model.blocks.size), picked(source, model.blocks.size))
       :free(pick, value) => model.free([picked(pick, model.blocks.size)], value)
       :free_group(picks, value) =>
         model.free(picks.map(pick => picked(pick, model.blocks.size)), value)
@@ -174,6 +203,8 @@ test "a long, crowded run agrees with the model" (seed: u32) {
       model.restore(model.groups.size - 1 - rng.below(min(model.groups.size, 20)))
     } else if roll == 1 and model.groups.size > 0 {
       model.discard(rng.below(model.groups.size))
+    } else if roll == 3 and not live.is_empty() {
+      model.edit_from(live[rng.below(live.size)], live[rng.below(live.size)])
     } else {
       model.allocate(rng.between(1, if roll == 2 { 4 * largest } else { largest }))
     }
