@@ -6,6 +6,8 @@ import undelete { Block, Gone, NoRoom, NotLive, Ticket, UndoHeap, Value }
 
 type Owner = nobody | live | group(Int)
 
+fn is_taken(owner: Owner) -> Bool { owner is not :nobody }
+
 data ModelBlock { handle: Block, start: Size, contents: List<u8>, is_live: Bool = true }
 
 // Its members are positions in the model's list of blocks.
@@ -45,23 +47,40 @@ fn Model.price(self, victims: [Int]) -> (i128, Int, Int) {
   (total, victims.size, victims.sum())
 }
 
-fn Model.allocate(edit self, size: Size) {
+// Returns the price of the cheapest place for a block, or none if each has a live block.
+fn Model.lowest_price(self, size: Size) -> (i128, Int, Int)? {
   var prices = List<(i128, Int, Int)>()
   for start in 0..=@owners.size - size {
     if @victims(start, size) is some(victims) { prices.push(@price(victims)) }
   }
 
-  lowest = prices.min() else {
-    expect @heap.allocate(size) fails NoRoom { .. }
+  prices.min()
+}
+
+// Expects that a block was put in one of the smallest holes that fit, give or take an eighth.
+fn Model.check_hole(self, start: Size, size: Size) {
+  smallest = @owners.split_where(is_taken).map(hole => hole.size).filter(n => n >= size).min()
+  used = @owners[start..].find_where(is_taken) else @owners.size - start
+  expect start == 0 or is_taken(@owners[start - 1])
+  expect smallest is some(least) and 8 * used <= 9 * least
+}
+
+fn Model.allocate(edit self, size: Size) {
+  handle = @heap.allocate(size) catch NoRoom { .. } {
+    expect @lowest_price(size) is none
     return
   }
 
-  handle = @heap.allocate(size)
   start = @heap.offset(handle)
   victims = @victims(start, size) else panic("a live block was overwritten")
-  expect @price(victims) == lowest
-  for group in victims { @end_group(group, :nobody) }
-  @sacrifices += victims.size
+  if victims.is_empty() {
+    if size > 0 { @check_hole(start, size) }
+  } else {
+    expect @price(victims) == @lowest_price(size)
+    for group in victims { @end_group(group, :nobody) }
+    @sacrifices += victims.size
+    @check_tickets()
+  }
 
   contents = List.filled_by(size, at => u8.wrap(@blocks.size * 31 + at))
   @heap.bytes(handle).copy_from(contents)
@@ -136,8 +155,12 @@ fn Model.give(edit self, member: Int, owner: Owner) {
   @owners[block.start..block.start + block.contents.size].fill(owner)
 }
 
-fn Model.check(self) {
+fn Model.check_tickets(self) {
   for group in @groups { expect @heap.can_restore(group.ticket) == group.is_intact }
+}
+
+fn Model.check(self) {
+  @check_tickets()
   for block in @blocks {
     expect @heap.is_live(block.handle) == block.is_live
     if block.is_live {
@@ -148,6 +171,10 @@ fn Model.check(self) {
       expect @heap.bytes(block.handle) fails NotLive { .. }
     }
   }
+}
+
+fn Model.live_blocks(self) -> List<Int> {
+  List.filled_by(@blocks.size, at => at).filter(at => @blocks[at].is_live)
 }
 
 // A pick counts back from the newest block or group, whether or not that's still in use.
@@ -195,7 +222,7 @@ test "a long, crowded run agrees with the model" (seed: u32) {
   largest = rng.between(2, 12)
   top_value = [0, 3, 1000][rng.below(3)]
   for step in 0..600 {
-    live = List.filled_by(model.blocks.size, at => at).filter(at => model.blocks[at].is_live)
+    live = model.live_blocks()
     roll = rng.below(20)
     if live.size > 10 {
       model.free(rng.sample(live, rng.between(1, 3)), rng.between(0, top_value))
@@ -214,4 +241,44 @@ test "a long, crowded run agrees with the model" (seed: u32) {
 
   model.check()
   expect model.sacrifices > 0
+}
+
+// Frees all but a few live blocks, in groups of up to six. The members of a group are at most
+// `reach` blocks from each other, so a short reach interleaves groups within one stretch, and a
+// long one scatters them over the heap.
+fn Model.free_most(edit self, edit rng: random.Rng, reach: Int, top_value: Int) {
+  var live = @live_blocks().sorted_by(at => @blocks[at].start)
+  while live.size > 20 {
+    from = rng.below(live.size - 6)
+    members = List.filled_by(
+      rng.between(1, 6),
+      _ => live.remove(from + rng.below(min(reach, live.size - from))),
+    )
+    @free(members, rng.between(0, top_value))
+  }
+}
+
+// About 700 blocks make a hundred zones or more. A request is from one byte to many zones wide,
+// and of more sizes than the heap keeps floors for. Freeing most blocks at once outruns the
+// journal.
+test "scattered groups in a heap of many zones agree with the model" (seed: u32) {
+  set_time_limit(120s)
+  var rng = random.new(seed), model = Model(rng.between(1800, 2200))
+  reach = [4, 30, 1000][rng.below(3)]
+  top_value = [0, 3, 1000][rng.below(3)]
+  while model.owners.has(:nobody) { model.allocate(rng.between(1, 5)) }
+
+  for step in 0..150 {
+    if step % 50 == 0 { model.free_most(edit rng, reach, top_value) }
+    match rng.below(8) {
+      0 => model.restore(rng.below(model.groups.size))
+      1 => model.discard(rng.below(model.groups.size))
+      2 => model.free(rng.sample(model.live_blocks(), 3), rng.between(0, top_value))
+      3 => model.allocate(rng.between(1, 1 << rng.between(4, 7)))
+      else => model.allocate(rng.between(4, 24))
+    }
+  }
+
+  model.check()
+  expect model.sacrifices > 20
 }
