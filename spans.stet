@@ -1,6 +1,8 @@
 // The map of a heap: which bytes are live, freed or empty. It's kept apart from the bytes
 // themselves, so a freed block needs no header and survives untouched.
 
+part proofs/spans
+
 import ./groups { GroupId }
 import ./holes { Holes }
 import ./undelete { Value }
@@ -25,7 +27,8 @@ pub data Freed {
 pub data Span { start: Size, size: Size, previous: SpanId, next: SpanId, state: State }
 
 // The spans cover the heap in a ring, in order of address, and no two holes are neighbors.
-// A block of no bytes has a span outside the ring, so that it never keeps two holes apart.
+// A block of no bytes has a span outside the ring, so that it never keeps two holes apart. A vacant
+// slot has a hole of no bytes.
 pub type Spans {
   pub readonly slots: List<Span>,
   vacant: List<SpanId> = [],
@@ -42,6 +45,9 @@ pub const edge = SpanId(0)
 const spans_per_zone = 4
 
 pub fn Spans.new(capacity: Size) -> Spans {
+  claim result.is_valid(), result.capacity() == capacity
+  claim every span in result.slots[1..] { span.state is :hole }
+
   var spans = Spans {
     slots: [Span { start: capacity, size: 0, previous: edge, next: edge, state: :live(0) }],
     holes: Holes(capacity),
@@ -64,6 +70,20 @@ pub fn Spans.is_live(self, id: SpanId, serial: Int) -> Bool {
 
 // Makes a live block at the start of a hole. Returns none if no hole fits.
 pub fn Spans.occupy(edit self, size: Size, serial: Int) -> SpanId? {
+  proved require @is_valid()
+  claim @is_valid()
+  claim if result is some(id) {
+    not is_block(old @slots, id)
+      and is_block(@slots, id)
+      and keeps_other_blocks(old @slots, @slots, Int(id))
+      and @slots[id].size == size
+      and @slots[id].state == :live(serial)
+  } else {
+    identical(self, old self)
+      and size > 0
+      and every span in @slots { span.state is not :hole or span.size < size }
+  }
+
   if size == 0 {
     return @store(Span { start: 0, size, previous: edge, next: edge, state: :live(serial) })
   }
@@ -81,6 +101,9 @@ pub fn Spans.occupy(edit self, size: Size, serial: Int) -> SpanId? {
 // Moves a block between live and freed. It stays where it is.
 pub fn Spans.relabel(edit self, id: SpanId, state: State) {
   require @slots[id].state is not :hole, state is not :hole
+  proved require @is_valid(), id != edge
+  claim @is_valid()
+  claim @slots == (old @slots).with_item_at(Int(id), Span { ..old @slots[id], state })
 
   id.state = state
   @zones.note_change(id.start)
@@ -89,6 +112,9 @@ pub fn Spans.relabel(edit self, id: SpanId, state: State) {
 // Turns a block into empty space, and merges it with the holes beside it.
 pub fn Spans.release(edit self, id: SpanId) {
   require @slots[id].state is not :hole
+  proved require @is_valid(), id != edge
+  claim @is_valid()
+  claim not is_block(@slots, id), keeps_other_blocks(old @slots, @slots, Int(id))
 
   id.state = :hole
   if id.size == 0 {
@@ -113,6 +139,14 @@ pub fn Spans.release(edit self, id: SpanId) {
 }
 
 fn Spans.add_hole(edit self, previous: SpanId, start: Size, size: Size) {
+  proved require size > 0, is_ring_with_gap(@slots, Int(previous), start, size)
+  proved require are_apart(@slots),
+    are_merged(@slots),
+    are_vacant(@slots, @vacant),
+    are_binned(@slots, @holes.sizes)
+  claim @is_valid()
+  claim keeps_other_blocks(old @slots, @slots, -1)
+
   next = previous.next
   id = @store(Span { start, size, previous, next, state: :hole })
   previous.next = id
@@ -135,6 +169,7 @@ fn Spans.absorb_next(edit self, id: SpanId) {
   absorbed = id.next
   next = absorbed.next
   id.size += absorbed.size
+  absorbed.size = 0
   id.next = next
   next.previous = id
   @zones.remove(absorbed, absorbed.start, next, next.start)
@@ -149,4 +184,21 @@ fn Spans.store(edit self, span: Span) -> SpanId {
 
   @slots.push(span)
   SpanId(@slots.size - 1)
+}
+
+// Says whether a slot has a block, live or freed. The edge counts as one.
+pub spec fn is_block(slots: [Span], id: SpanId) -> Bool {
+  slots.get(Int(id)) is some(span) and span.state is not :hole
+}
+
+// No block has come, gone, moved or changed its state, except in this slot.
+pub spec fn keeps_other_blocks(before: [Span], after: [Span], changed: Int) -> Bool {
+  before.size <= after.size and every i, now in after {
+    i == changed
+      or if before.get(i) is some(was) and was.state is not :hole {
+        now.start == was.start and now.size == was.size and now.state == was.state
+      } else {
+        now.state is :hole
+      }
+  }
 }
