@@ -1,21 +1,34 @@
 // The groups of freed blocks that can still be restored.
 
-import ./undelete { Block }
+import ./undelete { Block, Value }
 
 pub type GroupId = index of Groups.slots
 
 // Serial numbers rise in the order that groups are freed, and are never reused.
-pub data Group { serial: Int, blocks: List<Block> }
+// A search reads the value from the group's spans, so here it's only kept for proofs.
+pub data Group { serial: Int, blocks: List<Block>, value: ProofOnly<Value> }
 
 pub type Groups { slots: List<Group?> = [], vacant: List<GroupId> = [] }
+  // Each vacant slot is empty, and is listed once.
+  claim every id in @vacant { Int(id) < @slots.size and @slots[id] is none }
+  claim every j in 0..@vacant.size {
+    every i in 0..j { @vacant[i] != @vacant[j] }
+  }
 
 pub fn Groups.new() -> Groups { Groups {} }
+
+pub spec fn Groups.get(self, id: GroupId) -> Group? {
+  if Int(id) < @slots.size { @slots[id] } else { none }
+}
 
 pub fn Groups.has(self, id: GroupId, serial: Int) -> Bool {
   @slots.get(Int(id)) is some(some(group)) and group.serial == serial
 }
 
 pub fn Groups.add(edit self, take group: Group) -> GroupId {
+  claim (old self).get(result) is none, @get(result) == old group
+  claim every other: GroupId { other == result or @get(other) == (old self).get(other) }
+
   if @vacant.pop() is some(id) {
     @slots[id] = group
     return id
@@ -27,6 +40,10 @@ pub fn Groups.add(edit self, take group: Group) -> GroupId {
 
 // Forgets a group, and returns its blocks.
 pub fn Groups.remove(edit self, id: GroupId) -> List<Block> {
+  claim (old self).get(id) is some(removed) and result == removed.blocks
+  claim @get(id) is none
+  claim every other: GroupId { other == id or @get(other) == (old self).get(other) }
+
   group = @slots[id].take() else panic("a group is only removed once")
   @vacant.push(id)
   group.blocks

@@ -10,9 +10,11 @@
 
 pub module
 
+part terms, proofs/undelete
+
 import ./finder { Finder }
 import ./groups { Group, GroupId, Groups }
-import ./spans { Freed, SpanId, Spans }
+import ./spans { Freed, Span, SpanId, Spans }
 import ./window
 
 // What it would cost to lose a group, in any unit that you like.
@@ -20,6 +22,7 @@ pub type Value = Int where it >= 0
 
 // Refers to a block. It's refused while the block is freed, and works again once it's restored.
 pub type Block { span: SpanId, serial: Int }
+  claim @serial > 0
 
 // Refers to a group of freed blocks. It can restore them once.
 pub type Ticket { group: GroupId, serial: Int }
@@ -59,11 +62,22 @@ pub type UndoHeap {
   requests_made: Int = 0,
   groups_freed: Int = 0,
 }
+  claim @spans.is_valid(), @spans.capacity() == @memory.size
+  claim are_grouped(@spans.slots, @groups)
+  claim are_numbered(@spans.slots, @groups, @requests_made, @groups_freed)
   // The heap never writes a byte itself, so a freed block is intact until it's given away.
   claim every pub method except [bytes, edit_from] { @memory == old @memory }
+  // No block moves or changes its size, and no ticket comes to stand for other blocks.
+  claim every pub method except [bytes] { @moves_nothing(old self) }
+  // A handle or a ticket that has stopped working for good is never given out again.
+  claim every pub method except [bytes] { @revives_nothing(old self) }
 
 // All of the capacity is there for blocks, since the heap keeps its own records elsewhere.
 pub fn UndoHeap.new(capacity: Size) -> UndoHeap {
+  claim result.capacity() == capacity
+  claim every block: Block { not result.holds(block) }
+  claim every ticket: Ticket { not result.can_restore(ticket) }
+
   UndoHeap { memory: List.filled(capacity, u8(0)), spans: Spans(capacity), groups: Groups() }
 }
 
@@ -74,12 +88,29 @@ pub fn UndoHeap.allocate(edit self, size: Size) -> Block fails NoRoom {
     identical(@spans, old @spans) and identical(@groups, old @groups)
   }
 
+  claim if succeeds {
+    @extent_of(result).size == size and not (old self).has_given(result)
+  }
+
+  claim every block: Block {
+    @is_live(block) == ((old self).is_live(block) or (succeeds and block == result))
+  }
+
+  claim every ticket: Ticket {
+    if @can_restore(ticket) { (old self).can_restore(ticket) }
+  }
+
   @requests_made += 1
   serial = @requests_made
   if @spans.occupy(size, serial) is some(span) { return Block { span, serial } }
 
   stretch = @finder.cheapest(@spans, size) else fail NoRoom { size }
-  for group in window.groups_in(@spans, stretch.first, size) { @destroy(group) }
+  spec before = self
+  for group in window.groups_in(@spans, stretch.first, size) {
+    invariant @has_only_lost_groups(before)
+
+    @destroy(group)
+  }
 
   span = @spans.occupy(size, serial) else panic("clearing a stretch leaves a hole that fits")
   Block { span, serial }
@@ -89,6 +120,9 @@ pub fn UndoHeap.is_live(self, block: Block) -> Bool { @spans.is_live(block.span,
 
 // Returns where a live block starts in the heap. That never changes.
 pub fn UndoHeap.offset(self, block: Block) -> Size fails NotLive {
+  claim fails == not @is_live(block)
+  claim if succeeds { result == @extent_of(block).start }
+
   if not @is_live(block) { fail NotLive { block } }
   block.span.start
 }
@@ -122,29 +156,40 @@ pub fn UndoHeap.edit_from<E>(
 // Frees a block as a group of its own.
 pub fn UndoHeap.free(edit self, block: Block, value: Value) -> Ticket fails NotLive {
   claim fails == not (old self).is_live(block)
-  claim if succeeds { @can_restore(result) } else { identical(self, old self) }
+  claim if succeeds {
+    @has_freed(old self, [block], value, result)
+  } else {
+    identical(self, old self)
+  }
 
   @free_group([block], value)
 }
 
 // Frees blocks that are only useful together. The value is that of the whole group.
 pub fn UndoHeap.free_group(edit self, blocks: [Block], value: Value) -> Ticket fails NotLive {
-  claim if succeeds { @can_restore(result) } else { identical(self, old self) }
+  claim succeeds == (are_distinct(blocks) and every block in blocks { (old self).is_live(block) })
   claim if succeeds {
-    every block in blocks { (old self).is_live(block) }
+    @has_freed(old self, blocks, value, result)
+  } else {
+    identical(self, old self)
   }
 
   if blocks.first_where(block => not @is_live(block)) is some(block) { fail NotLive { block } }
-  members = blocks.sorted_by(block => (@spans.end_of(block.span), block.serial))
+  members = blocks.sorted_by(block => (@spans.end_of(block.span), block.span))
   for at in 1..members.size {
+    invariant are_distinct(members[..min(at, members.size)])
+
     if members[at] == members[at - 1] { fail NotLive { block: members[at] } }
   }
 
   @groups_freed += 1
   serial = @groups_freed
-  group = @groups.add(Group { serial, blocks })
+  group = @groups.add(Group { serial, blocks, value: proof_only(value) })
   var previous_member_end: Size = 0
   for at, block in members {
+    invariant @spans.is_valid(), changes_only_states(old @spans.slots, @spans.slots, members[..at])
+    invariant every member in members[..at] { is_in_group(@spans.slots, member.span, group) }
+
     next_member_start = if members.get(at + 1) is some(next) {
       next.span.start
     } else {
@@ -167,6 +212,11 @@ pub fn UndoHeap.can_restore(self, ticket: Ticket) -> Bool {
 pub fn UndoHeap.restore(edit self, ticket: Ticket) -> ignorable List<Block> fails Gone {
   claim fails == not (old self).can_restore(ticket)
   claim if fails { identical(self, old self) }
+  claim if succeeds { result == (old self).blocks_of(ticket) }
+  claim every block: Block {
+    @is_live(block) == ((old self).is_live(block) or (old self).blocks_of(ticket).has(block))
+  }
+
   claim not @can_restore(ticket)
   claim every other: Ticket {
     other == ticket or @can_restore(other) == (old self).can_restore(other)
@@ -174,12 +224,19 @@ pub fn UndoHeap.restore(edit self, ticket: Ticket) -> ignorable List<Block> fail
 
   if not @can_restore(ticket) { fail Gone {} }
   blocks = @groups.remove(ticket.group)
-  for block in blocks { @spans.relabel(block.span, :live(block.serial)) }
+  for at, block in blocks {
+    invariant @spans.is_valid(), changes_only_states(old @spans.slots, @spans.slots, blocks[..at])
+    invariant every member in blocks[..at] { @spans.is_live(member.span, member.serial) }
+
+    @spans.relabel(block.span, :live(block.serial))
+  }
+
   blocks
 }
 
 // Gives up a ticket, so that its blocks become empty space. It does nothing if they're gone.
 pub fn UndoHeap.discard(edit self, ticket: Ticket) {
+  claim every block: Block { @is_live(block) == (old self).is_live(block) }
   claim not @can_restore(ticket)
   claim every other: Ticket {
     other == ticket or @can_restore(other) == (old self).can_restore(other)
@@ -189,5 +246,15 @@ pub fn UndoHeap.discard(edit self, ticket: Ticket) {
 }
 
 fn UndoHeap.destroy(edit self, group: GroupId) {
-  for block in @groups.remove(group) { @spans.release(block.span) }
+  claim @has_only_lost_groups(old self), @groups.get(group) is none
+  claim every other: GroupId {
+    other == group or @groups.get(other) == (old @groups).get(other)
+  }
+
+  blocks = @groups.remove(group)
+  for at, block in blocks {
+    invariant @spans.is_valid(), releases_only(old @spans.slots, @spans.slots, blocks[..at])
+
+    @spans.release(block.span)
+  }
 }

@@ -1,0 +1,97 @@
+// The words that UndoHeap's claims are written in. None of this is compiled.
+
+part of undelete
+
+// A run of the heap's addresses.
+pub spec data Extent { start: Int, size: Int }
+
+// Says whether they have a byte in common.
+pub spec fn Extent.overlaps(self, other: Extent) -> Bool {
+  max(@start, other.start) < min(@start + @size, other.start + other.size)
+}
+
+pub spec fn UndoHeap.capacity(self) -> Int { @memory.size }
+
+pub spec fn UndoHeap.contains(self, extent: Extent) -> Bool {
+  0 <= extent.start <= extent.start + extent.size <= @capacity()
+}
+
+// Says whether a block is live, or is freed and can still be restored.
+pub spec fn UndoHeap.holds(self, block: Block) -> Bool {
+  @is_live(block)
+    or (@spans.slots.get(Int(block.span)) is some(span)
+      and span.state is :freed(freed)
+      and @groups.get(freed.group) is some(group)
+      and group.blocks.has(block))
+}
+
+// Where a block is. This only means something while the heap holds it.
+pub spec fn UndoHeap.extent_of(self, block: Block) -> Extent {
+  span = @spans.slots.get(Int(block.span)) else return Extent { start: 0, size: 0 }
+  Extent { start: span.start, size: span.size }
+}
+
+// The blocks that a ticket would restore, which are none if it's gone.
+pub spec fn UndoHeap.blocks_of(self, ticket: Ticket) -> [Block] {
+  if @can_restore(ticket) and @groups.get(ticket.group) is some(group) { group.blocks } else { [] }
+}
+
+// What a ticket is worth, which is 0 if it's gone.
+pub spec fn UndoHeap.value_of(self, ticket: Ticket) -> Int {
+  if @can_restore(ticket) and @groups.get(ticket.group) is some(group) { group.value } else { 0 }
+}
+
+// These are true of every handle or ticket that the heap has returned so far.
+pub spec fn UndoHeap.has_given(self, block: Block) -> Bool { block.serial <= @requests_made }
+
+pub spec fn UndoHeap.has_issued(self, ticket: Ticket) -> Bool { ticket.serial <= @groups_freed }
+
+pub spec fn are_distinct(blocks: [Block]) -> Bool {
+  every j in 0..blocks.size {
+    every i in 0..j { blocks[i] != blocks[j] }
+  }
+}
+
+pub spec fn UndoHeap.moves_nothing(self, before: UndoHeap) -> Bool {
+  (every block: Block {
+    if before.holds(block) and @holds(block) { @extent_of(block) == before.extent_of(block) }
+  })
+    and every ticket: Ticket {
+      if before.can_restore(ticket) and @can_restore(ticket) {
+        @blocks_of(ticket) == before.blocks_of(ticket)
+          and @value_of(ticket) == before.value_of(ticket)
+      }
+    }
+}
+
+pub spec fn UndoHeap.revives_nothing(self, before: UndoHeap) -> Bool {
+  (every block: Block {
+    if before.has_given(block) {
+      @has_given(block) and (before.holds(block) or not @holds(block))
+    }
+  })
+    and every ticket: Ticket {
+      if before.has_issued(ticket) {
+        @has_issued(ticket) and (before.can_restore(ticket) or not @can_restore(ticket))
+      }
+    }
+}
+
+// A new ticket stands for just these blocks, and no other block or ticket has come or gone.
+pub spec fn UndoHeap.has_freed(
+  self,
+  before: UndoHeap,
+  blocks: [Block],
+  value: Int,
+  ticket: Ticket,
+) -> Bool {
+  not before.has_issued(ticket)
+    and @blocks_of(ticket) == blocks
+    and @value_of(ticket) == value
+    and (every block: Block {
+      @is_live(block) == (before.is_live(block) and not blocks.has(block))
+    })
+    and every other: Ticket {
+      @can_restore(other) == (other == ticket or before.can_restore(other))
+    }
+}
