@@ -31,6 +31,11 @@ pub spec fn UndoHeap.extent_of(self, block: Block) -> Extent {
   Extent { start: span.start, size: span.size }
 }
 
+pub spec fn UndoHeap.contents_of(self, block: Block) -> [u8] {
+  extent = @extent_of(block)
+  if @contains(extent) { @memory[extent.start..extent.start + extent.size] } else { [] }
+}
+
 // The blocks that a ticket would restore, which are none if it's gone.
 pub spec fn UndoHeap.blocks_of(self, ticket: Ticket) -> [Block] {
   if @can_restore(ticket) and @groups.get(ticket.group) is some(group) { group.blocks } else { [] }
@@ -93,5 +98,16 @@ pub spec fn UndoHeap.has_freed(
     })
     and every other: Ticket {
       @can_restore(other) == (other == ticket or before.can_restore(other))
+    }
+}
+
+// Nothing has changed but this block's bytes.
+pub spec fn UndoHeap.has_only_written(self, before: UndoHeap, block: Block) -> Bool {
+  identical(@spans, before.spans)
+    and identical(@groups, before.groups)
+    and @requests_made == before.requests_made
+    and @groups_freed == before.groups_freed
+    and every other: Block {
+      if @holds(other) and other != block { @contents_of(other) == before.contents_of(other) }
     }
 }

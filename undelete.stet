@@ -141,6 +141,8 @@ pub fn UndoHeap.edit_from<E>(
   change: fn(edit [u8], [u8]) fails E,
 ) fails NotLive | E {
   require target != source
+  claim @has_only_written(old self, target)
+  claim if not (@is_live(target) and @is_live(source)) { fails NotLive and @memory == old @memory }
 
   to = @offset(target)
   from = @offset(source)

@@ -1,0 +1,187 @@
+// Laws about a whole heap, or about several calls. This file is only here for its proofs, and the
+// package's users can't import it.
+
+import ./undelete { Block, NotLive, Ticket, UndoHeap, Value }
+
+// Each block that's live or can be restored has bytes of its own, inside the heap.
+pub proof fn blocks_never_overlap(heap: UndoHeap, block: Block, other: Block) {
+  require heap.holds(block), heap.holds(other)
+
+  claim heap.contains(heap.extent_of(block))
+  claim block == other or not heap.extent_of(block).overlaps(heap.extent_of(other))
+}
+
+// The heap holds the live blocks and those that a ticket would restore, and no block is both.
+pub proof fn each_block_has_one_owner(heap: UndoHeap, block: Block, ticket: Ticket, other: Ticket) {
+  claim if heap.blocks_of(ticket).has(block) { heap.holds(block) and not heap.is_live(block) }
+  claim if heap.blocks_of(ticket).has(block) and heap.blocks_of(other).has(block) {
+    ticket == other
+  }
+
+  claim if heap.holds(block) { heap.has_given(block) }
+  claim if heap.can_restore(ticket) { heap.has_issued(ticket) }
+}
+
+// `bytes` lends all of a live block's bytes, and no others.
+pub proof fn bytes_reads_its_block(heap: UndoHeap, block: Block) {
+  claim if heap.is_live(block) {
+    heap.bytes(block) == heap.contents_of(block)
+  } else {
+    heap.bytes(block) fails NotLive
+  }
+}
+
+// Whatever is written through `bytes` lands in that block, and in no other.
+pub fn write(edit heap: UndoHeap, block: Block, contents: [u8]) fails NotLive {
+  claim succeeds == heap.is_live(block), heap.has_only_written(old heap, block)
+  claim heap.contents_of(block) == if succeeds { contents } else { (old heap).contents_of(block) }
+
+  heap.bytes(block).copy_from(contents)
+}
+
+// `edit_from` lends just the two blocks' bytes, and what's written lands in the target.
+pub fn write_from(
+  edit heap: UndoHeap,
+  target: Block,
+  source: Block,
+  contents: [u8],
+) -> (List<u8>, List<u8>) fails NotLive {
+  require target != source
+  claim succeeds == (heap.is_live(target) and heap.is_live(source))
+  claim if succeeds {
+    result.0 == (old heap).contents_of(target)
+      and result.1 == (old heap).contents_of(source)
+      and heap.contents_of(target) == contents
+  }
+
+  var lent = (List<u8>(), List<u8>())
+  heap.edit_from(target, source, (edit to, from) => {
+    lent = (copy to, copy from)
+    to.copy_from(contents)
+  })
+
+  lent
+}
+
+// Everything that can change a heap. The handles and tickets may be any at all.
+pub type Call =
+  | allocate(Size)
+  | write(Block, List<u8>)
+  | write_from(Block, Block, List<u8>)
+  | free(Block, Value)
+  | free_group(List<Block>, Value)
+  | restore(Ticket)
+  | discard(Ticket)
+
+fn make(edit heap: UndoHeap, call: Call) {
+  claim heap.moves_nothing(old heap), heap.revives_nothing(old heap)
+  claim every block: Block {
+    if heap.holds(block)
+        and (old heap).holds(block)
+        and not ((old heap).is_live(block) and writes(call, block)) {
+      heap.contents_of(block) == (old heap).contents_of(block)
+    }
+  }
+
+  claim every block: Block {
+    if (old heap).is_live(block) { heap.is_live(block) or frees(call, block) }
+  }
+
+  claim every ticket: Ticket {
+    if not heap.can_restore(ticket) and call != :restore(ticket) {
+      every block in (old heap).blocks_of(ticket) { not heap.holds(block) }
+    }
+  }
+
+  match call {
+    :allocate(size) => _ = heap.allocate(size) catch _ { return }
+    :write(block, contents) => write(edit heap, block, contents) catch _ {}
+    :write_from(target, source, contents) => _ = write_from(
+      edit heap,
+      target,
+      source,
+      contents,
+    ) catch _ {
+      return
+    }
+    :free(block, value) => _ = heap.free(block, value) catch _ { return }
+    :free_group(blocks, value) => _ = heap.free_group(blocks, value) catch _ { return }
+    :restore(ticket) => _ = heap.restore(ticket) catch _ { return }
+    :discard(ticket) => heap.discard(ticket)
+  }
+}
+
+spec fn writes(call: Call, block: Block) -> Bool {
+  (call is :write(target, _) and target == block)
+    or (call is :write_from(target, _, _) and target == block)
+}
+
+spec fn frees(call: Call, block: Block) -> Bool {
+  (call is :free(freed, _) and freed == block)
+    or (call is :free_group(blocks, _) and blocks.has(block))
+}
+
+spec fn is_intact(heap: UndoHeap, before: UndoHeap, block: Block) -> Bool {
+  heap.extent_of(block) == before.extent_of(block)
+    and heap.contents_of(block) == before.contents_of(block)
+}
+
+// Whatever happens between freeing a group and presenting its ticket, all of its blocks come back
+// in place and byte for byte, or none of them does. Returns whether they did.
+pub fn undo_later(edit heap: UndoHeap, blocks: [Block], value: Value, calls: [Call]) -> Bool
+    fails NotLive {
+  claim if succeeds {
+    every block in blocks {
+      if result {
+        heap.is_live(block) and is_intact(heap, old heap, block)
+      } else {
+        not heap.holds(block)
+      }
+    }
+  }
+
+  ticket = heap.free_group(blocks, value)
+  for call in calls {
+    invariant heap.has_issued(ticket)
+    invariant if heap.can_restore(ticket) { heap.blocks_of(ticket) == blocks }
+    invariant every block in blocks {
+      if heap.can_restore(ticket) {
+        is_intact(heap, old heap, block)
+      } else {
+        heap.has_given(block) and not heap.holds(block)
+      }
+    }
+
+    if call != :restore(ticket) { make(edit heap, call) }
+  }
+
+  _ = heap.restore(ticket) catch _ { return false }
+  true
+}
+
+// A block stays live, in place and unchanged, until it's written or freed by its own handle.
+pub fn use_others(edit heap: UndoHeap, block: Block, calls: [Call]) {
+  proved require heap.is_live(block)
+  proved require every call in calls { not writes(call, block) and not frees(call, block) }
+  claim heap.is_live(block), is_intact(heap, old heap, block)
+
+  for call in calls {
+    invariant heap.is_live(block), is_intact(heap, old heap, block)
+
+    make(edit heap, call)
+  }
+}
+
+// Once a block is lost or a ticket is spent, it never works again.
+pub fn keep_stale(edit heap: UndoHeap, block: Block, ticket: Ticket, calls: [Call]) {
+  spec is_lost = (old heap).has_given(block) and not (old heap).holds(block)
+  spec is_spent = (old heap).has_issued(ticket) and not (old heap).can_restore(ticket)
+  claim if is_lost { not heap.is_live(block) }
+  claim if is_spent { not heap.can_restore(ticket) }
+
+  for call in calls {
+    invariant heap.revives_nothing(old heap)
+
+    make(edit heap, call)
+  }
+}
