@@ -79,9 +79,7 @@ pub fn Spans.occupy(edit self, size: Size, serial: Int) -> SpanId? {
       and @slots[id].size == size
       and @slots[id].state == :live(serial)
   } else {
-    identical(self, old self)
-      and size > 0
-      and every span in @slots { span.state is not :hole or span.size < size }
+    identical(self, old self) and size > 0 and not has_hole(@slots, size)
   }
 
   if size == 0 {
@@ -201,4 +199,8 @@ pub spec fn keeps_other_blocks(before: [Span], after: [Span], changed: Int) -> B
         now.state is :hole
       }
   }
+}
+
+pub spec fn has_hole(slots: [Span], size: Int) -> Bool {
+  any span in slots { span.state is :hole and span.size >= size }
 }

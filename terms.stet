@@ -36,6 +36,13 @@ pub spec fn UndoHeap.contents_of(self, block: Block) -> [u8] {
   if @contains(extent) { @memory[extent.start..extent.start + extent.size] } else { [] }
 }
 
+// No block has any of these bytes, whether live or freed.
+pub spec fn UndoHeap.is_empty(self, extent: Extent) -> Bool {
+  @contains(extent) and every block: Block {
+    if @holds(block) { not @extent_of(block).overlaps(extent) }
+  }
+}
+
 // The blocks that a ticket would restore, which are none if it's gone.
 pub spec fn UndoHeap.blocks_of(self, ticket: Ticket) -> [Block] {
   if @can_restore(ticket) and @groups.get(ticket.group) is some(group) { group.blocks } else { [] }

@@ -14,7 +14,7 @@ part terms, proofs/undelete
 
 import ./finder { Finder }
 import ./groups { Group, GroupId, Groups }
-import ./spans { Freed, Span, SpanId, Spans }
+import ./spans { Freed, Span, SpanId, Spans, has_hole, span_at }
 import ./window
 
 // What it would cost to lose a group, in any unit that you like.
@@ -98,6 +98,17 @@ pub fn UndoHeap.allocate(edit self, size: Size) -> Block fails NoRoom {
 
   claim every ticket: Ticket {
     if @can_restore(ticket) { (old self).can_restore(ticket) }
+  }
+
+  // Nothing is sacrificed while an empty hole fits.
+  claim every start: Size {
+    if (old self).is_empty(Extent { start, size }) { succeeds and identical(@groups, old @groups) }
+  }
+
+  prove every start: Size {
+    if size > 0 and @is_empty(Extent { start, size }) { has_hole(@spans.slots, size) }
+  } by {
+    empty_space_is_one_hole(self, start, size)
   }
 
   @requests_made += 1

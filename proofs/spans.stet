@@ -107,3 +107,16 @@ spec fn are_binned(slots: [Span], sizes: SpecMap<SpanId, Size>) -> Bool {
     }
   }
 }
+
+// Returns the slot of the span that has this byte. So the ring leaves no byte out.
+pub spec fn span_at(slots: [Span], address: Int) -> Int {
+  opaque
+
+  require is_ring(slots), 0 <= address < slots[0].start
+  claim 0 < result < slots.size
+  claim slots[result].start <= address < slots[result].start + slots[result].size
+
+  if address == 0 { return Int(slots[0].next) }
+  slot = span_at(slots, address - 1)
+  if address < slots[slot].start + slots[slot].size { slot } else { Int(slots[slot].next) }
+}

@@ -29,10 +29,11 @@ spec fn are_grouped(slots: [Span], groups: Groups) -> Bool {
 
 // No serial number is ahead of its count.
 spec fn are_numbered(slots: [Span], groups: Groups, requests_made: Int, groups_freed: Int) -> Bool {
-  requests_made >= 0
+  slots.size > 0
+    and requests_made >= 0
     and groups_freed >= 0
-    and (every span in slots {
-      if span.state is :live(serial) { serial <= requests_made }
+    and (every span in slots[1..] {
+      if span.state is :live(serial) { 0 < serial <= requests_made }
     })
     and every id: GroupId {
       if groups.get(id) is some(group) {
@@ -78,4 +79,34 @@ spec fn UndoHeap.has_only_lost_groups(self, before: UndoHeap) -> Bool {
         now.state is :hole
       }
     }
+}
+
+// Returns the handle of the block in a slot.
+spec fn UndoHeap.block_in(self, slot: Int) -> Block {
+  opaque
+
+  require 0 < slot < @spans.slots.size, @spans.slots[slot].state is not :hole
+  claim Int(result.span) == slot, @holds(result)
+  claim @is_live(result) == (@spans.slots[slot].state is :live(_))
+
+  match @spans.slots[slot].state {
+    :hole => never
+    :live(serial) => Block { span: SpanId(slot), serial }
+    :freed(freed) => {
+      group = @groups.get(freed.group) else never
+      group.blocks.first_where(block => Int(block.span) == slot) else never
+    }
+  }
+}
+
+// Holes are never neighbors, so an empty run of bytes lies within the hole that it starts in.
+proof fn empty_space_is_one_hole(heap: UndoHeap, start: Size, size: Size) {
+  require size > 0, heap.is_empty(Extent { start, size })
+  claim has_hole(heap.spans.slots, size)
+
+  slots = heap.spans.slots
+  first = span_at(slots, start)
+  if slots[first].state is not :hole { prove heap.holds(heap.block_in(first)) }
+  next = Int(slots[first].next)
+  if next != 0 { prove heap.holds(heap.block_in(next)) }
 }
