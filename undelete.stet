@@ -14,8 +14,8 @@ part terms, proofs/undelete
 
 import ./finder { Finder }
 import ./groups { Group, GroupId, Groups }
-import ./spans { Freed, Span, SpanId, Spans, has_hole, span_at }
-import ./window
+import ./spans { Freed, Span, SpanId, Spans, are_apart, has_hole, is_ring, span_at }
+import ./window { are_linked }
 
 // What it would cost to lose a group, in any unit that you like.
 pub type Value = Int where it >= 0
@@ -63,7 +63,7 @@ pub type UndoHeap {
   groups_freed: Int = 0,
 }
   claim @spans.is_valid(), @spans.capacity() == @memory.size
-  claim are_grouped(@spans.slots, @groups)
+  claim are_grouped(@spans.slots, @groups), are_linked(@spans.slots)
   claim are_numbered(@spans.slots, @groups, @requests_made, @groups_freed)
   // The heap never writes a byte itself, so a freed block is intact until it's given away.
   claim every pub method except [bytes, edit_from] { @memory == old @memory }
@@ -113,7 +113,10 @@ pub fn UndoHeap.allocate(edit self, size: Size) -> Block fails NoRoom {
 
   @requests_made += 1
   serial = @requests_made
-  if @spans.occupy(size, serial) is some(span) { return Block { span, serial } }
+  if @spans.occupy(size, serial) is some(span) {
+    proof window.stay_linked(old @spans.slots, @spans.slots)
+    return Block { span, serial }
+  }
 
   stretch = @finder.cheapest(@spans, size) else fail NoRoom { size }
   spec before = self
@@ -123,7 +126,9 @@ pub fn UndoHeap.allocate(edit self, size: Size) -> Block fails NoRoom {
     @destroy(group)
   }
 
+  spec cleared = self
   span = @spans.occupy(size, serial) else panic("clearing a stretch leaves a hole that fits")
+  proof window.stay_linked(cleared.spans.slots, @spans.slots)
   Block { span, serial }
 }
 
@@ -201,7 +206,8 @@ pub fn UndoHeap.free_group(edit self, blocks: [Block], value: Value) -> Ticket f
   var previous_member_end: Size = 0
   for at, block in members {
     invariant @spans.is_valid(), changes_only_states(old @spans.slots, @spans.slots, members[..at])
-    invariant every member in members[..at] { is_in_group(@spans.slots, member.span, group) }
+    invariant previous_member_end == end_before(old @spans.slots, members, at)
+    invariant every i in 0..at { is_marked(@spans.slots, members, i, group, serial, value) }
 
     next_member_start = if members.get(at + 1) is some(next) {
       next.span.start
@@ -214,6 +220,7 @@ pub fn UndoHeap.free_group(edit self, blocks: [Block], value: Value) -> Ticket f
     previous_member_end = @spans.end_of(block.span)
   }
 
+  proof members_are_linked(old @spans.slots, @spans.slots, members, group, serial, value)
   Ticket { group, serial }
 }
 
@@ -244,6 +251,7 @@ pub fn UndoHeap.restore(edit self, ticket: Ticket) -> ignorable List<Block> fail
     @spans.relabel(block.span, :live(block.serial))
   }
 
+  proof window.stay_linked(old @spans.slots, @spans.slots)
   blocks
 }
 
@@ -270,4 +278,6 @@ fn UndoHeap.destroy(edit self, group: GroupId) {
 
     @spans.release(block.span)
   }
+
+  proof window.stay_linked(old @spans.slots, @spans.slots)
 }

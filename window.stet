@@ -1,7 +1,9 @@
 // Slides a window across freed blocks and holes, to find the stretch that's cheapest to overwrite.
 
+part proofs/window
+
 import ./groups { GroupId }
-import ./spans { Freed, SpanId, Spans, edge }
+import ./spans { Freed, Span, SpanId, Spans, edge }
 
 // What overwriting a stretch would destroy. The value decides. A tie goes to the stretch with fewer
 // groups, and then to the one whose groups were freed earlier. No sum of Ints overflows an i128

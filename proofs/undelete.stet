@@ -110,3 +110,71 @@ proof fn empty_space_is_one_hole(heap: UndoHeap, start: Size, size: Size) {
   next = Int(slots[first].next)
   if next != 0 { prove heap.holds(heap.block_in(next)) }
 }
+
+spec fn end_of(slots: [Span], block: Block) -> Int {
+  if slots.get(Int(block.span)) is some(span) { span.start + span.size } else { 0 }
+}
+
+spec fn end_before(slots: [Span], members: [Block], at: Int) -> Int {
+  if members.get(at - 1) is some(previous) { end_of(slots, previous) } else { 0 }
+}
+
+spec fn start_after(slots: [Span], members: [Block], at: Int) -> Int {
+  slot = if members.get(at + 1) is some(next) { Int(next.span) } else { 0 }
+  slots.get(slot)?.start else 0
+}
+
+// A member of a group has been marked as freed, with links to the members on each side of it.
+spec fn is_marked(
+  slots: [Span],
+  members: [Block],
+  at: Int,
+  group: GroupId,
+  serial: Int,
+  value: Int,
+) -> Bool {
+  members.get(at) is some(member)
+    and slots.get(Int(member.span)) is some(span)
+    and span.state is :freed(freed)
+    and freed.group == group
+    and freed.serial == serial
+    and freed.value == value
+    and freed.previous_member_end == end_before(slots, members, at)
+    and freed.next_member_start == start_after(slots, members, at)
+}
+
+// The members are in order of address, so those on each side of one are its nearest.
+proof fn members_are_linked(
+  before: [Span],
+  after: [Span],
+  members: [Block],
+  group: GroupId,
+  serial: Int,
+  value: Int,
+) {
+  require are_linked(before),
+    is_ring(after),
+    are_apart(after),
+    changes_only_states(before, after, members),
+    serial > 0
+  require every span in before { not window.is_member(span, Int(group)) }
+  require every member in members { before.get(Int(member.span))?.state is some(:live(_)) }
+  require every at in 0..members.size { is_marked(after, members, at, group, serial, value) }
+  require every j in 0..members.size {
+    every i in 0..j {
+      members[i].span != members[j].span
+        and end_of(before, members[i]) <= end_of(before, members[j])
+    }
+  }
+
+  claim are_linked(after)
+
+  prove every member in members {
+    span = after[Int(member.span)]
+    if span.size > 0 and span.state is :freed(freed) {
+      window.is_linked(after, span.start, span.start + span.size, freed)
+    }
+  }
+
+  window.stay_linked(before, after)
+}
