@@ -3,7 +3,7 @@
 part proofs/window
 
 import ./groups { GroupId }
-import ./spans { Freed, Span, SpanId, Spans, edge }
+import ./spans { Freed, Span, SpanId, Spans, are_apart, edge, is_ring }
 
 // What overwriting a stretch would destroy. The value decides. A tie goes to the stretch with fewer
 // groups, and then to the one whose groups were freed earlier. No sum of Ints overflows an i128
@@ -19,11 +19,22 @@ pub data Stretch { first: SpanId, loss: Loss }
 // stretch back to the start of its first span never makes it touch another.
 pub fn cheapest(spans: Spans, from: SpanId, until: Size, size: Size) -> Stretch? {
   require size > 0, until <= spans.capacity()
+  spec slots = spans.slots
+  proved require can_be_searched(slots), spans.slots.get(Int(from)) is some(span) and span.size > 0
+  claim if result is some(stretch) { stretch.is_true_of(slots, size) }
+  claim is_best_of(result, slots, spans.slots[from].start, until, size)
 
   // The window runs from `first` up to `beyond`, which isn't in it.
   var best: Stretch? = none, first = from, beyond = from, loss = Loss {}
   while first.start < until {
+    invariant is_window(slots, Int(first), Int(beyond), size)
+    invariant loss.parts() == cost(slots, spans.slots[first].start, spans.slots[beyond].start)
+    invariant if best is some(stretch) { stretch.is_true_of(slots, size) }
+    invariant is_best_of(best, slots, spans.slots[from].start, spans.slots[first].start, size)
+
     if beyond.start - first.start >= size {
+      proof window_covers_stretch(slots, Int(first), Int(beyond), size)
+      proof first_leaves(slots, Int(first), Int(beyond), size)
       if best is not some(rival) or loss < rival.loss { best = Stretch { first, loss } }
 
       // A group stops counting when the last of its blocks leaves the window.
@@ -35,6 +46,7 @@ pub fn cheapest(spans: Spans, from: SpanId, until: Size, size: Size) -> Stretch?
       continue
     }
 
+    proof if beyond != edge { beyond_enters(slots, Int(first), Int(beyond), size) }
     match beyond.state {
       :hole => {}
       :freed(freed) => if freed.previous_member_end <= first.start { loss.add(freed) }
@@ -53,8 +65,29 @@ pub fn cheapest(spans: Spans, from: SpanId, until: Size, size: Size) -> Stretch?
 
 // Returns each group that a stretch touches, once.
 pub fn groups_in(spans: Spans, first: SpanId, size: Size) -> List<GroupId> {
+  spec slots = spans.slots
+  spec start = spans.slots[first].start
+  proved require can_be_searched(slots), starts_stretch(slots, Int(first), size)
+  claim every group: GroupId {
+    result.has(group) == touches(slots, Int(group), start, start + size)
+  }
+
+  claim every j in 0..result.size {
+    every i in 0..j { result[i] != result[j] }
+  }
+
   var found = List<GroupId>(), id = first
   while id.start - first.start < size {
+    invariant is_window(slots, Int(first), Int(id), size)
+    invariant every group: GroupId {
+      found.has(group) == touches(slots, Int(group), start, spans.slots[id].start)
+    }
+
+    invariant every j in 0..found.size {
+      every i in 0..j { found[i] != found[j] }
+    }
+
+    proof is_new_to_window(slots, Int(first), Int(id), size)
     if id.state is :freed(freed) and freed.previous_member_end <= first.start {
       found.push(freed.group)
     }
