@@ -6,7 +6,7 @@ part proofs/spans
 import ./groups { GroupId }
 import ./holes { Holes }
 import ./undelete { Value }
-import ./zones { Zones }
+import ./zones { Zones, zones_are_in_order }
 
 pub type SpanId = index of Spans.slots
 
@@ -71,7 +71,7 @@ pub fn Spans.is_live(self, id: SpanId, serial: Int) -> Bool {
 // Makes a live block at the start of a hole. Returns none if no hole fits.
 pub fn Spans.occupy(edit self, size: Size, serial: Int) -> SpanId? {
   proved require @is_valid()
-  claim @is_valid()
+  claim @is_valid(), @follows(old self)
   claim if result is some(id) {
     not is_block(old @slots, id)
       and is_block(@slots, id)
@@ -100,7 +100,7 @@ pub fn Spans.occupy(edit self, size: Size, serial: Int) -> SpanId? {
 pub fn Spans.relabel(edit self, id: SpanId, state: State) {
   require @slots[id].state is not :hole, state is not :hole
   proved require @is_valid(), id != edge
-  claim @is_valid()
+  claim @is_valid(), @follows(old self)
   claim @slots == (old @slots).with_item_at(Int(id), Span { ..old @slots[id], state })
 
   id.state = state
@@ -111,7 +111,7 @@ pub fn Spans.relabel(edit self, id: SpanId, state: State) {
 pub fn Spans.release(edit self, id: SpanId) {
   require @slots[id].state is not :hole
   proved require @is_valid(), id != edge
-  claim @is_valid()
+  claim @is_valid(), @follows(old self)
   claim not is_block(@slots, id), keeps_other_blocks(old @slots, @slots, Int(id))
 
   id.state = :hole
@@ -121,16 +121,21 @@ pub fn Spans.release(edit self, id: SpanId) {
   }
 
   @zones.note_change(id.start)
+  prove @follows(old self)
   if id.next.state is :hole {
     @holes.remove(id.next, id.next.size)
+    spec before = self
     @absorb_next(id)
+    proof follows_in_turn(old self, before, self)
   }
 
   var merged = id
   if id.previous.state is :hole {
     merged = id.previous
     @holes.remove(merged, merged.size)
+    spec before = self
     @absorb_next(merged)
+    proof follows_in_turn(old self, before, self)
   }
 
   @holes.add(merged, merged.size)
@@ -138,33 +143,46 @@ pub fn Spans.release(edit self, id: SpanId) {
 
 fn Spans.add_hole(edit self, previous: SpanId, start: Size, size: Size) {
   proved require size > 0, is_ring_with_gap(@slots, Int(previous), start, size)
-  proved require are_apart(@slots),
-    are_merged(@slots),
-    are_vacant(@slots, @vacant),
-    are_binned(@slots, @holes.sizes)
-  claim @is_valid()
+  proved require are_apart(@slots), are_merged(@slots), are_vacant(@slots, @vacant)
+  proved require are_binned(@slots, @holes.sizes), @zones.knows(@slots, @slots[0].start)
+  claim @is_valid(), @follows(old self)
   claim keeps_other_blocks(old @slots, @slots, -1)
 
+  proof zones_are_in_order(@zones.shift)
   next = previous.next
   id = @store(Span { start, size, previous, next, state: :hole })
   previous.next = id
   next.previous = id
   @holes.add(id, size)
   @zones.add(id, start, previous.start)
+  prove is_ring(@slots), are_apart(@slots)
+  prove @zones.knows(@slots, @slots[0].start)
+  prove @follows(old self)
   if @slots.size >= 2 * spans_per_zone * @zones.limit { @rezone() }
 }
 
 fn Spans.rezone(edit self) {
+  proved require is_ring(@slots), are_apart(@slots)
+  claim @zones.knows(@slots, @slots[0].start), @zones.limit == @slots.size / spans_per_zone
+
   @zones = Zones(@capacity(), @slots.size / spans_per_zone)
   var id = @first()
   while id != edge {
+    invariant @slots.get(Int(id)) is some(span) and (id == edge or span.size > 0)
+    invariant @zones.knows(@slots, @slots[id].start), @zones.limit == @slots.size / spans_per_zone
+
     @zones.add(id, id.start, id.previous.start)
     id = id.next
   }
 }
 
 fn Spans.absorb_next(edit self, id: SpanId) {
+  proved require @is_sound(),
+    @slots.get(Int(id)) is some(span) and is_hole(span) and is_hole(@slots[span.next])
+  claim @is_sound(), @follows(old self), has_absorbed(old @slots, @slots, Int(id))
+
   absorbed = id.next
+  proof zones_are_in_order(@zones.shift)
   next = absorbed.next
   id.size += absorbed.size
   absorbed.size = 0

@@ -2,7 +2,9 @@
 // can tell which zones have changed since it last looked. A span belongs to the zone that it starts
 // in.
 
-import ./spans { SpanId, edge }
+part proofs/zones
+
+import ./spans { Span, SpanId, edge }
 
 pub type Zones {
   pub readonly limit: Size,
@@ -13,11 +15,18 @@ pub type Zones {
   // Where the latest changes were, in a ring with a power of two of places.
   journal: List<Size>,
   pub readonly changes: Size = 0,
+  // Where every change has been, including those that the journal has dropped.
+  pub readonly history: ProofOnly<List<Size>> = proof_only([]),
 }
+  claim @history.size == @changes, @limit > 0, is_power_of_two(@journal.size), @shift < 64
+  claim every change in max(@changes - @journal.size, 0)..@changes {
+    @journal.get(change & (@journal.size - 1)) == @history[change]
+  }
 
 // Makes at most `limit` zones, with no spans in them.
 pub fn Zones.new(capacity: Size, limit: Size) -> Zones {
   require limit > 0
+  claim result.limit == limit, result.knows([], 0)
 
   shift = (capacity / limit).bit_width()
   count = (capacity >> shift) + 1
@@ -56,7 +65,16 @@ pub fn Zones.remove(edit self, id: SpanId, start: Size, next: SpanId, next_start
 
 // Records that the span which starts here has appeared, vanished or changed its state.
 pub fn Zones.note_change(edit self, start: Size) {
+  claim @history == old @history + [start]
+
+  prove every change in max(@changes - @journal.size + 1, 0)..@changes {
+    change & (@journal.size - 1) != @changes & (@journal.size - 1)
+  } by {
+    places_differ(change, @changes, @journal.size)
+  }
+
   @journal[@changes & (@journal.size - 1)] = start
+  @history = proof_only(@history + [start])
   @changes += 1
 }
 
@@ -65,6 +83,7 @@ pub fn Zones.remembers(self, change: Size) -> Bool { @changes - change <= @journ
 
 pub fn Zones.address_of(self, change: Size) -> Size {
   require change < @changes, @remembers(change)
+  claim result == @history[change]
 
   @journal[change & (@journal.size - 1)]
 }

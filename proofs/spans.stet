@@ -3,12 +3,18 @@
 part of spans
 
 pub spec fn Spans.is_valid(self) -> Bool {
+  @is_sound() and are_merged(@slots) and are_binned(@slots, @holes.sizes)
+}
+
+// This much is also true while holes are being merged.
+spec fn Spans.is_sound(self) -> Bool {
   is_ring(@slots)
     and are_apart(@slots)
-    and are_merged(@slots)
     and are_vacant(@slots, @vacant)
-    and are_binned(@slots, @holes.sizes)
+    and @zones.knows(@slots, @slots[0].start)
 }
+
+spec fn is_hole(span: Span) -> Bool { span.state is :hole and span.size > 0 }
 
 pub spec fn is_ring(slots: [Span]) -> Bool {
   are_in_bounds(slots)
@@ -82,9 +88,7 @@ pub spec fn are_apart(slots: [Span]) -> Bool {
 spec fn are_merged(slots: [Span]) -> Bool {
   every a in slots {
     every b in slots {
-      if a.state is :hole and b.state is :hole and a.size > 0 and b.size > 0 {
-        a.start + a.size != b.start
-      }
+      if is_hole(a) and is_hole(b) { a.start + a.size != b.start }
     }
   }
 }
@@ -100,7 +104,7 @@ spec fn are_vacant(slots: [Span], vacant: [SpanId]) -> Bool {
 
 spec fn are_binned(slots: [Span], sizes: SpecMap<SpanId, Size>) -> Bool {
   slots.size <= 1 << 32 and every id: SpanId {
-    if slots.get(Int(id)) is some(span) and span.state is :hole and span.size > 0 {
+    if slots.get(Int(id)) is some(span) and is_hole(span) {
       sizes.get(id) == span.size
     } else {
       not sizes.has(id)
@@ -119,4 +123,57 @@ pub spec fn span_at(slots: [Span], address: Int) -> Int {
   if address == 0 { return Int(slots[0].next) }
   slot = span_at(slots, address - 1)
   if address < slots[slot].start + slots[slot].size { slot } else { Int(slots[slot].next) }
+}
+
+// Either the zones have been cut again, or their history has each span that has come, gone or
+// changed its state. A hole may also have grown or shrunk.
+pub spec fn Spans.follows(self, before: Spans) -> Bool {
+  before.zones.limit < @zones.limit
+    or (before.zones.limit == @zones.limit
+      and before.zones.history.is_prefix_of(@zones.history)
+      and 0 < before.slots.size <= @slots.size
+      and before.slots[0].start == @slots[0].start
+      and every slot, now in @slots {
+        was = before.slots.get(slot) else Span { ..now, size: 0 }
+        is_same_start(was, now)
+          or (@has_noted(was, before.zones.changes) and @has_noted(now, before.zones.changes))
+      })
+}
+
+spec fn is_same_start(was: Span, now: Span) -> Bool {
+  was.size > 0
+    and now.size > 0
+    and was.start == now.start
+    and was.state == now.state
+    and (was.size == now.size or was.state is :hole)
+}
+
+spec fn Spans.has_noted(self, span: Span, since: Int) -> Bool {
+  span.size == 0 or @zones.has_changed(since, span.start, span.start + 1)
+}
+
+pub proof fn follows_in_turn(first: Spans, second: Spans, third: Spans) {
+  require second.follows(first), third.follows(second)
+  claim third.follows(first)
+}
+
+// A span has taken all the bytes of the one after it.
+spec fn has_absorbed(before: [Span], after: [Span], slot: Int) -> Bool {
+  before.size == after.size
+    and before.get(slot) is some(grown)
+    and before.get(Int(grown.next)) is some(absorbed)
+    and after[slot].previous == grown.previous
+    and every i, now in after {
+      was = before[i]
+      now.start == was.start
+        and now.state == was.state
+        and now.size
+          == if i == slot {
+            was.size + absorbed.size
+          } else if i == Int(grown.next) {
+            0
+          } else {
+            was.size
+          }
+    }
 }
