@@ -4,8 +4,11 @@
 // stretch never loses less, so a search for that size or more can skip each zone whose floor is no
 // better than what it has already found.
 
-import ./spans { Spans }
-import ./window { Loss, Stretch }
+part proofs/floors
+
+import ./spans { Span, Spans }
+import ./window { Loss, Stretch, are_linked, cost, is_best_of, starts_stretch }
+import ./zones
 
 // The floor of a zone in which no stretch starts. Any real loss is less.
 const no_stretch = Loss { value: 1 << 100 }
@@ -29,6 +32,8 @@ pub data Search { size: Size, best: Stretch? = none, zones_swept: Int = 0 }
 // It has to be made again whenever the heap's zones are.
 pub fn Floors.new(spans: Spans, size: Size) -> Floors {
   require 0 < size <= spans.capacity()
+  proved require is_searchable(spans)
+  claim result.size == size, result.tracks(spans)
 
   shift = max(spans.zones.shift, (size - 1).bit_width())
   last_zone = (spans.capacity() - 1) >> shift
@@ -47,6 +52,10 @@ pub fn Floors.zone_count(self) -> Size { @refreshed_at.size }
 
 pub fn Floors.search(edit self, spans: Spans, size: Size) -> Search {
   require size >= @size
+  proved require is_searchable(spans), @tracks(spans)
+  claim @tracks(spans)
+  claim if result.best is some(stretch) { stretch.is_true_of(spans.slots, size) }
+  claim is_best_of(result.best, spans.slots, 0, spans.slots[0].start, size)
 
   @catch_up(spans)
   var search = Search { size }
@@ -55,6 +64,19 @@ pub fn Floors.search(edit self, spans: Spans, size: Size) -> Search {
 }
 
 fn Floors.descend(self, spans: Spans, node: Size, edit search: Search) {
+  spec slots = spans.slots
+  proved require is_searchable(spans), @is_shaped(spans), @is_current(slots), node > 0
+  proved require search.size >= @size, search.is_true_of(slots)
+  claim search.size == old search.size,
+    search.is_true_of(slots),
+    search.to_beat() <= (old search).to_beat()
+  claim every slot, span in slots {
+    if starts_stretch(slots, slot, search.size) and is_under(@leaf_of(span), node) {
+      search.to_beat() <= cost(slots, span.start, span.start + search.size)
+    }
+  }
+
+  proof node_is_a_floor(self, spans, node, search.size)
   to_beat = search.best?.loss else no_stretch
   if @tree[node] >= to_beat { return }
 
@@ -69,37 +91,81 @@ fn Floors.descend(self, spans: Spans, node: Size, edit search: Search) {
 
   cheaper = 2 * node + Int(@tree[2 * node + 1] < @tree[2 * node])
 
+  prove cheaper ^ 1 == 4 * node + 1 - cheaper
+
   // allow(may-not-terminate): each call goes one level down a tree of at most 32 levels.
   @descend(spans, cheaper, edit search)
   @descend(spans, cheaper ^ 1, edit search)
 }
 
 fn Floors.catch_up(edit self, spans: Spans) {
+  proved require is_searchable(spans), @tracks(spans)
+  claim @tracks(spans), @is_current(spans.slots)
+
   if not spans.zones.remembers(@changes_seen) {
     @refresh_all(spans)
     return
   }
 
   for change in @changes_seen..spans.zones.changes {
+    invariant @is_catching_up(spans, change)
+
     // A change to a span matters to each stretch that includes the span's first byte.
     address = spans.zones.address_of(change)
     for zone in max(address - @size + 1, 0) >> @shift..=address >> @shift {
+      invariant @is_catching_up(spans, change)
+      invariant every done in max(address - @size + 1, 0) >> @shift..zone {
+        @is_right_about(spans.slots, done)
+      }
+
       if @refreshed_at[zone] <= change { @refresh(spans, zone) }
     }
+
+    proof is_right_between(self, spans.slots, max(address - @size + 1, 0), address)
   }
 
   @changes_seen = spans.zones.changes
 }
 
 fn Floors.refresh_all(edit self, spans: Spans) {
-  for zone in 0..@zone_count() { @refresh(spans, zone) }
+  proved require is_searchable(spans), @is_shaped(spans)
+  claim @tracks(spans), @is_current(spans.slots)
+
+  for zone in 0..@zone_count() {
+    invariant @is_shaped(spans)
+    invariant every done in 0..zone { @is_right_about(spans.slots, done) }
+
+    @refresh(spans, zone)
+  }
+
+  proof is_right_between(self, spans.slots, 0, spans.slots[0].start - 1)
   @changes_seen = spans.zones.changes
 }
 
 fn Floors.refresh(edit self, spans: Spans, zone: Size) {
+  proved require is_searchable(spans), @is_shaped(spans)
+  claim @is_shaped(spans), @is_right_about(spans.slots, zone)
+  claim @refreshed_at == (old @refreshed_at).with_item_at(zone, spans.zones.changes)
+  claim every leaf in @tree.size / 2..@tree.size {
+    leaf == @tree.size / 2 + zone or @tree[leaf] == old @tree[leaf]
+  }
+
   @refreshed_at[zone] = spans.zones.changes
   var node = @first_leaf() + zone, floor = @sweep(spans, zone, @size)?.loss else no_stretch
+  spec leaf = node
+  spec leaf_floor = floor
   while @tree[node] != floor {
+    invariant 0 < node <= leaf, is_in_order_but_for(@tree, node, floor)
+    invariant if node == leaf {
+      floor == leaf_floor
+    } else {
+      node < @tree.size / 2 and @tree[leaf] == leaf_floor
+    }
+
+    invariant every other in @tree.size / 2..@tree.size {
+      other == leaf or @tree[other] == old @tree[other]
+    }
+
     @tree[node] = floor
     if node == 1 { break }
     if @tree[node ^ 1] < floor { floor = @tree[node ^ 1] }
@@ -108,7 +174,20 @@ fn Floors.refresh(edit self, spans: Spans, zone: Size) {
 }
 
 fn Floors.sweep(self, spans: Spans, zone: Size, size: Size) -> Stretch? {
+  spec slots = spans.slots
+  proved require is_searchable(spans), @shift < 64
+  claim if result is some(stretch) { stretch.is_true_of(slots, size) }
+  claim every slot, span in slots {
+    if starts_stretch(slots, slot, size) and span.start >> @shift == zone {
+      result is some(stretch) and stretch.loss.parts() <= cost(slots, span.start, span.start + size)
+    }
+  }
+
   until = min((zone + 1) << @shift, spans.capacity())
+  proof if zone << @shift < until {
+    zones.first_in_misses_nothing(spans.zones, slots, slots[0].start, zone << @shift, until)
+  }
+
   window.cheapest(spans, try spans.zones.first_in(zone << @shift, until), until, size)
 }
 

@@ -64,6 +64,7 @@ pub type UndoHeap {
 }
   claim @spans.is_valid(), @spans.capacity() == @memory.size
   claim are_grouped(@spans.slots, @groups), are_linked(@spans.slots)
+  claim @finder.tracks(@spans)
   claim are_numbered(@spans.slots, @groups, @requests_made, @groups_freed)
   // The heap never writes a byte itself, so a freed block is intact until it's given away.
   claim every pub method except [bytes, edit_from] { @memory == old @memory }
@@ -115,6 +116,7 @@ pub fn UndoHeap.allocate(edit self, size: Size) -> Block fails NoRoom {
   serial = @requests_made
   if @spans.occupy(size, serial) is some(span) {
     proof window.stay_linked(old @spans.slots, @spans.slots)
+    proof finder.keeps_tracking(@finder, old @spans, @spans)
     return Block { span, serial }
   }
 
@@ -129,6 +131,7 @@ pub fn UndoHeap.allocate(edit self, size: Size) -> Block fails NoRoom {
   spec cleared = self
   span = @spans.occupy(size, serial) else panic("clearing a stretch leaves a hole that fits")
   proof window.stay_linked(cleared.spans.slots, @spans.slots)
+  proof finder.keeps_tracking(@finder, cleared.spans, @spans)
   Block { span, serial }
 }
 
@@ -205,7 +208,8 @@ pub fn UndoHeap.free_group(edit self, blocks: [Block], value: Value) -> Ticket f
   group = @groups.add(Group { serial, blocks, value: proof_only(value) })
   var previous_member_end: Size = 0
   for at, block in members {
-    invariant @spans.is_valid(), changes_only_states(old @spans.slots, @spans.slots, members[..at])
+    invariant @spans.is_valid(), @finder.tracks(@spans)
+    invariant changes_only_states(old @spans.slots, @spans.slots, members[..at])
     invariant previous_member_end == end_before(old @spans.slots, members, at)
     invariant every i in 0..at { is_marked(@spans.slots, members, i, group, serial, value) }
 
@@ -216,7 +220,9 @@ pub fn UndoHeap.free_group(edit self, blocks: [Block], value: Value) -> Ticket f
     }
 
     freed = Freed { group, serial, value, previous_member_end, next_member_start }
+    spec before = @spans
     @spans.relabel(block.span, :freed(freed))
+    proof finder.keeps_tracking(@finder, before, @spans)
     previous_member_end = @spans.end_of(block.span)
   }
 
@@ -245,10 +251,13 @@ pub fn UndoHeap.restore(edit self, ticket: Ticket) -> ignorable List<Block> fail
   if not @can_restore(ticket) { fail Gone {} }
   blocks = @groups.remove(ticket.group)
   for at, block in blocks {
-    invariant @spans.is_valid(), changes_only_states(old @spans.slots, @spans.slots, blocks[..at])
+    invariant @spans.is_valid(), @finder.tracks(@spans)
+    invariant changes_only_states(old @spans.slots, @spans.slots, blocks[..at])
     invariant every member in blocks[..at] { @spans.is_live(member.span, member.serial) }
 
+    spec before = @spans
     @spans.relabel(block.span, :live(block.serial))
+    proof finder.keeps_tracking(@finder, before, @spans)
   }
 
   proof window.stay_linked(old @spans.slots, @spans.slots)
@@ -274,9 +283,12 @@ fn UndoHeap.destroy(edit self, group: GroupId) {
 
   blocks = @groups.remove(group)
   for at, block in blocks {
-    invariant @spans.is_valid(), releases_only(old @spans.slots, @spans.slots, blocks[..at])
+    invariant @spans.is_valid(), @finder.tracks(@spans)
+    invariant releases_only(old @spans.slots, @spans.slots, blocks[..at])
 
+    spec before = @spans
     @spans.release(block.span)
+    proof finder.keeps_tracking(@finder, before, @spans)
   }
 
   proof window.stay_linked(old @spans.slots, @spans.slots)
