@@ -43,6 +43,13 @@ pub spec fn UndoHeap.is_empty(self, extent: Extent) -> Bool {
   }
 }
 
+// A new block could go here, since no live block has any of these bytes.
+pub spec fn UndoHeap.is_available(self, extent: Extent) -> Bool {
+  @contains(extent) and every block: Block {
+    if @is_live(block) { not @extent_of(block).overlaps(extent) }
+  }
+}
+
 // The blocks that a ticket would restore, which are none if it's gone.
 pub spec fn UndoHeap.blocks_of(self, ticket: Ticket) -> [Block] {
   if @can_restore(ticket) and @groups.get(ticket.group) is some(group) { group.blocks } else { [] }
@@ -51,6 +58,28 @@ pub spec fn UndoHeap.blocks_of(self, ticket: Ticket) -> [Block] {
 // What a ticket is worth, which is 0 if it's gone.
 pub spec fn UndoHeap.value_of(self, ticket: Ticket) -> Int {
   if @can_restore(ticket) and @groups.get(ticket.group) is some(group) { group.value } else { 0 }
+}
+
+pub spec fn UndoHeap.is_in_the_way(self, ticket: Ticket, extent: Extent) -> Bool {
+  any block in @blocks_of(ticket) { @extent_of(block).overlaps(extent) }
+}
+
+// What a new block here would cost: the total value of the groups that are in its way, each counted
+// once. Then come the tie-breakers, which are their number and how recently they were freed.
+pub spec fn UndoHeap.loss_at(self, extent: Extent) -> (Int, Int, Int) {
+  opaque
+
+  lost = all_groups()
+    .map(group => @latest_ticket(group))
+    .filter(ticket => @is_in_the_way(ticket, extent))
+  (lost.sum(ticket => @value_of(ticket)), lost.size, lost.sum(ticket => ticket.serial))
+}
+
+// The one ticket that can restore the group with this number, if any can.
+spec fn UndoHeap.latest_ticket(self, group: Int) -> Ticket {
+  require 0 <= group < 1 << 32
+
+  Ticket { group: GroupId(group), serial: @groups.get(GroupId(group))?.serial else 0 }
 }
 
 // These are true of every handle or ticket that the heap has returned so far.

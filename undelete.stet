@@ -15,7 +15,9 @@ part terms, proofs/undelete
 import ./finder { Finder }
 import ./groups { Group, GroupId, Groups }
 import ./spans { Freed, Span, SpanId, Spans, are_apart, has_hole, is_ring, span_at }
-import ./window { are_linked }
+import ./window {
+  Stretch, all_groups, are_linked, cost, is_best_of, is_clear, share, total, touches,
+}
 
 // What it would cost to lose a group, in any unit that you like.
 pub type Value = Int where it >= 0
@@ -85,45 +87,66 @@ pub fn UndoHeap.new(capacity: Size) -> UndoHeap {
 // Returns a block of exactly this size. Its bytes are whatever was there before. If no hole fits,
 // it sacrifices the groups in the stretch that loses the least value.
 pub fn UndoHeap.allocate(edit self, size: Size) -> Block fails NoRoom {
+  spec before = old self
+
+  // It's refused only if live blocks leave no room, and then no block or ticket changes.
+  claim succeeds == any start: Size { before.is_available(Extent { start, size }) }
   claim if fails {
     identical(@spans, old @spans) and identical(@groups, old @groups)
   }
 
+  // The block is new and has this size, and the other live blocks are the same as before.
   claim if succeeds {
-    @extent_of(result).size == size and not (old self).has_given(result)
+    @extent_of(result).size == size and not before.has_given(result)
   }
 
   claim every block: Block {
-    @is_live(block) == ((old self).is_live(block) or (succeeds and block == result))
+    @is_live(block) == (before.is_live(block) or (succeeds and block == result))
   }
 
-  claim every ticket: Ticket {
-    if @can_restore(ticket) { (old self).can_restore(ticket) }
+  // A ticket is lost exactly if the new block has taken one of its bytes.
+  claim if succeeds {
+    every ticket: Ticket {
+      @can_restore(ticket)
+        == (before.can_restore(ticket) and not before.is_in_the_way(ticket, @extent_of(result)))
+    }
   }
 
   // Nothing is sacrificed while an empty hole fits.
   claim every start: Size {
-    if (old self).is_empty(Extent { start, size }) { succeeds and identical(@groups, old @groups) }
+    if before.is_empty(Extent { start, size }) { succeeds and identical(@groups, old @groups) }
   }
 
-  prove every start: Size {
-    if size > 0 and @is_empty(Extent { start, size }) { has_hole(@spans.slots, size) }
-  } by {
-    empty_space_is_one_hole(self, start, size)
+  // No other address would have lost less.
+  claim if succeeds {
+    every start: Size {
+      if before.is_available(Extent { start, size }) {
+        before.loss_at(@extent_of(result)) <= before.loss_at(Extent { start, size })
+      }
+    }
   }
 
+  proof holes_are_not_missed(before, size)
   @requests_made += 1
   serial = @requests_made
   if @spans.occupy(size, serial) is some(span) {
     proof window.stay_linked(old @spans.slots, @spans.slots)
     proof finder.keeps_tracking(@finder, old @spans, @spans)
+    proof hole_is_free(before, @extent_of(Block { span, serial }))
     return Block { span, serial }
   }
 
-  stretch = @finder.cheapest(@spans, size) else fail NoRoom { size }
-  spec before = self
-  for group in window.groups_in(@spans, stretch.first, size) {
-    invariant @has_only_lost_groups(before)
+  found = @finder.cheapest(@spans, size)
+  proof beats_every_address(before, found, size)
+  stretch = found else fail NoRoom { size }
+  spec start = @spans.slots[stretch.first].start
+  spec searched = self
+  groups = window.groups_in(@spans, stretch.first, size)
+  for at, group in groups {
+    invariant @has_only_lost_groups(searched)
+    invariant every id: GroupId {
+      @groups.get(id) == if groups[..at].has(id) { none } else { searched.groups.get(id) }
+    }
 
     @destroy(group)
   }
@@ -132,6 +155,7 @@ pub fn UndoHeap.allocate(edit self, size: Size) -> Block fails NoRoom {
   span = @spans.occupy(size, serial) else panic("clearing a stretch leaves a hole that fits")
   proof window.stay_linked(cleared.spans.slots, @spans.slots)
   proof finder.keeps_tracking(@finder, cleared.spans, @spans)
+  proof loses_the_same(before, Extent { start, size }, @extent_of(Block { span, serial }))
   Block { span, serial }
 }
 

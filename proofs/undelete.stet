@@ -22,7 +22,10 @@ spec fn are_grouped(slots: [Span], groups: Groups) -> Bool {
   })
     and every slot, span in slots {
       if span.state is :freed(freed) {
-        groups.get(freed.group) is some(group) and lists(group.blocks, slot)
+        groups.get(freed.group) is some(group)
+          and lists(group.blocks, slot)
+          and freed.value == group.value
+          and freed.serial == group.serial
       }
     }
 }
@@ -177,4 +180,158 @@ proof fn members_are_linked(
   }
 
   window.stay_linked(before, after)
+}
+
+proof fn holes_are_not_missed(heap: UndoHeap, size: Size) {
+  claim every start: Size {
+    if size > 0 and heap.is_empty(Extent { start, size }) { has_hole(heap.spans.slots, size) }
+  } by {
+    empty_space_is_one_hole(heap, start, size)
+  }
+}
+
+// The user's words and the window's say the same of any bytes.
+proof fn agrees_with_spans(heap: UndoHeap, extent: Extent) {
+  spec slots = heap.spans.slots
+  spec end = extent.start + extent.size
+
+  require heap.contains(extent)
+
+  claim heap.is_available(extent) == is_clear(slots, extent.start, end)
+  claim every ticket: Ticket {
+    heap.is_in_the_way(ticket, extent)
+      == (heap.can_restore(ticket) and touches(slots, Int(ticket.group), extent.start, end))
+  }
+
+  prove every slot, span in slots {
+    if span.state is :live(_) and window.overlaps(span, extent.start, end) {
+      not heap.is_available(extent)
+    }
+  } by {
+    prove heap.is_live(heap.block_in(slot))
+  }
+}
+
+proof fn loss_is_cost(heap: UndoHeap, extent: Extent) {
+  spec slots = heap.spans.slots
+  spec end = extent.start + extent.size
+
+  require heap.contains(extent)
+
+  claim heap.loss_at(extent) == cost(slots, extent.start, end)
+
+  agrees_with_spans(heap, extent)
+  prove every group in all_groups() {
+    ticket = heap.latest_ticket(group)
+    is_lost = heap.is_in_the_way(ticket, extent)
+    share(slots, :value, group, extent.start, end)
+        == (if is_lost { heap.value_of(ticket) } else { 0 })
+      and share(slots, :groups, group, extent.start, end) == (if is_lost { 1 } else { 0 })
+      and share(slots, :serials, group, extent.start, end)
+        == (if is_lost { ticket.serial } else { 0 })
+  }
+
+  lost = all_groups()
+    .map(group => heap.latest_ticket(group))
+    .filter(ticket => heap.is_in_the_way(ticket, extent))
+  prove lost.sum(ticket => heap.value_of(ticket)) == total(slots, :value, extent.start, end)
+  prove lost.size == total(slots, :groups, extent.start, end)
+  prove lost.sum(ticket => ticket.serial) == total(slots, :serials, extent.start, end)
+}
+
+// A block that's put in a hole loses nothing, which can't be beaten.
+proof fn hole_is_free(heap: UndoHeap, hole: Extent) {
+  require heap.contains(hole)
+  require every span in heap.spans.slots {
+    span.state is :hole or not window.overlaps(span, hole.start, hole.start + hole.size)
+  }
+
+  claim heap.is_available(hole), every ticket: Ticket { not heap.is_in_the_way(ticket, hole) }
+  claim every start: Size {
+    other = Extent { start, size: hole.size }
+    if heap.is_available(other) { heap.loss_at(hole) <= heap.loss_at(other) }
+  } by {
+    loss_is_cost(heap, hole)
+    loss_is_cost(heap, Extent { start, size: hole.size })
+    window.covering_costs_no_less(
+      heap.spans.slots,
+      hole.start,
+      hole.start + hole.size,
+      heap.spans.slots,
+      start,
+      start + hole.size,
+    )
+  }
+}
+
+// A search only tries where spans start, but moving a block back to there never costs more.
+proof fn beats_every_address(heap: UndoHeap, found: Stretch?, size: Size) {
+  spec slots = heap.spans.slots
+
+  require size > 0, is_best_of(found, slots, 0, slots[0].start, size)
+  require if found is some(stretch) { stretch.is_true_of(slots, size) }
+
+  claim every start: Size {
+    if heap.is_available(Extent { start, size }) {
+      found is some(stretch)
+        and heap.loss_at(Extent { start: slots[Int(stretch.first)].start, size })
+          <= heap.loss_at(Extent { start, size })
+    }
+  } by {
+    agrees_with_spans(heap, Extent { start, size })
+    loss_is_cost(heap, Extent { start, size })
+    first = span_at(slots, start)
+    prove window.starts_stretch(slots, first, size)
+    window.covering_costs_no_less(
+      slots,
+      slots[first].start,
+      slots[first].start + size,
+      slots,
+      start,
+      start + size,
+    )
+    if found is some(stretch) {
+      loss_is_cost(heap, Extent { start: slots[Int(stretch.first)].start, size })
+    }
+  }
+}
+
+// Once the cheapest stretch is cleared, the block may go in any hole that this has made. That hole
+// had all of the same groups in it, or else it would have been cheaper.
+proof fn loses_the_same(heap: UndoHeap, cheapest: Extent, used: Extent) {
+  spec slots = heap.spans.slots
+
+  require heap.contains(cheapest), heap.contains(used), used.size == cheapest.size
+  require every start: Size {
+    if heap.is_available(Extent { start, size: used.size }) {
+      heap.loss_at(cheapest) <= heap.loss_at(Extent { start, size: used.size })
+    }
+  }
+
+  require every span in slots {
+    if window.overlaps(span, used.start, used.start + used.size) {
+      span.state is :hole
+        or (span.state is :freed(freed)
+          and touches(slots, Int(freed.group), cheapest.start, cheapest.start + cheapest.size))
+    }
+  }
+
+  claim heap.is_available(used), heap.loss_at(used) == heap.loss_at(cheapest)
+  claim every ticket: Ticket {
+    heap.is_in_the_way(ticket, used)
+      == (heap.can_restore(ticket)
+        and touches(slots, Int(ticket.group), cheapest.start, cheapest.start + cheapest.size))
+  }
+
+  agrees_with_spans(heap, used)
+  loss_is_cost(heap, used)
+  loss_is_cost(heap, cheapest)
+  prove heap.is_available(Extent { start: used.start, size: used.size })
+  window.fewer_groups_cost_less(
+    slots,
+    used.start,
+    used.start + used.size,
+    cheapest.start,
+    cheapest.start + cheapest.size,
+  )
 }
