@@ -1,7 +1,7 @@
 // Laws about a whole heap, or about several calls. This file is only here for its proofs, and the
 // package's users can't import it.
 
-import ./undelete { Block, NotLive, Ticket, UndoHeap, Value }
+import ./undelete { Block, Extent, NoRoom, NotLive, Ticket, UndoHeap, Value }
 
 // Each block that's live or can be restored has bytes of its own, inside the heap.
 pub proof fn blocks_never_overlap(heap: UndoHeap, block: Block, other: Block) {
@@ -61,6 +61,33 @@ pub fn write_from(
   })
 
   lent
+}
+
+// If giving up one group would have made room, however many of its blocks are in the way, then no
+// group that's worth more is lost. This doesn't rest on how `loss_at` adds values up.
+pub fn allocate_over_one_group(edit heap: UndoHeap, start: Size, size: Size, cheap: Ticket)
+    fails NoRoom {
+  spec before = old heap
+  spec extent = Extent { start, size }
+  proved require before.is_available(extent)
+  proved require every ticket: Ticket {
+    ticket == cheap or not before.is_in_the_way(ticket, extent)
+  }
+
+  claim succeeds
+  claim every ticket: Ticket {
+    if before.value_of(ticket) > before.value_of(cheap) { heap.can_restore(ticket) }
+  }
+
+  _block = heap.allocate(size)
+  proof undelete.counts_once(before, extent, cheap)
+  prove every ticket: Ticket {
+    if before.is_in_the_way(ticket, heap.extent_of(_block)) {
+      before.value_of(ticket) <= before.loss_at(heap.extent_of(_block)).0
+    }
+  } by {
+    undelete.counts_once(before, heap.extent_of(_block), ticket)
+  }
 }
 
 // Everything that can change a heap. The handles and tickets may be any at all.

@@ -335,3 +335,37 @@ proof fn loses_the_same(heap: UndoHeap, cheapest: Extent, used: Extent) {
     cheapest.start + cheapest.size,
   )
 }
+
+// A loss has the value of each group that's in the way, and has it only once.
+pub proof fn counts_once(heap: UndoHeap, extent: Extent, ticket: Ticket) {
+  require heap.contains(extent)
+  claim if heap.is_in_the_way(ticket, extent) { heap.value_of(ticket) <= heap.loss_at(extent).0 }
+  claim if every other: Ticket { other == ticket or not heap.is_in_the_way(other, extent) } {
+    heap.loss_at(extent).0 <= heap.value_of(ticket)
+  }
+
+  slots = heap.spans.slots
+  end = extent.start + extent.size
+  own = Int(ticket.group)
+  worth = if heap.is_in_the_way(ticket, extent) { heap.value_of(ticket) } else { 0 }
+  loss_is_cost(heap, extent)
+  agrees_with_spans(heap, extent)
+  sum_differs_at(all_groups(), own, group => if group == own { worth } else { 0 }, _ => 0)
+  sum_le(
+    all_groups(),
+    group => if group == own { worth } else { 0 },
+    group => share(slots, :value, group, extent.start, end),
+  )
+  if every other: Ticket { other == ticket or not heap.is_in_the_way(other, extent) } {
+    prove every group in all_groups() {
+      heap.is_in_the_way(heap.latest_ticket(group), extent)
+        == touches(slots, group, extent.start, end)
+    }
+
+    sum_le(
+      all_groups(),
+      group => share(slots, :value, group, extent.start, end),
+      group => if group == own { worth } else { 0 },
+    )
+  }
+}
