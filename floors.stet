@@ -64,6 +64,8 @@ pub fn Floors.search(edit self, spans: Spans, size: Size) -> Search {
 }
 
 fn Floors.descend(self, spans: Spans, node: Size, edit search: Search) {
+  decreases max(@tree.size - node, 0)
+  claim terminates
   spec slots = spans.slots
   proved require is_searchable(spans), @is_shaped(spans), @is_current(slots), node > 0
   proved require search.size >= @size, search.is_true_of(slots)
@@ -93,7 +95,7 @@ fn Floors.descend(self, spans: Spans, node: Size, edit search: Search) {
 
   prove cheaper ^ 1 == 4 * node + 1 - cheaper
 
-  // allow(may-not-terminate): each call goes one level down a tree of at most 32 levels.
+  // allow(deep-input): each call goes one level down a tree of at most 32 levels.
   @descend(spans, cheaper, edit search)
   @descend(spans, cheaper ^ 1, edit search)
 }

@@ -168,6 +168,7 @@ fn Spans.rezone(edit self) {
   @zones = Zones(@capacity(), @slots.size / spans_per_zone)
   var id = @first()
   while id != edge {
+    decreases @slots[0].start - @slots[id].start
     invariant @slots.get(Int(id)) is some(span) and (id == edge or span.size > 0)
     invariant @zones.knows(@slots, @slots[id].start), @zones.limit == @slots.size / spans_per_zone
 

@@ -77,6 +77,7 @@ pub type UndoHeap {
 
 // All of the capacity is there for blocks, since the heap keeps its own records elsewhere.
 pub fn UndoHeap.new(capacity: Size) -> UndoHeap {
+  claim terminates
   claim result.capacity() == capacity
   claim every block: Block { not result.holds(block) }
   claim every ticket: Ticket { not result.can_restore(ticket) }
@@ -88,6 +89,7 @@ pub fn UndoHeap.new(capacity: Size) -> UndoHeap {
 // it sacrifices the groups in the stretch that loses the least value.
 pub fn UndoHeap.allocate(edit self, size: Size) -> Block fails NoRoom {
   spec before = old self
+  claim terminates
 
   // It's refused only if live blocks leave no room, and then no block or ticket changes.
   claim succeeds == any start: Size { before.is_available(Extent { start, size }) }
@@ -140,16 +142,7 @@ pub fn UndoHeap.allocate(edit self, size: Size) -> Block fails NoRoom {
   proof beats_every_address(before, found, size)
   stretch = found else fail NoRoom { size }
   spec start = @spans.slots[stretch.first].start
-  spec searched = self
-  groups = window.groups_in(@spans, stretch.first, size)
-  for at, group in groups {
-    invariant @has_only_lost_groups(searched)
-    invariant every id: GroupId {
-      @groups.get(id) == if groups[..at].has(id) { none } else { searched.groups.get(id) }
-    }
-
-    @destroy(group)
-  }
+  @sacrifice(stretch.first, size)
 
   spec cleared = self
   span = @spans.occupy(size, serial) else panic("clearing a stretch leaves a hole that fits")
@@ -200,6 +193,7 @@ pub fn UndoHeap.edit_from<E>(
 
 // Frees a block as a group of its own.
 pub fn UndoHeap.free(edit self, block: Block, value: Value) -> Ticket fails NotLive {
+  claim terminates
   claim fails == not (old self).is_live(block)
   claim if succeeds {
     @has_freed(old self, [block], value, result)
@@ -212,6 +206,7 @@ pub fn UndoHeap.free(edit self, block: Block, value: Value) -> Ticket fails NotL
 
 // Frees blocks that are only useful together. The value is that of the whole group.
 pub fn UndoHeap.free_group(edit self, blocks: [Block], value: Value) -> Ticket fails NotLive {
+  claim terminates
   claim succeeds == (are_distinct(blocks) and every block in blocks { (old self).is_live(block) })
   claim if succeeds {
     @has_freed(old self, blocks, value, result)
@@ -260,6 +255,7 @@ pub fn UndoHeap.can_restore(self, ticket: Ticket) -> Bool {
 
 // Makes a ticket's blocks live again, and returns them in the order that they were given.
 pub fn UndoHeap.restore(edit self, ticket: Ticket) -> ignorable List<Block> fails Gone {
+  claim terminates
   claim fails == not (old self).can_restore(ticket)
   claim if fails { identical(self, old self) }
   claim if succeeds { result == (old self).blocks_of(ticket) }
@@ -290,6 +286,7 @@ pub fn UndoHeap.restore(edit self, ticket: Ticket) -> ignorable List<Block> fail
 
 // Gives up a ticket, so that its blocks become empty space. It does nothing if they're gone.
 pub fn UndoHeap.discard(edit self, ticket: Ticket) {
+  claim terminates
   claim every block: Block { @is_live(block) == (old self).is_live(block) }
   claim not @can_restore(ticket)
   claim every other: Ticket {
@@ -299,7 +296,39 @@ pub fn UndoHeap.discard(edit self, ticket: Ticket) {
   if @can_restore(ticket) { @destroy(ticket.group) }
 }
 
+// Destroys each group that a stretch touches.
+fn UndoHeap.sacrifice(edit self, first: SpanId, size: Size) {
+  spec slots = old @spans.slots
+  spec start = old @spans.slots[first].start
+  proved require size > 0, window.starts_stretch(@spans.slots, Int(first), size)
+  claim @has_only_lost_groups(old self)
+  claim every id: GroupId {
+    @groups.get(id)
+      == if touches(slots, Int(id), start, start + size) { none } else { (old @groups).get(id) }
+  }
+
+  // So `allocate` always finds a hole afterward.
+  claim has_hole(@spans.slots, size)
+
+  groups = window.groups_in(@spans, first, size)
+  for at, group in groups {
+    invariant @has_only_lost_groups(old self)
+    invariant every id: GroupId {
+      @groups.get(id) == if groups[..at].has(id) { none } else { (old @groups).get(id) }
+    }
+
+    @destroy(group)
+  }
+
+  prove every span in @spans.slots {
+    span.state is :hole or not window.overlaps(span, start, start + size)
+  }
+
+  proof empty_space_is_one_hole(self, start, size)
+}
+
 fn UndoHeap.destroy(edit self, group: GroupId) {
+  proved require @groups.get(group) is not none
   claim @has_only_lost_groups(old self), @groups.get(group) is none
   claim every other: GroupId {
     other == group or @groups.get(other) == (old @groups).get(other)

@@ -27,6 +27,7 @@ pub fn cheapest(spans: Spans, from: SpanId, until: Size, size: Size) -> Stretch?
   // The window runs from `first` up to `beyond`, which isn't in it.
   var best: Stretch? = none, first = from, beyond = from, loss = Loss {}
   while first.start < until {
+    decreases 2 * slots[0].start - spans.slots[first].start - spans.slots[beyond].start
     invariant is_window(slots, Int(first), Int(beyond), size)
     invariant loss.parts() == cost(slots, spans.slots[first].start, spans.slots[beyond].start)
     invariant if best is some(stretch) { stretch.is_true_of(slots, size) }
@@ -78,6 +79,7 @@ pub fn groups_in(spans: Spans, first: SpanId, size: Size) -> List<GroupId> {
 
   var found = List<GroupId>(), id = first
   while id.start - first.start < size {
+    decreases slots[0].start - spans.slots[id].start
     invariant is_window(slots, Int(first), Int(id), size)
     invariant every group: GroupId {
       found.has(group) == touches(slots, Int(group), start, spans.slots[id].start)
