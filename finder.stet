@@ -19,7 +19,7 @@ pub type Finder { entries: List<Entry> = [], zone_limit: Size = 0, searches: Int
 pub fn Finder.new() -> Finder { Finder {} }
 
 // Returns the cheapest stretch of this size in the whole heap, or none if each has a live block.
-pub fn Finder.cheapest(edit self, spans: Spans, size: Size) -> Stretch? {
+internal fn Finder.cheapest(edit self, spans: Spans, size: Size) -> Stretch? {
   require size > 0
   proved require is_searchable(spans), @tracks(spans)
   claim @tracks(spans)

@@ -30,7 +30,7 @@ pub type Floors {
 pub data Search { size: Size, best: Stretch? = none, zones_swept: Int = 0 }
 
 // It has to be made again whenever the heap's zones are.
-pub fn Floors.new(spans: Spans, size: Size) -> Floors {
+internal fn Floors.new(spans: Spans, size: Size) -> Floors {
   require 0 < size <= spans.capacity()
   proved require is_searchable(spans)
   claim result.size == size, result.tracks(spans)
@@ -50,7 +50,7 @@ pub fn Floors.new(spans: Spans, size: Size) -> Floors {
 
 pub fn Floors.zone_count(self) -> Size { @refreshed_at.size }
 
-pub fn Floors.search(edit self, spans: Spans, size: Size) -> Search {
+internal fn Floors.search(edit self, spans: Spans, size: Size) -> Search {
   require size >= @size
   proved require is_searchable(spans), @tracks(spans)
   claim @tracks(spans)

@@ -39,7 +39,7 @@ pub fn Groups.add(edit self, take group: Group) -> GroupId {
 }
 
 // Forgets a group, and returns its blocks.
-pub fn Groups.remove(edit self, id: GroupId) -> List<Block> {
+internal fn Groups.remove(edit self, id: GroupId) -> List<Block> {
   proved require @get(id) is not none
   claim (old self).get(id) is some(removed) and result == removed.blocks
   claim @get(id) is none

@@ -78,7 +78,7 @@ pub fn Holes.find(self, size: Size) -> SpanId? {
   @bins[try @bins_in_use.first_from(bin + 1)].last()?.id
 }
 
-pub fn Holes.add(edit self, id: SpanId, size: Size) {
+internal fn Holes.add(edit self, id: SpanId, size: Size) {
   proved require not @sizes.has(id)
   claim identical(@sizes, (old @sizes).with_entry(id, size))
 
@@ -91,7 +91,7 @@ pub fn Holes.add(edit self, id: SpanId, size: Size) {
   settle(edit @bins[bin], edit @positions, @bins[bin].size - 1, hole)
 }
 
-pub fn Holes.remove(edit self, id: SpanId, size: Size) {
+internal fn Holes.remove(edit self, id: SpanId, size: Size) {
   proved require @sizes.get(id) == size
   claim identical(@sizes, (old @sizes).without(id))
 

@@ -69,7 +69,7 @@ pub fn Spans.is_live(self, id: SpanId, serial: Int) -> Bool {
 }
 
 // Makes a live block at the start of a hole. Returns none if no hole fits.
-pub fn Spans.occupy(edit self, size: Size, serial: Int) -> SpanId? {
+internal fn Spans.occupy(edit self, size: Size, serial: Int) -> SpanId? {
   proved require @is_valid()
   claim @is_valid(), @follows(old self)
   claim if result is some(id) {
@@ -97,7 +97,7 @@ pub fn Spans.occupy(edit self, size: Size, serial: Int) -> SpanId? {
 }
 
 // Moves a block between live and freed. It stays where it is.
-pub fn Spans.relabel(edit self, id: SpanId, state: State) {
+internal fn Spans.relabel(edit self, id: SpanId, state: State) {
   require @slots[id].state is not :hole, state is not :hole
   proved require @is_valid(), id != edge
   claim @is_valid(), @follows(old self)
@@ -108,7 +108,7 @@ pub fn Spans.relabel(edit self, id: SpanId, state: State) {
 }
 
 // Turns a block into empty space, and merges it with the holes beside it.
-pub fn Spans.release(edit self, id: SpanId) {
+internal fn Spans.release(edit self, id: SpanId) {
   require @slots[id].state is not :hole
   proved require @is_valid(), id != edge
   claim @is_valid(), @follows(old self)

@@ -17,7 +17,7 @@ pub data Stretch { first: SpanId, loss: Loss }
 // Returns the cheapest stretch of `size` bytes with no live block, of those that begin at the span
 // `from` or later, and before the address `until`. Only a span's start is tried, since moving a
 // stretch back to the start of its first span never makes it touch another.
-pub fn cheapest(spans: Spans, from: SpanId, until: Size, size: Size) -> Stretch? {
+internal fn cheapest(spans: Spans, from: SpanId, until: Size, size: Size) -> Stretch? {
   require size > 0, until <= spans.capacity()
   spec slots = spans.slots
   proved require can_be_searched(slots), spans.slots.get(Int(from)) is some(span) and span.size > 0
@@ -65,7 +65,7 @@ pub fn cheapest(spans: Spans, from: SpanId, until: Size, size: Size) -> Stretch?
 }
 
 // Returns each group that a stretch touches, once.
-pub fn groups_in(spans: Spans, first: SpanId, size: Size) -> List<GroupId> {
+internal fn groups_in(spans: Spans, first: SpanId, size: Size) -> List<GroupId> {
   spec slots = spans.slots
   spec start = spans.slots[first].start
   proved require can_be_searched(slots), starts_stretch(slots, Int(first), size)
