@@ -18,8 +18,14 @@ pub proof fn each_block_has_one_owner(heap: UndoHeap, block: Block, ticket: Tick
     ticket == other
   }
 
+  claim if heap.holds(block) {
+    heap.is_live(block) or any owner: Ticket { heap.blocks_of(owner).has(block) }
+  }
+
   claim if heap.holds(block) { heap.has_given(block) }
   claim if heap.can_restore(ticket) { heap.has_issued(ticket) }
+
+  undelete.has_an_owner(heap, block)
 }
 
 // `bytes` lends all of a live block's bytes, and no others.
@@ -61,6 +67,20 @@ pub fn write_from(
   })
 
   lent
+}
+
+pub data GaveUp {}
+
+// A change that fails partway has still only written its target.
+pub fn write_and_fail(edit heap: UndoHeap, target: Block, source: Block, contents: [u8])
+    fails NotLive | GaveUp {
+  require target != source
+  claim fails, heap.has_only_written(old heap, target)
+
+  heap.edit_from(target, source, (edit to, _) => {
+    to.copy_from(contents)
+    fail GaveUp {}
+  })
 }
 
 // If giving up one group would have made room, however many of its blocks are in the way, then no

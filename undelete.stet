@@ -64,7 +64,7 @@ pub type UndoHeap {
   requests_made: Int = 0,
   groups_freed: Int = 0,
 }
-  claim @spans.is_valid(), @spans.capacity() == @memory.size
+  claim @spans.is_valid(), @spans.slots[0].start == @memory.size
   claim are_grouped(@spans.slots, @groups), are_linked(@spans.slots)
   claim @finder.tracks(@spans)
   claim are_numbered(@spans.slots, @groups, @requests_made, @groups_freed)
@@ -288,6 +288,7 @@ pub fn UndoHeap.restore(edit self, ticket: Ticket) -> ignorable List<Block> fail
 pub fn UndoHeap.discard(edit self, ticket: Ticket) {
   claim terminates
   claim every block: Block { @is_live(block) == (old self).is_live(block) }
+  claim every block in (old self).blocks_of(ticket) { @is_empty((old self).extent_of(block)) }
   claim not @can_restore(ticket)
   claim every other: Ticket {
     other == ticket or @can_restore(other) == (old self).can_restore(other)

@@ -146,6 +146,20 @@ test "a block can be written from another, whichever comes first" {
   expect heap.edit_from(target, source, (edit _, _) => {}) fails NotLive { .. }
 }
 
+data GaveUp {}
+
+test "a change that fails passes its failure on, and keeps what it had written" {
+  var heap = UndoHeap(4)
+  target = heap.add("ab")
+  source = heap.add("cd")
+  expect heap.edit_from(target, source, (edit to, from) => {
+    to[0] = from[0]
+    fail GaveUp {}
+  }) fails GaveUp {}
+
+  expect heap.text(target) == "cb" and heap.text(source) == "cd"
+}
+
 test "each failure says what went wrong" {
   expect NoRoom { size: 1 }.text() == "the live blocks leave no room for 1 byte"
   expect Gone {}.text() == "the ticket's blocks are gone"

@@ -369,3 +369,13 @@ pub proof fn counts_once(heap: UndoHeap, extent: Extent, ticket: Ticket) {
     )
   }
 }
+
+pub proof fn has_an_owner(heap: UndoHeap, block: Block) {
+  claim if heap.holds(block) {
+    heap.is_live(block) or any owner: Ticket { heap.blocks_of(owner).has(block) }
+  }
+
+  if heap.holds(block) and heap.spans.slots[block.span].state is :freed(freed) {
+    prove heap.blocks_of(heap.latest_ticket(Int(freed.group))).has(block)
+  }
+}
