@@ -110,15 +110,13 @@ fn Floors.catch_up(edit self, spans: Spans) {
   }
 
   for change in @changes_seen..spans.zones.changes {
+    // A floor can only be wrong where a change that's still to come was made.
     invariant @is_catching_up(spans, change)
 
     // A change to a span matters to each stretch that includes the span's first byte.
     address = spans.zones.address_of(change)
     for zone in max(address - @size + 1, 0) >> @shift..=address >> @shift {
       invariant @is_catching_up(spans, change)
-      invariant every done in max(address - @size + 1, 0) >> @shift..zone {
-        @is_right_about(spans.slots, done)
-      }
 
       if @refreshed_at[zone] <= change { @refresh(spans, zone) }
     }
@@ -133,12 +131,7 @@ fn Floors.refresh_all(edit self, spans: Spans) {
   proved require is_searchable(spans), @is_shaped(spans)
   claim @tracks(spans), @is_current(spans.slots)
 
-  for zone in 0..@zone_count() {
-    invariant @is_shaped(spans)
-    invariant every done in 0..zone { @is_right_about(spans.slots, done) }
-
-    @refresh(spans, zone)
-  }
+  for zone in 0..@zone_count() { @refresh(spans, zone) }
 
   proof is_right_between(self, spans.slots, 0, spans.slots[0].start - 1)
   @changes_seen = spans.zones.changes

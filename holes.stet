@@ -119,6 +119,7 @@ fn settle(edit bin: [Hole], edit positions: SideTable<SpanId, u32>, gap: Size, h
 
   var at = gap
   while at > 0 and bin[(at - 1) / 2].size < hole.size {
+    // Only the gap moves, and the holes stay in order around it.
     invariant OpenBin { bin, positions, gap: at }.rearranges(before)
 
     parent = (at - 1) / 2

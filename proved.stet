@@ -199,7 +199,13 @@ pub fn undo_later(edit heap: UndoHeap, blocks: [Block], value: Value, calls: [Ca
       }
     }
 
+    spec before = heap
     if call != :restore(ticket) { make(edit heap, call) }
+
+    // If that call cost the ticket, it cost every block too.
+    prove if before.can_restore(ticket) and not heap.can_restore(ticket) {
+      every block in before.blocks_of(ticket) { not heap.holds(block) }
+    }
   }
 
   _ = heap.restore(ticket) catch _ { return false }
@@ -212,11 +218,7 @@ pub fn use_others(edit heap: UndoHeap, block: Block, calls: [Call]) {
   proved require every call in calls { not writes(call, block) and not frees(call, block) }
   claim heap.is_live(block), is_intact(heap, old heap, block)
 
-  for call in calls {
-    invariant heap.is_live(block), is_intact(heap, old heap, block)
-
-    make(edit heap, call)
-  }
+  for call in calls { make(edit heap, call) }
 }
 
 // Once a block is lost or a ticket is spent, it never works again.

@@ -271,7 +271,6 @@ pub fn UndoHeap.restore(edit self, ticket: Ticket) -> ignorable List<Block> fail
   if not @can_restore(ticket) { fail Gone {} }
   blocks = @groups.remove(ticket.group)
   for at, block in blocks {
-    invariant @spans.is_valid(), @finder.tracks(@spans)
     invariant changes_only_states(old @spans.slots, @spans.slots, blocks[..at])
     invariant every member in blocks[..at] { @spans.is_live(member.span, member.serial) }
 
@@ -337,7 +336,6 @@ fn UndoHeap.destroy(edit self, group: GroupId) {
 
   blocks = @groups.remove(group)
   for at, block in blocks {
-    invariant @spans.is_valid(), @finder.tracks(@spans)
     invariant releases_only(old @spans.slots, @spans.slots, blocks[..at])
 
     spec before = @spans

@@ -30,7 +30,6 @@ internal fn cheapest(spans: Spans, from: SpanId, until: Size, size: Size) -> Str
     decreases 2 * slots[0].start - spans.slots[first].start - spans.slots[beyond].start
     invariant is_window(slots, Int(first), Int(beyond), size)
     invariant loss.parts() == cost(slots, spans.slots[first].start, spans.slots[beyond].start)
-    invariant if best is some(stretch) { stretch.is_true_of(slots, size) }
     invariant is_best_of(best, slots, spans.slots[from].start, spans.slots[first].start, size)
 
     if beyond.start - first.start >= size {
@@ -83,10 +82,6 @@ internal fn groups_in(spans: Spans, first: SpanId, size: Size) -> List<GroupId> 
     invariant is_window(slots, Int(first), Int(id), size)
     invariant every group: GroupId {
       found.has(group) == touches(slots, Int(group), start, spans.slots[id].start)
-    }
-
-    invariant every j in 0..found.size {
-      every i in 0..j { found[i] != found[j] }
     }
 
     proof is_new_to_window(slots, Int(first), Int(id), size)

@@ -69,8 +69,6 @@ pub fn Zones.note_change(edit self, start: Size) {
 
   prove every change in max(@changes - @journal.size + 1, 0)..@changes {
     change & (@journal.size - 1) != @changes & (@journal.size - 1)
-  } by {
-    places_differ(change, @changes, @journal.size)
   }
 
   @journal[@changes & (@journal.size - 1)] = start

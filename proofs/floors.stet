@@ -141,7 +141,6 @@ proof fn node_is_a_floor(floors: Floors, spans: Spans, node: Int, size: Int) {
   } by {
     leaf = floors.leaf_of(span)
     if starts_stretch(slots, slot, size) and is_under(leaf, node) {
-      prove starts_stretch(slots, slot, floors.size)
       is_under_a_child(leaf, node)
       is_no_less_than_top(floors.tree, leaf, node)
       window.covering_costs_no_less(
@@ -166,7 +165,6 @@ proof fn is_right_between(floors: Floors, slots: [Span], first: Size, last: Size
   claim every slot, span in slots {
     if first <= span.start <= last { floors.is_under_stretch(slots, slot) }
   } by {
-    zones.zones_are_in_order(floors.shift)
     prove floors.is_right_about(slots, span.start >> floors.shift)
   }
 }

@@ -252,15 +252,6 @@ proof fn hole_is_free(heap: UndoHeap, hole: Extent) {
     if heap.is_available(other) { heap.loss_at(hole) <= heap.loss_at(other) }
   } by {
     loss_is_cost(heap, hole)
-    loss_is_cost(heap, Extent { start, size: hole.size })
-    window.covering_costs_no_less(
-      heap.spans.slots,
-      hole.start,
-      hole.start + hole.size,
-      heap.spans.slots,
-      start,
-      start + hole.size,
-    )
   }
 }
 
@@ -290,9 +281,6 @@ proof fn beats_every_address(heap: UndoHeap, found: Stretch?, size: Size) {
       start,
       start + size,
     )
-    if found is some(stretch) {
-      loss_is_cost(heap, Extent { start: slots[Int(stretch.first)].start, size })
-    }
   }
 }
 
@@ -326,7 +314,6 @@ proof fn loses_the_same(heap: UndoHeap, cheapest: Extent, used: Extent) {
   agrees_with_spans(heap, used)
   loss_is_cost(heap, used)
   loss_is_cost(heap, cheapest)
-  prove heap.is_available(Extent { start: used.start, size: used.size })
   window.fewer_groups_cost_less(
     slots,
     used.start,

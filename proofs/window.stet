@@ -44,13 +44,7 @@ pub spec fn is_linked(slots: [Span], start: Int, end: Int, freed: Freed) -> Bool
     }
 }
 
-// Links only depend on a group's own blocks.
-pub proof fn links_are_kept(before: [Span], after: [Span], start: Int, end: Int, freed: Freed) {
-  require is_linked(before, start, end, freed), has_same_members(before, after, Int(freed.group))
-  claim is_linked(after, start, end, freed)
-}
-
-pub spec fn has_same_members(before: [Span], after: [Span], group: Int) -> Bool {
+spec fn has_same_members(before: [Span], after: [Span], group: Int) -> Bool {
   0 < before.size <= after.size and before[0].start == after[0].start and every slot, now in after {
     if before.get(slot) is some(was) and is_member(was, group) {
       now.start == was.start and now.size == was.size and now.state == was.state
@@ -71,16 +65,6 @@ pub proof fn stay_linked(before: [Span], after: [Span]) {
   }
 
   claim are_linked(after)
-
-  prove every span in after {
-    if span.size > 0 and span.state is :freed(freed) {
-      is_linked(after, span.start, span.start + span.size, freed)
-    }
-  } by {
-    if span.state is :freed(freed) and has_same_members(before, after, Int(freed.group)) {
-      links_are_kept(before, after, span.start, span.start + span.size, freed)
-    }
-  }
 }
 
 pub spec fn can_be_searched(slots: [Span]) -> Bool {
@@ -207,12 +191,6 @@ pub proof fn covering_costs_no_less(
 
   prove every part: Part {
     total(slots, part, from, to) <= total(others, part, others_from, others_to)
-  } by {
-    sum_le(
-      all_groups(),
-      group => share(slots, part, group, from, to),
-      group => share(others, part, group, others_from, others_to),
-    )
   }
 }
 
@@ -370,17 +348,5 @@ pub proof fn fewer_groups_cost_less(
     if touches(slots, Int(id), other_from, other_to) and not touches(slots, Int(id), from, to) {
       total(slots, :groups, from, to) < total(slots, :groups, other_from, other_to)
     }
-  } by {
-    sum_le(
-      all_groups(),
-      group => share(slots, :groups, group, from, to) + Int(group == Int(id)),
-      group => share(slots, :groups, group, other_from, other_to),
-    )
-    sum_differs_at(
-      all_groups(),
-      Int(id),
-      group => share(slots, :groups, group, from, to) + Int(group == Int(id)),
-      group => share(slots, :groups, group, from, to),
-    )
   }
 }

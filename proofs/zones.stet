@@ -4,11 +4,6 @@ part of zones
 
 spec fn is_power_of_two(n: Size) -> Bool { n > 0 and n & (n - 1) == 0 }
 
-proof fn places_differ(earlier: Size, later: Size, places: Size) {
-  require is_power_of_two(places), earlier < later < earlier + places
-  claim earlier & (places - 1) != later & (places - 1) by bits
-}
-
 // Each zone has its first span, of those that start before an address.
 pub spec fn Zones.knows(self, slots: [Span], until: Int) -> Bool {
   (every zone, first in @firsts {
