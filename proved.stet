@@ -120,6 +120,7 @@ pub type Call =
   | restore(Ticket)
   | discard(Ticket)
 
+// Makes a call, and carries on if it's refused.
 fn make(edit heap: UndoHeap, call: Call) {
   claim heap.moves_nothing(old heap), heap.revives_nothing(old heap)
   claim every block: Block {
@@ -140,22 +141,17 @@ fn make(edit heap: UndoHeap, call: Call) {
     }
   }
 
-  match call {
-    :allocate(size) => _ = heap.allocate(size) catch _ { return }
-    :write(block, contents) => write(edit heap, block, contents) catch _ {}
-    :write_from(target, source, contents) => _ = write_from(
-      edit heap,
-      target,
-      source,
-      contents,
-    ) catch _ {
-      return
+  {
+    match call {
+      :allocate(size) => _ = heap.allocate(size)
+      :write(block, contents) => write(edit heap, block, contents)
+      :write_from(to, from, contents) => _ = write_from(edit heap, to, from, contents)
+      :free(block, value) => _ = heap.free(block, value)
+      :free_group(blocks, value) => _ = heap.free_group(blocks, value)
+      :restore(ticket) => heap.restore(ticket)
+      :discard(ticket) => heap.discard(ticket)
     }
-    :free(block, value) => _ = heap.free(block, value) catch _ { return }
-    :free_group(blocks, value) => _ = heap.free_group(blocks, value) catch _ { return }
-    :restore(ticket) => _ = heap.restore(ticket) catch _ { return }
-    :discard(ticket) => heap.discard(ticket)
-  }
+  } catch _ {}
 }
 
 spec fn writes(call: Call, block: Block) -> Bool {

@@ -208,7 +208,7 @@ pub spec fn is_block(slots: [Span], id: SpanId) -> Bool {
   slots.get(Int(id)) is some(span) and span.state is not :hole
 }
 
-// No block has come, gone, moved or changed its state, except in this slot.
+// No block has come, gone, moved or changed its state, except in this slot, which may be -1.
 pub spec fn keeps_other_blocks(before: [Span], after: [Span], changed: Int) -> Bool {
   before.size <= after.size and every i, now in after {
     i == changed

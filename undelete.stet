@@ -64,6 +64,7 @@ pub type UndoHeap {
   requests_made: Int = 0,
   groups_freed: Int = 0,
 }
+  // Its records agree with each other. proved.stet has what that means for a user.
   claim @spans.is_valid(), @spans.slots[0].start == @memory.size
   claim are_grouped(@spans.slots, @groups), are_linked(@spans.slots)
   claim @finder.tracks(@spans)
@@ -93,8 +94,8 @@ pub fn UndoHeap.allocate(edit self, size: Size) -> Block fails NoRoom {
 
   // It's refused only if live blocks leave no room, and then no block or ticket changes.
   claim succeeds == any start: Size { before.is_available(Extent { start, size }) }
-  claim if fails {
-    identical(@spans, old @spans) and identical(@groups, old @groups)
+  claim if fails NoRoom(refusal) {
+    refusal.size == size and identical(@spans, old @spans) and identical(@groups, old @groups)
   }
 
   // The block is new and has this size, and the other live blocks are the same as before.
@@ -208,6 +209,11 @@ pub fn UndoHeap.free(edit self, block: Block, value: Value) -> Ticket fails NotL
 pub fn UndoHeap.free_group(edit self, blocks: [Block], value: Value) -> Ticket fails NotLive {
   claim terminates
   claim succeeds == (are_distinct(blocks) and every block in blocks { (old self).is_live(block) })
+  claim if fails NotLive(refusal) {
+    blocks.has(refusal.block)
+      and (blocks.count_of(refusal.block) > 1 or not (old self).is_live(refusal.block))
+  }
+
   claim if succeeds {
     @has_freed(old self, blocks, value, result)
   } else {
