@@ -21,5 +21,6 @@
 - Blocks never move, so a request can fail though enough bytes are free in total.
 - Sizes are exact, with no rounding or alignment. A block may have no bytes, and a group no blocks. A group with no bytes is never sacrificed, so it lasts until it's restored or discarded.
 - A group that lists a block twice is refused with `NotLive`.
+- If the function that's given to `edit_from` fails, the failure is passed on, and what it had written stays. Giving `edit_from` the same block twice panics.
 - `Gone` doesn't say whether a ticket was overwritten, restored or discarded.
 - A heap can track 2^32 blocks and holes at once, or as many groups, and panics past that. Their records would fill hundreds of gigabytes first.

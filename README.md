@@ -54,16 +54,33 @@ bench/main.stet keeps a quarter of a 1 GiB heap live and the rest full of freed 
 Holes are found through bins of sizes (holes.stet). The window (window.stet) only slides over the zones that could hold a cheaper stretch (floors.stet). The answer is still exact, and at worst one request costs a few passes over all blocks. That happens now and then when requests keep changing size: with a million blocks and 40 sizes in turn, they averaged about 1 ms. The heap's own records are outside its capacity, and came to under 300 bytes a block in that run.
 
 ## What's proved and what's tested
-Proved, for calls that return:
-- Allocating, freeing, restoring and discarding never change a byte of the heap's memory.
-- A refused free or restore changes nothing, and a refused request changes no block or ticket.
-- Only live blocks can be freed, and the ticket that comes back is one that `can_restore` accepts.
-- `restore` fails exactly when `can_restore` says no. Right after a ticket is restored or discarded, `can_restore` says no to it, and says the same as before of every other ticket.
+These are proved of the code that ships, for a heap of any size and after any calls. The claims are in undelete.stet and proved.stet, and terms.stet defines their words.
 
-Only tested, against a model that tracks each byte and tries every address (tests/model.tests):
-- A ticket brings back every block of its group, in place and byte for byte, or none of them.
-- Live blocks never move or overlap, and old handles and tickets never reach newer blocks.
-- Freed blocks never make a request fail, and none is sacrificed while a hole fits.
-- The stretch that's chosen loses the least total value.
+**Your bytes**
+- A ticket brings back every block of its group, in place and byte for byte, or none of them, whatever calls came between.
+- A live block stays live, in place and unchanged until you write it or free it. No two blocks overlap, whether they're live or recoverable.
+- `bytes` and `edit_from` lend exactly their own blocks' bytes, and refuse a block that isn't live. The heap itself never writes a byte.
+- No handle or ticket is given out twice. Once a block is lost or a ticket is spent, it never works again.
 
-That calls end and don't panic is only tested too, on up to a million blocks. Indexes and sums that aren't proved safe are checked at run time.
+**Placing a block**
+- `allocate` returns a new block of exactly the size that you asked for. It's refused exactly when live blocks leave no stretch that long.
+- Nothing is sacrificed while that many empty bytes lie together.
+- A ticket is lost exactly if the new block takes one of its group's bytes.
+- No other address would have lost less total value, with each group counted once. Of those that lose the same, none would have lost fewer groups.
+
+**The other calls**
+- `free` and `free_group` succeed exactly when their blocks are live and none is listed twice. The new ticket stands for just those blocks, with that value.
+- `restore` succeeds exactly when `can_restore` says so, and returns the blocks in the order that they were given. `discard` turns them into empty space. Each spends its ticket.
+- None of those four touches any other block or ticket. A refused free or restore changes nothing, and a refused request changes no block or ticket.
+- Those four end, as do `allocate` and making a heap.
+
+**Where the proofs stop**
+- They're about calls that don't panic, and that none does is only tested, on up to a million blocks. Indexes and sums that aren't proved safe are checked at run time, and so is the rule that `edit_from` gets two different blocks.
+- They don't tie a handle or a ticket to its heap. One from another heap can't corrupt this one, but may act on one of its blocks or groups.
+- `edit_from` is proved for any `change` that has no effects and can't fail, and for one sample that fails partway.
+
+**Only tested**
+- That one of the smallest holes is used, and that the older groups go when stretches tie in both value and number. It's proved that the lowest sum of serial numbers goes, but not that those count up one at a time.
+- That the heap's records are reused, and that a million blocks take a reasonable time. The times above are measured by hand.
+
+tests/model.tests also tries the rules against a model that tracks each byte and tries every address, on heaps of up to about 2,000 bytes and 700 blocks.
