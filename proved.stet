@@ -152,6 +152,15 @@ fn make(edit heap: UndoHeap, call: Call) {
       :discard(ticket) => heap.discard(ticket)
     }
   } catch _ {}
+
+  // A lost ticket's blocks could only be held if they were live, or had another ticket.
+  prove every block: Block {
+    if heap.holds(block) {
+      heap.is_live(block) or any owner: Ticket { heap.blocks_of(owner).has(block) }
+    }
+  } by {
+    undelete.has_an_owner(heap, block)
+  }
 }
 
 spec fn writes(call: Call, block: Block) -> Bool {
@@ -185,23 +194,15 @@ pub fn undo_later(edit heap: UndoHeap, blocks: [Block], value: Value, calls: [Ca
 
   ticket = heap.free_group(blocks, value)
   for call in calls {
-    invariant heap.has_issued(ticket)
-    invariant if heap.can_restore(ticket) { heap.blocks_of(ticket) == blocks }
-    invariant every block in blocks {
-      if heap.can_restore(ticket) {
-        is_intact(heap, old heap, block)
-      } else {
-        heap.has_given(block) and not heap.holds(block)
-      }
+    invariant heap.has_issued(ticket), every block in blocks { heap.has_given(block) }
+    invariant if heap.can_restore(ticket) {
+      heap.blocks_of(ticket) == blocks
+        and every block in blocks { is_intact(heap, old heap, block) }
     }
 
-    spec before = heap
+    invariant heap.can_restore(ticket) or every block in blocks { not heap.holds(block) }
+
     if call != :restore(ticket) { make(edit heap, call) }
-
-    // If that call cost the ticket, it cost every block too.
-    prove if before.can_restore(ticket) and not heap.can_restore(ticket) {
-      every block in before.blocks_of(ticket) { not heap.holds(block) }
-    }
   }
 
   _ = heap.restore(ticket) catch _ { return false }

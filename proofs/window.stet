@@ -336,12 +336,6 @@ pub proof fn fewer_groups_cost_less(
 
   prove every part: Part {
     total(slots, part, from, to) <= total(slots, part, other_from, other_to)
-  } by {
-    sum_le(
-      all_groups(),
-      group => share(slots, part, group, from, to),
-      group => share(slots, part, group, other_from, other_to),
-    )
   }
 
   prove every id: GroupId {
