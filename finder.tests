@@ -52,3 +52,36 @@ test "a size that's misled by a smaller one's floors gets its own, and old ones 
   for size in reverse 1..100 { expect finder.cheapest(spans, size)?.loss.serials == 1 }
   expect finder.entries.map(entry => entry.floors.size) == List.filled_by(max_entries, n => n + 1)
 }
+
+// Returns a map that's full of freed blocks. Each is a group, whose value is at most `top_value`.
+fn crowded(sizes: [Size], top_value: Int, edit rng: random.Rng) -> Spans {
+  var spans = Spans(sizes.sum())
+  for at, size in sizes {
+    id = spans.occupy(size, at + 1) else panic("there's room")
+    free_alone(edit spans, id, at + 1, rng.between(0, top_value))
+  }
+
+  spans
+}
+
+// Searches for each size in turn. Returns how many passes over the whole heap that came to, in
+// making floors and in sweeping zones that borrowed floors didn't rule out.
+fn passes_for(spans: Spans, sizes: [Size]) -> F64 {
+  var finder = Finder(), passes = 0.0
+  for size in sizes {
+    waste_before = Map.of(finder.entries, entry => (entry.floors.size, entry.waste))
+    _ = finder.cheapest(spans, size)
+    used = finder.entries.max_by(entry => entry.last_used) else panic("a search uses floors")
+    if not waste_before.has(used.floors.size) { passes += 1.0 }
+    waste = used.waste - (waste_before.get(used.floors.size) else 0)
+    passes += F64(waste) / F64(used.floors.zone_count())
+  }
+
+  passes
+}
+
+test "requests that come largest first don't each cost a pass over the heap" {
+  var rng = random.new(1)
+  spans = crowded(List.filled(1000, Size(1024)), 1000, edit rng)
+  expect passes_for(spans, List.filled_by(1000, n => Size(5000 - n))) < 50.0
+}
