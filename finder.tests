@@ -71,10 +71,14 @@ fn passes_for(spans: Spans, sizes: [Size]) -> F64 {
   for size in sizes {
     waste_before = Map.of(finder.entries, entry => (entry.floors.size, entry.waste))
     _ = finder.cheapest(spans, size)
-    used = finder.entries.max_by(entry => entry.last_used) else panic("a search uses floors")
-    if not waste_before.has(used.floors.size) { passes += 1.0 }
-    waste = used.waste - (waste_before.get(used.floors.size) else 0)
-    passes += F64(waste) / F64(used.floors.zone_count())
+    for entry in finder.entries {
+      // Floors that are new, or whose waste has started again, are counted as one whole pass.
+      passes += if waste_before.get(entry.floors.size) is some(before) and before <= entry.waste {
+        F64(entry.waste - before) / F64(entry.floors.zone_count())
+      } else {
+        1.0
+      }
+    }
   }
 
   passes
@@ -84,4 +88,23 @@ test "requests that come largest first don't each cost a pass over the heap" {
   var rng = random.new(1)
   spans = crowded(List.filled(1000, Size(1024)), 1000, edit rng)
   expect passes_for(spans, List.filled_by(1000, n => Size(5000 - n))) < 50.0
+}
+
+// One to three runs of requests take turns, and each grows or shrinks by a byte at a time. Each
+// crosses about one block's width, so it needs few different floors, whichever way it goes.
+test "sizes that drift up or down seldom cost a pass over the heap" (seed: u32) {
+  set_time_limit(120s)
+  var rng = random.new(seed)
+  smallest = rng.between(500, 1500)
+  spread = [0, 1000][rng.below(2)]
+  blocks = List.filled_by(500, _ => Size(smallest + rng.between(0, spread)))
+  spans = crowded(blocks, [0, 3, 1000][rng.below(3)], edit rng)
+
+  runs = List.filled_by(rng.between(1, 3), _ => (rng.between(1001, 12_000), [1, -1][rng.below(2)]))
+  var sizes = List<Size>()
+  for step in 0..1000 {
+    for (first, direction) in runs { sizes.push(first + step * direction) }
+  }
+
+  expect passes_for(spans, sizes) < F64(sizes.size) / 10.0
 }
