@@ -11,7 +11,7 @@ import ./window { Stretch, is_best_of }
 const max_entries = 16
 
 // `waste` counts the zones that were swept because the floors were for a smaller size.
-data Entry { floors: Floors, waste: Int = 0, last_used: Int = 0 }
+data Entry { floors: Floors, waste: Int = 0, last_used: Int }
 
 // The entries are in order of size, and were made when the heap's zones had this limit.
 pub type Finder { entries: List<Entry> = [], zone_limit: Size = 0, searches: Int = 0 }
@@ -32,34 +32,47 @@ internal fn Finder.cheapest(edit self, spans: Spans, size: Size) -> Stretch? {
     @zone_limit = spans.zones.limit
   }
 
-  at = @entry_for(spans, size)
   @searches += 1
-  edit entry = @entries[at]
-  search = entry.floors.search(spans, size)
-  entry.last_used = @searches
-  entry.waste += max(search.zones_swept - 1, 0)
+
+  // A size borrows the floors of the nearest smaller one. It never borrows from under half its
+  // size, whose zones are too narrow.
+  nearest = @entries.partition_point(entry => entry.floors.size <= size) - 1
+  can_borrow = @entries.get(nearest) is some(found) and 2 * found.floors.size >= size
+  at = if can_borrow { nearest } else { @add_floors(spans, size, too_small: size / 2) }
+
+  edit lender = @entries[at]
+  search = lender.floors.search(spans, size)
+  lender.last_used = @searches
+  lender.waste += max(search.zones_swept - 1, 0)
+
+  // Once they've wasted as much work as it takes to make new ones, those are made for the size that
+  // just wasted it. The next size to borrow them may be one that they suit well.
+  if lender.waste > lender.floors.zone_count() and lender.floors.size < size {
+    lender.waste = 0
+    _ = @add_floors(spans, size, too_small: lender.floors.size)
+  }
+
   search.best
 }
 
-// A size borrows the floors of the nearest smaller one, until they've wasted as much work as it
-// takes to make new ones. It never borrows from under half its size, whose zones are too narrow.
-fn Finder.entry_for(edit self, spans: Spans, size: Size) -> Size {
+// Makes floors that a size can use, for more than `too_small` bytes, and returns their position.
+fn Finder.add_floors(edit self, spans: Spans, size: Size, too_small: Size) -> Size {
+  require too_small < size
   proved require is_searchable(spans), every entry in @entries { entry.floors.tracks(spans) }
   claim every entry in @entries { entry.floors.tracks(spans) }
 
-  var at = @entries.partition_point(entry => entry.floors.size <= size)
-  if edit @entries.get(at - 1) is some(nearest) and 2 * nearest.floors.size >= size {
-    if nearest.floors.size == size or nearest.waste <= nearest.floors.zone_count() { return at - 1 }
-    nearest.waste = 0
-  }
+  // Floors are no use to a smaller size. If this one has just missed some, then the next may be
+  // smaller still, so the new ones go halfway down.
+  has_just_missed = @entries.any(entry => size < entry.floors.size <= size + size / 8)
+  new_size = if has_just_missed { (too_small + size + 1) / 2 } else { size }
 
   if @entries.size == max_entries
       and @entries.find_min_by(entry => entry.last_used) is some(oldest) {
     _ = @entries.remove(oldest)
-    if oldest < at { at -= 1 }
   }
 
-  @entries.insert(at, Entry { floors: Floors(spans, size) })
+  at = @entries.partition_point(entry => entry.floors.size < new_size)
+  @entries.insert(at, Entry { floors: Floors(spans, new_size), last_used: @searches })
   at
 }
 

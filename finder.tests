@@ -49,8 +49,10 @@ test "a size that's misled by a smaller one's floors gets its own, and old ones 
   for _ in 0..4 { expect finder.cheapest(spans, 101) is none }
   expect finder.entries.map(entry => entry.floors.size) == [100, 101]
 
+  // Shrinking sizes make fifteen more, so those for 100, which were used longest ago, are dropped.
   for size in reverse 1..100 { expect finder.cheapest(spans, size)?.loss.serials == 1 }
-  expect finder.entries.map(entry => entry.floors.size) == List.filled_by(max_entries, n => n + 1)
+  expect finder.entries.map(entry => entry.floors.size)
+    == [1, 2, 3, 4, 5, 6, 7, 8, 11, 16, 22, 30, 41, 55, 74, 101]
 }
 
 // Returns a map that's full of freed blocks. Each is a group, whose value is at most `top_value`.
