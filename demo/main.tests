@@ -21,3 +21,15 @@ test "an edit that doesn't fit leaves the photo, and the room, as they were" {
   expect editor.tiles.all(tile => editor.heap.bytes(tile)[0] == 100)
   expect editor.heap.allocate(2 * tile_size) succeeds
 }
+
+test "an edit isn't undone from under a later one that's gone" {
+  var editor = Editor()
+  with Console = FakeStdout.new() {
+    editor.apply("retouch", first: 0, count: 2, value: 90, filter: pixel => pixel / 2)
+    editor.apply("brighten", first: 0, count: 4, value: 5, filter: pixel => pixel + 30)
+    editor.apply("burn", first: 0, count: 4, value: 40, filter: pixel => pixel / 4)
+    for _ in 0..3 { editor.undo() }
+  }
+
+  expect editor.tiles.map(tile => editor.heap.bytes(tile)[0]) == [80, 80, 130, 130]
+}
