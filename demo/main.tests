@@ -1,3 +1,4 @@
+import random
 import system { FakeLog, FakeStdout }
 import undelete { NoRoom }
 
@@ -32,4 +33,54 @@ test "an edit isn't undone from under a later one that's gone" {
   }
 
   expect editor.tiles.map(tile => editor.heap.bytes(tile)[0]) == [80, 80, 130, 130]
+}
+
+// An edit that hasn't been undone. It adds `amount` to each pixel of its tiles.
+data Shift { first: Size, count: Size, amount: u8, ticket: Ticket }
+
+fn Editor.check_shows(self, shifts: [Shift]) {
+  var shades = [u8(100); tiles_in_photo]
+  for shift in shifts {
+    for edit shade in shades[shift.first..shift.first + shift.count] { shade +%= shift.amount }
+  }
+
+  expect @tiles.map(tile => @heap.bytes(tile)[0]) == shades
+}
+
+// Undoes the last `count` edits. Those that the editor offers beforehand have to come off, and no
+// others.
+fn Editor.check_undo(edit self, count: Size, edit shifts: List<Shift>) {
+  offered = @history.last_items(count).map(each => each.ticket).filter(t => @heap.can_restore(t))
+  for _ in 0..count { @undo() }
+  shifts.retain(shift => not offered.has(shift.ticket))
+  @check_shows(shifts)
+}
+
+test "the photo always shows just the edits that haven't been undone" (seed: u32) {
+  var rng = random.new(seed), editor = Editor(), shifts = List<Shift>()
+
+  // With less room, some edits are refused after they've sacrificed others.
+  _ = editor.heap.allocate(rng.between(0, 6) * tile_size)
+  with Console = FakeStdout.new() {
+    for _ in 0..30 {
+      if rng.below(4) == 0 { editor.check_undo(rng.between(1, 4), edit shifts) }
+      first = rng.below(tiles_in_photo)
+      count = rng.between(1, tiles_in_photo - first)
+      amount = u8(rng.between(1, 255))
+      editor.apply(
+        "shift",
+        first,
+        count,
+        rng.below(100),
+        pixel => pixel +% amount,
+      ) catch NoRoom { .. } {
+        continue
+      }
+
+      ticket = editor.history.last()?.ticket else panic("an edit goes in the history")
+      expect editor.heap.can_restore(ticket)
+      shifts.push(Shift { first, count, amount, ticket })
+      editor.check_shows(shifts)
+    }
+  }
 }
