@@ -6,8 +6,8 @@ import undelete { Block, Gone, Ticket, UndoHeap, Value }
 const tile_size = 64 * 64
 const tiles_in_photo = 4
 
-// The edit replaced a run of tiles, starting at `first`.
-data Edit { name: Text, first: Size, ticket: Ticket }
+// The edit replaced `count` tiles, starting at `first`.
+data Edit { name: Text, first: Size, count: Size, ticket: Ticket }
 
 type Editor { heap: UndoHeap, tiles: List<Block>, history: List<Edit> = [] }
 
@@ -33,10 +33,12 @@ fn Editor.apply(
   for _ in 0..count {
     new_tiles.push(@heap.allocate(tile_size) catch e {
       @heap.discard(@heap.free_group(new_tiles, value: 0))
+      @discard_stranded()
       fail e
     })
   }
 
+  @discard_stranded()
   for at, tile in new_tiles {
     @heap.edit_from(tile, @tiles[first + at], (edit pixels, original) => {
       for i, pixel in original { pixels[i] = filter(pixel) }
@@ -45,8 +47,19 @@ fn Editor.apply(
 
   ticket = @heap.free_group(@tiles[first..first + count], value)
   @tiles[first..first + count].copy_from(new_tiles)
-  @history.push(Edit { name, first, ticket })
+  @history.push(Edit { name, first, count, ticket })
   @show("{name} (worth {value})")
+}
+
+// An edit that's gone is in the photo for good. Undoing an earlier edit to any of its tiles would
+// wipe it off them, so those tickets are given up too.
+fn Editor.discard_stranded(edit self) {
+  var is_final = [false; tiles_in_photo]
+  for past in reverse @history {
+    edit touched = is_final[past.first..past.first + past.count]
+    if touched.has(true) { @heap.discard(past.ticket) }
+    if not @heap.can_restore(past.ticket) { touched.fill(true) }
+  }
 }
 
 // Puts back the tiles that the latest edit in the history replaced.
@@ -57,7 +70,7 @@ fn Editor.undo(edit self) {
     return
   }
 
-  edit replaced = @tiles[last.first..last.first + old_tiles.size]
+  edit replaced = @tiles[last.first..last.first + last.count]
   @heap.discard(@heap.free_group(replaced, value: 0))
   replaced.copy_from(old_tiles)
   @show("undo {last.name}")
