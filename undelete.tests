@@ -163,7 +163,20 @@ test "a change that fails passes its failure on, and keeps what it had written" 
 test "each failure says what went wrong" {
   expect NoRoom { size: 1 }.text() == "the live blocks leave no room for 1 byte"
   expect Gone {}.text() == "the ticket's blocks are gone"
+}
 
-  var heap = UndoHeap(1)
-  expect NotLive { block: heap.add("a") }.text() == "the block has already been freed"
+// free_group's claim says that it's only refused for these two reasons.
+test "a refused group's message is true of a freed block and of a repeated one" {
+  var heap = UndoHeap(2)
+  kept = heap.add("a")
+  freed = heap.add("b")
+  _ = heap.free(freed, value: 1)
+  message = {
+    _ = heap.free_group([kept, each(kept, freed)], value: 1)
+    ""
+  } catch refusal {
+    "{refusal}"
+  }
+
+  expect message == "the block has already been freed, or is listed twice"
 }
