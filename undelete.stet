@@ -48,7 +48,7 @@ NoRoom is Shown {
 }
 
 NotLive is Shown {
-  fn text(self) -> Text { "the block has already been freed" }
+  fn text(self) -> Text { "the block has already been freed, or is listed twice" }
 }
 
 Gone is Shown {
