@@ -118,7 +118,8 @@ pub spec fn UndoHeap.revives_nothing(self, before: UndoHeap) -> Bool {
     }
 }
 
-// A new ticket stands for just these blocks, and no other block or ticket has come or gone.
+// The next ticket in turn stands for just these blocks, and no other block or ticket has come or
+// gone.
 pub spec fn UndoHeap.has_freed(
   self,
   before: UndoHeap,
@@ -126,7 +127,8 @@ pub spec fn UndoHeap.has_freed(
   value: Int,
   ticket: Ticket,
 ) -> Bool {
-  not before.has_issued(ticket)
+  ticket.serial == before.groups_freed + 1
+    and @groups_freed == ticket.serial
     and @blocks_of(ticket) == blocks
     and @value_of(ticket) == value
     and (every block: Block {

@@ -75,6 +75,8 @@ pub type UndoHeap {
   claim every pub method except [bytes] { @moves_nothing(old self) }
   // A handle or a ticket that has stopped working for good is never given out again.
   claim every pub method except [bytes] { @revives_nothing(old self) }
+  // Only freeing moves the count of groups, so tickets are numbered in turn.
+  claim every pub method except [bytes, free, free_group] { @groups_freed == old @groups_freed }
 
 // All of the capacity is there for blocks, since the heap keeps its own records elsewhere.
 pub fn UndoHeap.new(capacity: Size) -> UndoHeap {
