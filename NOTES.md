@@ -1,8 +1,11 @@
 # Notes
 
 ## Open questions
-- **What does "recoverable blocks never cause a request to fail" cover?** Here it's judged on the heap as it stands: a request fails only if live blocks leave no stretch that's long enough. Sparing a freed block does change where later blocks land, and blocks never move, so the live ones can end up spread differently than in a heap with no undelete.
+- **What does "recoverable blocks never cause a request to fail" cover?** Here it's judged on the heap as it stands: a request fails only if live blocks leave no stretch that's long enough. Sparing a freed block does change where later blocks land, and blocks never move, so the live ones can end up spread differently than in a heap with no undelete. In a heap of 10 bytes, allocate 4, free it and allocate 4 again, and a request for 6 is refused. Had the first block been discarded, it would fit. Ruling that out would take moving blocks, or sacrificing while a hole fits.
 - **Does a group have one value, or one for each block?** Here it has one, given when its blocks are freed together. A group can't be added to afterward.
+- **Should a heap refuse another heap's handles and tickets?** Here it can't tell. With a heap for each photo, discarding one photo's first ticket in the other's heap destroys that photo's first undo, with no error. Refusing would need an id for each heap, which the caller would give to `UndoHeap(…)` or the package would get from a random source.
+- **Should several blocks be allocated all or nothing?** Here each request stands alone. An edit that needs four tiles can sacrifice undos for the first three, and then be refused the fourth. The alternative is one call for all of them, or one that says whether they'd fit.
+- **Should `edit_from` with the same block twice fail, and not panic?** Here it's the caller's mistake, and `bytes` is the way to change a block in place.
 
 ## Rules that must always hold
 1. My ticket brings back its whole group, in place and byte for byte, or nothing at all.
@@ -11,7 +14,7 @@
 4. Nothing of mine is sacrificed while an empty hole fits.
 5. When something has to go, I lose the least total value, with each group counted once.
 6. A call that's refused costs me nothing.
-7. An old handle or ticket never reaches the bytes of a newer block.
+7. An old handle or ticket never reaches the bytes of a newer block in its heap.
 
 ## Other rules
 - If stretches lose the same value, the one with the fewest groups is chosen, and then the one whose groups were freed earliest on average.

@@ -25,7 +25,7 @@ fn main() {
 }
 ```
 
-demo/main.stet is a tiny photo editor to start from. Build it with `stet build demo/main.stet -o tmp/demo`, and run tmp/demo.
+demo/main.stet is a tiny photo editor to start from. Build it with `stet build demo/main.stet -o tmp/demo`, and run tmp/demo. The heap doesn't know that one undo can depend on another, so the demo shows how to give up those that lie under an edit that's gone.
 
 | Call | What it does |
 |-|-|
@@ -39,7 +39,7 @@ demo/main.stet is a tiny photo editor to start from. Build it with `stet build d
 | `can_restore(ticket)` | Says whether `restore` would succeed. |
 | `discard(ticket)` | Gives a group up, so that it becomes empty space. |
 
-Using or freeing a block that's already freed fails with `NotLive`. Use a handle or a ticket only with the heap that it came from, since another heap may take it for one of its own.
+Using or freeing a block that's already freed fails with `NotLive`. Use a handle or a ticket only with the heap that it came from. Every heap numbers them the same way, so another one is likely to take it for its own, and to lend, free, restore or discard the wrong blocks without an error.
 
 ## Speed
 bench/main.stet keeps a quarter of a 1 GiB heap live and the rest full of freed groups. These are rough times to free one block and allocate another, on a noisy machine.
@@ -51,7 +51,17 @@ bench/main.stet keeps a quarter of a 1 GiB heap live and the rest full of freed 
 | 1 KiB tiles, about a million of them | 3 µs | |
 | 1 to 64 KiB, mixed | 25 to 50 µs | 1,200 µs |
 
-Holes are found through bins of sizes (holes.stet). The window (window.stet) only slides over the zones that could hold a cheaper stretch (floors.stet). The answer is still exact, and at worst one request costs a few passes over all blocks. That happens now and then when requests keep changing size: with a million blocks and 40 sizes in turn, they averaged about 1 ms. The heap's own records are outside its capacity, and came to under 300 bytes a block in that run.
+Holes are found through bins of sizes (holes.stet). The window (window.stet) only slides over the zones that could hold a cheaper stretch (floors.stet). The answer is still exact, and at worst one request costs a few passes over all blocks. These loads are slower than the table's:
+
+| Load | Time for a request |
+|-|-:|
+| A million freed blocks, and requests of 2 to 12 KB in order of size, up or down | 0.03 to 0.6 ms |
+| The same, with the requests shuffled | up to 2 ms |
+| A million freed blocks, and 40 sizes in turn, with varied values | 0.2 to 1.5 ms |
+| The same with values that all tie, or with sizes from 16 B to 4 MiB | 3 to 35 ms |
+| 20,000 freed blocks of 16 B, packed beside a live one of 1 GiB | 0.4 ms |
+
+The heap's own records are outside its capacity, and came to under 300 bytes a block with a million blocks.
 
 ## What's proved and what's tested
 These are proved of the code that ships, for a heap of any size and after any calls. The claims are in undelete.stet and proved.stet, and terms.stet defines their words.
@@ -66,7 +76,7 @@ These are proved of the code that ships, for a heap of any size and after any ca
 - `allocate` returns a new block of exactly the size that you asked for. It's refused exactly when live blocks leave no stretch that long.
 - Nothing is sacrificed while that many empty bytes lie together.
 - A ticket is lost exactly if the new block takes one of its group's bytes.
-- No other address would have lost less total value, with each group counted once. Of those that lose the same, none would have lost fewer groups.
+- No other address would have lost less total value, with each group counted once. Of those that lose the same, none would have lost fewer groups, or as many that were older on average.
 
 **The other calls**
 - `free` and `free_group` succeed exactly when their blocks are live and none is listed twice. The new ticket stands for just those blocks, with that value.
@@ -80,7 +90,8 @@ These are proved of the code that ships, for a heap of any size and after any ca
 - `edit_from` is proved for any `change` that has no effects and can't fail, and for one sample that fails partway.
 
 **Only tested**
-- That one of the smallest holes is used, and that the older groups go when stretches tie in both value and number. It's proved that the lowest sum of serial numbers goes, but not that those count up one at a time.
-- That the heap's records are reused, and that a million blocks take a reasonable time. The times above are measured by hand.
+- That one of the smallest holes is used.
+- That the heap's records are reused, that a million blocks take a reasonable time, and that slowly changing sizes seldom cost a pass over the heap. The times above are measured by hand.
+- The demo.
 
 tests/model.tests also tries the rules against a model that tracks each byte and tries every address, on heaps of up to about 2,000 bytes and 700 blocks.
