@@ -9,7 +9,7 @@ Add the package to a project with `stet add DIR local/undelete`, where DIR is th
 import local/undelete { UndoHeap }
 
 fn main() {
-  var heap = UndoHeap(12)
+  var heap = UndoHeap(12, id: 1)
   sketch = heap.allocate(6)
   heap.bytes(sketch).copy_from("sketch")
   shadow = heap.allocate(6)
@@ -29,7 +29,7 @@ demo/main.stet is a tiny photo editor to start from. Build it with `stet build d
 
 | Call | What it does |
 |-|-|
-| `UndoHeap(capacity)` | Makes a heap. All of its bytes are for blocks. |
+| `UndoHeap(capacity, id)` | Makes a heap. All of its bytes are for blocks. The id is any `Int`. |
 | `allocate(size)` | Returns a block, whose bytes aren't cleared. It fails with `NoRoom` only if live blocks leave no stretch that long. |
 | `bytes(block)` | Lends a block's bytes, to read or change. |
 | `edit_from(target, source, change)` | Lends two different blocks at once, one to change and one to read. |

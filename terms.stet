@@ -10,6 +10,8 @@ pub spec fn Extent.overlaps(self, other: Extent) -> Bool {
   max(@start, other.start) < min(@start + @size, other.start + other.size)
 }
 
+pub spec fn UndoHeap.id(self) -> Int { @id }
+
 pub spec fn UndoHeap.capacity(self) -> Int { @memory.size }
 
 pub spec fn UndoHeap.contains(self, extent: Extent) -> Bool {
@@ -141,7 +143,8 @@ pub spec fn UndoHeap.has_freed(
 
 // Nothing has changed but this block's bytes.
 pub spec fn UndoHeap.has_only_written(self, before: UndoHeap, block: Block) -> Bool {
-  identical(@spans, before.spans)
+  @id == before.id
+    and identical(@spans, before.spans)
     and identical(@groups, before.groups)
     and @requests_made == before.requests_made
     and @groups_freed == before.groups_freed

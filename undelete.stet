@@ -1,6 +1,6 @@
 // A heap that keeps freed blocks recoverable until their bytes are really needed.
 //
-//     var heap = UndoHeap(1 << 20)
+//     var heap = UndoHeap(1 << 20, id: 1)
 //     tile = heap.allocate(4096)
 //     heap.bytes(tile).fill(200)
 //     ticket = heap.free(tile, value: 5)
@@ -57,6 +57,7 @@ Gone is Shown {
 
 // The two counts give out serial numbers. Groups have their own, since theirs also breaks ties.
 pub type UndoHeap {
+  id: Int,
   memory: List<u8>,
   spans: Spans,
   groups: Groups,
@@ -69,6 +70,8 @@ pub type UndoHeap {
   claim are_grouped(@spans.slots, @groups), are_linked(@spans.slots)
   claim @finder.tracks(@spans)
   claim are_numbered(@spans.slots, @groups, @requests_made, @groups_freed)
+  // Its id never changes.
+  claim every pub method except [bytes] { @id == old @id }
   // The heap never writes a byte itself, so a freed block is intact until it's given away.
   claim every pub method except [bytes, edit_from] { @memory == old @memory }
   // No block moves or changes its size, and no ticket comes to stand for other blocks.
@@ -79,13 +82,13 @@ pub type UndoHeap {
   claim every pub method except [bytes, free, free_group] { @groups_freed == old @groups_freed }
 
 // All of the capacity is there for blocks, since the heap keeps its own records elsewhere.
-pub fn UndoHeap.new(capacity: Size) -> UndoHeap {
+pub fn UndoHeap.new(capacity: Size, id: Int) -> UndoHeap {
   claim terminates
-  claim result.capacity() == capacity
+  claim result.capacity() == capacity, result.id() == id
   claim every block: Block { not result.holds(block) }
   claim every ticket: Ticket { not result.can_restore(ticket) }
 
-  UndoHeap { memory: List.filled(capacity, u8(0)), spans: Spans(capacity), groups: Groups() }
+  UndoHeap { id, memory: List.filled(capacity, u8(0)), spans: Spans(capacity), groups: Groups() }
 }
 
 // Returns a block of exactly this size. Its bytes are whatever was there before. If no hole fits,

@@ -7,7 +7,7 @@ fn UndoHeap.add(edit self, contents: Str) -> Block {
 fn UndoHeap.text(self, block: Block) -> Text { @bytes(block).utf8_lossy() }
 
 test "a ticket brings its whole group back in place, once" {
-  var heap = UndoHeap(16)
+  var heap = UndoHeap(16, id: 1)
   red = heap.add("red")
   _ = heap.add("-")
   green = heap.add("green")
@@ -22,7 +22,7 @@ test "a ticket brings its whole group back in place, once" {
 }
 
 test "an old handle or ticket never reaches a newer block" {
-  var heap = UndoHeap(3)
+  var heap = UndoHeap(3, id: 1)
   first = heap.add("old")
   first_ticket = heap.free(first, value: 1)
   heap.discard(first_ticket)
@@ -38,7 +38,7 @@ test "an old handle or ticket never reaches a newer block" {
 }
 
 test "a group with a freed or repeated block is refused whole" {
-  var heap = UndoHeap(8)
+  var heap = UndoHeap(8, id: 1)
   kept = heap.add("kept")
   freed = heap.add("free")
   ticket = heap.free(freed, value: 1)
@@ -49,7 +49,7 @@ test "a group with a freed or repeated block is refused whole" {
 
 test "a block of no bytes fits in a full heap, and is freed and restored like any other" {
   capacity = each(0, 4)
-  var heap = UndoHeap(capacity)
+  var heap = UndoHeap(capacity, id: 1)
   _ = heap.allocate(capacity)
   empty = heap.allocate(0)
   expect heap.restore(heap.free(empty, value: 1)) == [empty]
@@ -61,7 +61,7 @@ test "a block of no bytes fits in a full heap, and is freed and restored like an
 // empty, and "a", "b" and so on are groups, which are freed in that order with the given values.
 // Then it allocates, and returns the letters of the groups that were lost.
 fn sacrificed(picture: Str, values: [Value], size: Size) -> Text {
-  var heap = UndoHeap(picture.size)
+  var heap = UndoHeap(picture.size, id: 1)
   cells = List.filled_by(picture.size, at => (picture[at], heap.allocate(1)))
   for (letter, block) in cells {
     if letter == '.' { heap.discard(heap.free(block, value: 0)) }
@@ -104,7 +104,7 @@ test sacrificed {
 }
 
 test "losing one block loses its group, whose other blocks become empty space" {
-  var heap = UndoHeap(7)
+  var heap = UndoHeap(7, id: 1)
   left = heap.add("abc")
   other = heap.add("-")
   right = heap.add("def")
@@ -119,7 +119,7 @@ test "losing one block loses its group, whose other blocks become empty space" {
 }
 
 test "a request that can't be met sacrifices nothing" {
-  var heap = UndoHeap(5)
+  var heap = UndoHeap(5, id: 1)
   left = heap.add("ab")
   _ = heap.add("#")
   ticket = heap.free_group([left, heap.add("cd")], value: 0)
@@ -128,7 +128,7 @@ test "a request that can't be met sacrifices nothing" {
 }
 
 test "a block can be written from another, whichever comes first" {
-  var heap = UndoHeap(8)
+  var heap = UndoHeap(8, id: 1)
   blocks = [heap.add("left"), heap.add(""), heap.add("ri")]
   target = blocks[each(0..3)]
   source = blocks[each(0..3)]
@@ -149,7 +149,7 @@ test "a block can be written from another, whichever comes first" {
 data GaveUp {}
 
 test "a change that fails passes its failure on, and keeps what it had written" {
-  var heap = UndoHeap(4)
+  var heap = UndoHeap(4, id: 1)
   target = heap.add("ab")
   source = heap.add("cd")
   expect heap.edit_from(target, source, (edit to, from) => {
@@ -167,7 +167,7 @@ test "each failure says what went wrong" {
 
 // free_group's claim says that it's only refused for these two reasons.
 test "a refused group's message is true of a freed block and of a repeated one" {
-  var heap = UndoHeap(2)
+  var heap = UndoHeap(2, id: 1)
   kept = heap.add("a")
   freed = heap.add("b")
   _ = heap.free(freed, value: 1)

@@ -48,7 +48,7 @@ fn Run.pass(edit self) -> Int {
 }
 
 fn measure(load: Load) {
-  var run = Run { load, heap: UndoHeap(capacity), rng: random.new(1) }, used = 0
+  var run = Run { load, heap: UndoHeap(capacity, id: 1), rng: random.new(1) }, used = 0
   while used < capacity / 4 { used += run.allocate() }
 
   // A quarter of the heap stays live, and this fills the rest with freed blocks.

@@ -11,9 +11,10 @@ data Edit { name: Text, first: Size, count: Size, ticket: Ticket }
 
 type Editor { heap: UndoHeap, tiles: List<Block>, history: List<Edit> = [] }
 
-// Opens a gray photo, in a heap that has room for twelve tiles.
-fn Editor.new() -> Editor {
-  var heap = UndoHeap(12 * tile_size)
+// Opens a gray photo, in a heap that has room for twelve tiles. Each photo that's opened needs an
+// id that no other has had.
+fn Editor.new(id: Int) -> Editor {
+  var heap = UndoHeap(12 * tile_size, id)
   tiles = List.filled_by(tiles_in_photo, _ => heap.allocate(tile_size))
   for tile in tiles { heap.bytes(tile).fill(100) }
   Editor { heap, tiles }
@@ -84,7 +85,7 @@ fn Editor.show(self, action: Str) {
 }
 
 fn main() {
-  var editor = Editor()
+  var editor = Editor(id: 1)
   editor.show("open")
   editor.apply("retouch", first: 0, count: 2, value: 90, filter: pixel => pixel / 2)
   editor.apply("invert", first: 2, count: 2, value: 5, filter: pixel => 255 - pixel)

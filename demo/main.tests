@@ -16,7 +16,7 @@ test "only the edit that's worth least can't be undone" {
 }
 
 test "an edit that doesn't fit leaves the photo, and the room, as they were" {
-  var editor = Editor()
+  var editor = Editor(id: 1)
   _ = editor.heap.allocate(6 * tile_size)
   expect editor.apply("clear", first: 0, count: 4, value: 1, filter: _ => 0) fails NoRoom { .. }
   expect editor.tiles.all(tile => editor.heap.bytes(tile)[0] == 100)
@@ -24,7 +24,7 @@ test "an edit that doesn't fit leaves the photo, and the room, as they were" {
 }
 
 test "an edit isn't undone from under a later one that's gone" {
-  var editor = Editor()
+  var editor = Editor(id: 1)
   with Console = FakeStdout.new() {
     editor.apply("retouch", first: 0, count: 2, value: 90, filter: pixel => pixel / 2)
     editor.apply("brighten", first: 0, count: 4, value: 5, filter: pixel => pixel + 30)
@@ -57,7 +57,7 @@ fn Editor.check_undo(edit self, count: Size, edit shifts: List<Shift>) {
 }
 
 test "the photo always shows just the edits that haven't been undone" (seed: u32) {
-  var rng = random.new(seed), editor = Editor(), shifts = List<Shift>()
+  var rng = random.new(seed), editor = Editor(id: 1), shifts = List<Shift>()
 
   // With less room, some edits are refused after they've sacrificed others.
   _ = editor.heap.allocate(rng.between(0, 6) * tile_size)

@@ -66,7 +66,8 @@ spec fn releases_only(before: [Span], after: [Span], blocks: [Block]) -> Bool {
 
 // Some groups have become empty space, and nothing else has changed.
 spec fn UndoHeap.has_only_lost_groups(self, before: UndoHeap) -> Bool {
-  @memory == before.memory
+  @id == before.id
+    and @memory == before.memory
     and @requests_made == before.requests_made
     and @groups_freed == before.groups_freed
     and (every id: GroupId {

@@ -17,7 +17,7 @@ fn fill(edit heap: UndoHeap) -> List<Block> {
 }
 
 fn one_huge_group() {
-  var heap = UndoHeap(count * block_size)
+  var heap = UndoHeap(count * block_size, id: 1)
   blocks = fill(edit heap)
   check(heap.restore(heap.free_group(blocks.reversed(), value: 1)).size == count, "all come back")
   for number, block in blocks {
@@ -33,7 +33,7 @@ fn one_huge_group() {
 // Later blocks are worth less, so the cheapest stretch is always the last one that's free.
 // Smoothly changing values, and more sizes than the heap keeps floors for, make this a slow case.
 fn a_group_for_each_block() {
-  var heap = UndoHeap(count * block_size), tickets = List<undelete.Ticket>()
+  var heap = UndoHeap(count * block_size, id: 1), tickets = List<undelete.Ticket>()
   for number, block in fill(edit heap) { tickets.push(heap.free(block, value: count - number)) }
 
   var end = count * block_size

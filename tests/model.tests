@@ -23,7 +23,7 @@ type Model {
 }
 
 fn Model.new(capacity: Size) -> Model {
-  Model { heap: UndoHeap(capacity), owners: List.filled(capacity, Owner.nobody) }
+  Model { heap: UndoHeap(capacity, id: 1), owners: List.filled(capacity, Owner.nobody) }
 }
 
 // Returns the groups that a block here would overwrite, or none if a live block is in the way.
