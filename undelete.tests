@@ -37,6 +37,74 @@ test "an old handle or ticket never reaches a newer block" {
   expect heap.restore(second_ticket) == [second]
 }
 
+// Makes a heap of 8 bytes that has one block.
+fn heap_with(contents: Str, id: Int) -> (UndoHeap, Block) {
+  var heap = UndoHeap(8, id)
+  block = heap.add(contents)
+  (heap, block)
+}
+
+test "another heap's handle is refused" {
+  (heap_a, a) = heap_with("AAAA", id: 1)
+  var (heap_b, b) = heap_with("BBBB", id: 2)
+  expect heap_b.text(a) fails NotLive { block: a }
+  expect a != b and not heap_b.is_live(a)
+  expect heap_b.offset(a) fails NotLive { block: a }
+  expect heap_b.free(a, value: 5) fails NotLive { block: a }
+  expect heap_b.free_group([b, a], value: 5) fails NotLive { block: a }
+  for (target, source) in [(a, b), (b, a)] {
+    expect heap_b.edit_from(target, source, (edit _, _) => panic("lent")) fails NotLive { block: a }
+  }
+
+  expect heap_a.text(a) == "AAAA" and heap_b.text(b) == "BBBB"
+}
+
+test "another heap's ticket is refused" {
+  var (heap_a, a) = heap_with("AAAA", id: 1)
+  var (heap_b, b) = heap_with("BBBB", id: 2)
+  ticket_a = heap_a.free(a, value: 5)
+  ticket_b = heap_b.free(b, value: 5)
+  heap_b.discard(ticket_a)
+  expect heap_b.can_restore(ticket_b)
+  expect ticket_a != ticket_b and not heap_b.can_restore(ticket_a)
+  expect heap_b.restore(ticket_a) fails Gone {}
+
+  expect heap_a.restore(ticket_a) == [a] and heap_a.text(a) == "AAAA"
+  expect heap_b.restore(ticket_b) == [b] and heap_b.text(b) == "BBBB"
+}
+
+test "another heap's block of no bytes, and its group of no blocks, are refused too" {
+  var (heap_a, _) = heap_with("AAAA", id: 1)
+  var (heap_b, _) = heap_with("BBBB", id: 2)
+  empty_a = heap_a.allocate(0)
+  empty_b = heap_b.allocate(0)
+  ticket_a = heap_a.free_group([], value: 5)
+  ticket_b = heap_b.free_group([], value: 5)
+  expect heap_b.free(empty_a, value: 5) fails NotLive { block: empty_a }
+  expect heap_b.restore(ticket_a) fails Gone {}
+  expect heap_b.is_live(empty_b) and heap_b.restore(ticket_b).is_empty()
+}
+
+test "a larger heap's handle and ticket are refused, with ids at the ends of the range" {
+  var large = UndoHeap(100, id: Int.max_value()), empty = UndoHeap(0, id: Int.min_value())
+  blocks = List.filled_by(100, _ => large.allocate(1))
+  tickets = blocks[..99].map(block => large.free(block, value: 1))
+  last = blocks[99]
+  expect empty.text(last) fails NotLive { block: last }
+  expect empty.free(last, value: 1) fails NotLive { block: last }
+  expect empty.restore(tickets[98]) fails Gone {}
+}
+
+test "a copy of a heap keeps its id, so a ticket works once in each" {
+  var (original, block) = heap_with("abcd", id: 1)
+  ticket = original.free(block, value: 1)
+  var duplicate = copy original
+  expect original.restore(ticket) == [block] and original.text(block) == "abcd"
+  expect duplicate.restore(ticket) == [block] and duplicate.text(block) == "abcd"
+  expect original.restore(ticket) fails Gone {}
+  expect duplicate.restore(ticket) fails Gone {}
+}
+
 test "a group with a freed or repeated block is refused whole" {
   var heap = UndoHeap(8, id: 1)
   kept = heap.add("kept")
