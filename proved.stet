@@ -28,6 +28,17 @@ pub proof fn each_block_has_one_owner(heap: UndoHeap, block: Block, ticket: Tick
   undelete.has_an_owner(heap, block)
 }
 
+// No handle or ticket belongs to two heaps with different ids, so theirs are never equal, and one's
+// mean nothing to the other. That covers those that the other heap has since lost or spent.
+pub proof fn heaps_share_nothing(mine: UndoHeap, theirs: UndoHeap, block: Block, ticket: Ticket) {
+  require mine.id() != theirs.id()
+
+  claim if theirs.has_given(block) { not mine.has_given(block) and not mine.holds(block) }
+  claim if theirs.has_issued(ticket) {
+    not mine.has_issued(ticket) and not mine.can_restore(ticket)
+  }
+}
+
 // `bytes` lends all of a live block's bytes, and no others.
 pub proof fn bytes_reads_its_block(heap: UndoHeap, block: Block) {
   claim if heap.is_live(block) {

@@ -22,8 +22,8 @@ type Model {
   sacrifices: Int = 0,
 }
 
-fn Model.new(capacity: Size) -> Model {
-  Model { heap: UndoHeap(capacity, id: 1), owners: List.filled(capacity, Owner.nobody) }
+fn Model.new(capacity: Size, id: Int) -> Model {
+  Model { heap: UndoHeap(capacity, id), owners: List.filled(capacity, Owner.nobody) }
 }
 
 // Returns the groups that a block here would overwrite, or none if a live block is in the way.
@@ -173,6 +173,37 @@ fn Model.check(self) {
   }
 }
 
+// A twin has made the same calls under another id. So it has placed and sacrificed the same blocks,
+// and its handles and tickets are as like this heap's own as any can be.
+fn Model.check_twin(edit self, twin: Model) {
+  expect @blocks.map(block => block.start) == twin.blocks.map(block => block.start)
+  expect @groups.map(group => group.is_intact) == twin.groups.map(group => group.is_intact)
+  for at, block in twin.blocks {
+    own = @blocks[at].handle
+    foreign = block.handle
+    expect foreign != own and not @heap.is_live(foreign)
+    expect @heap.offset(foreign) fails NotLive { block: foreign }
+    expect @heap.bytes(foreign) fails NotLive { block: foreign }
+    expect @heap.free(foreign, value: 0) fails NotLive { block: foreign }
+    if @blocks[at].is_live {
+      expect @heap.free_group([own, foreign], value: 0) fails NotLive { block: foreign }
+      for (target, source) in [(own, foreign), (foreign, own)] {
+        expect @heap.edit_from(target, source, never_lent) fails NotLive { block: foreign }
+      }
+    }
+  }
+
+  for at, group in twin.groups {
+    expect group.ticket != @groups[at].ticket and not @heap.can_restore(group.ticket)
+    expect @heap.restore(group.ticket) fails Gone {}
+    @heap.discard(group.ticket)
+  }
+
+  @check()
+}
+
+fn never_lent(edit _target: [u8], _source: [u8]) { panic("a refused call lent bytes") }
+
 fn Model.live_blocks(self) -> List<Int> {
   List.filled_by(@blocks.size, at => at).filter(at => @blocks[at].is_live)
 }
@@ -192,11 +223,8 @@ type Step =
 
 fn picked(pick: Pick, count: Int) -> Int { count - 1 - pick % count }
 
-test "any calls, with stale handles too, agree with the model" (
-  capacity: Small,
-  steps: List<Step>,
-) {
-  var model = Model(capacity * 3)
+fn run_steps(capacity: Size, id: Int, steps: [Step]) -> Model {
+  var model = Model(capacity, id)
   model.allocate(0)
   model.free([], 0)
   for step in steps {
@@ -213,12 +241,24 @@ test "any calls, with stale handles too, agree with the model" (
 
     model.check()
   }
+
+  model
+}
+
+test "any calls, with stale and foreign handles too, agree with the model" (
+  capacity: Small,
+  steps: List<Step>,
+  id: Int,
+  twin_id: Int,
+) {
+  var model = run_steps(capacity * 3, id, steps)
+  if twin_id != id { model.check_twin(run_steps(capacity * 3, twin_id, steps)) }
 }
 
 // Generated steps seldom fill a heap with freed blocks. This keeps one full of them, in groups
 // whose members are scattered, and with values that either tie often or seldom do.
-test "a long, crowded run agrees with the model" (seed: u32) {
-  var rng = random.new(seed), model = Model(240)
+fn run_crowded(seed: u32, id: Int) -> Model {
+  var rng = random.new(seed), model = Model(240, id)
   largest = rng.between(2, 12)
   top_value = [0, 3, 1000][rng.below(3)]
   for step in 0..600 {
@@ -240,7 +280,13 @@ test "a long, crowded run agrees with the model" (seed: u32) {
   }
 
   model.check()
+  model
+}
+
+test "a long, crowded run agrees with the model, whatever the id" (seed: u32, id: Int) {
+  var model = run_crowded(seed, id)
   expect model.sacrifices > 0
+  model.check_twin(run_crowded(seed, ~id))
 }
 
 // Frees all but a few live blocks, in groups of up to six. The members of a group are at most
@@ -263,7 +309,7 @@ fn Model.free_most(edit self, edit rng: random.Rng, reach: Int, top_value: Int) 
 // journal.
 test "scattered groups in a heap of many zones agree with the model" (seed: u32) {
   set_time_limit(120s)
-  var rng = random.new(seed), model = Model(rng.between(1800, 2200))
+  var rng = random.new(seed), model = Model(rng.between(1800, 2200), id: 1)
   reach = [4, 30, 1000][rng.below(3)]
   top_value = [0, 3, 1000][rng.below(3)]
   while model.owners.has(:nobody) { model.allocate(rng.between(1, 5)) }
