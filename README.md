@@ -39,7 +39,10 @@ demo/main.stet is a tiny photo editor to start from. Build it with `stet build d
 | `can_restore(ticket)` | Says whether `restore` would succeed. |
 | `discard(ticket)` | Gives a group up, so that it becomes empty space. |
 
-Using or freeing a block that's already freed fails with `NotLive`. Use a handle or a ticket only with the heap that it came from. Every heap numbers them the same way, so another one is likely to take it for its own, and to lend, free, restore or discard the wrong blocks without an error.
+Using or freeing a block that's already freed fails with `NotLive`. A heap refuses the handles and tickets of a heap with another id, as it would a lost one of its own: with `NotLive` or `Gone`, and `discard` does nothing.
+
+## Limits
+**Each heap needs its own id, even one that replaces a closed heap,** whose handles and tickets may still be around. A counter that rises with each new heap will do. Heaps that have the same id can't tell each other's handles and tickets apart, so one is likely to lend, free, restore or discard the wrong blocks without an error. A copy of a heap keeps its id.
 
 ## Speed
 bench/main.stet keeps a quarter of a 1 GiB heap live and the rest full of freed groups. These are rough times to free one block and allocate another, on a noisy machine.
@@ -71,6 +74,7 @@ These are proved of the code that ships, for a heap of any size and after any ca
 - A live block stays live, in place and unchanged until you write it or free it. No two blocks overlap, whether they're live or recoverable.
 - `bytes` and `edit_from` lend exactly their own blocks' bytes, and refuse a block that isn't live. The heap itself never writes a byte.
 - No handle or ticket is given out twice. Once a block is lost or a ticket is spent, it never works again.
+- Heaps with different ids never give out equal handles or tickets. One heap's handle is never live in the other, and its ticket can never be restored there.
 
 **Placing a block**
 - `allocate` returns a new block of exactly the size that you asked for. It's refused exactly when live blocks leave no stretch that long.
@@ -86,11 +90,11 @@ These are proved of the code that ships, for a heap of any size and after any ca
 
 **Where the proofs stop**
 - They're about calls that don't panic, and that none does is only tested, on up to a million blocks. Indexes and sums that aren't proved safe are checked at run time, and so is the rule that `edit_from` gets two different blocks.
-- They don't tie a handle or a ticket to its heap. One from another heap can't corrupt this one, but may act on one of its blocks or groups.
+- A handle or a ticket from a heap with the same id can't corrupt this one, but may act on one of its blocks or groups.
 - `edit_from` is proved for any `change` that has no effects and can't fail, and for one sample that fails partway.
 
 **Only tested**
-- That one of the smallest holes is used.
+- That one of the smallest holes is used, and that the id has no effect on where blocks go or on what's sacrificed.
 - That the heap's records are reused, that a million blocks take a reasonable time, and that slowly changing sizes seldom cost a pass over the heap. The times above are measured by hand.
 - The demo.
 

@@ -81,13 +81,17 @@ pub spec fn UndoHeap.loss_at(self, extent: Extent) -> (Int, Int, Int) {
 spec fn UndoHeap.latest_ticket(self, group: Int) -> Ticket {
   require 0 <= group < 1 << 32
 
-  Ticket { group: GroupId(group), serial: @groups.get(GroupId(group))?.serial else 0 }
+  Ticket { heap_id: @id, group: GroupId(group), serial: @groups.get(GroupId(group))?.serial else 0 }
 }
 
 // These are true of every handle or ticket that the heap has returned so far.
-pub spec fn UndoHeap.has_given(self, block: Block) -> Bool { block.serial <= @requests_made }
+pub spec fn UndoHeap.has_given(self, block: Block) -> Bool {
+  block.heap_id == @id and block.serial <= @requests_made
+}
 
-pub spec fn UndoHeap.has_issued(self, ticket: Ticket) -> Bool { ticket.serial <= @groups_freed }
+pub spec fn UndoHeap.has_issued(self, ticket: Ticket) -> Bool {
+  ticket.heap_id == @id and ticket.serial <= @groups_freed
+}
 
 pub spec fn are_distinct(blocks: [Block]) -> Bool {
   every j in 0..blocks.size {

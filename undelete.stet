@@ -6,7 +6,7 @@
 //     ticket = heap.free(tile, value: 5)
 //     heap.restore(ticket)  // This fails with Gone if the tile's bytes were needed meanwhile.
 //
-// Nothing ties a Block or a Ticket to one heap, so use it only with the heap that it came from.
+// Give each heap its own id, so that it refuses the Blocks and Tickets of all the others.
 
 pub module
 
@@ -23,11 +23,11 @@ import ./window {
 pub type Value = Int where it >= 0
 
 // Refers to a block. It's refused while the block is freed, and works again once it's restored.
-pub type Block { span: SpanId, serial: Int }
+pub type Block { heap_id: Int, span: SpanId, serial: Int }
   claim @serial > 0
 
 // Refers to a group of freed blocks. It can restore them once.
-pub type Ticket { group: GroupId, serial: Int }
+pub type Ticket { heap_id: Int, group: GroupId, serial: Int }
 
 Block is Equal
 Ticket is Equal
@@ -35,10 +35,11 @@ Ticket is Equal
 // The live blocks leave no stretch of this many bytes.
 pub data NoRoom { size: Size }
 
-// A block has already been freed, or is listed twice in one group.
+// A block has already been freed, is from another heap, or is listed twice in one group.
 pub data NotLive { block: Block }
 
-// A ticket's blocks were overwritten, or the ticket has already been restored or discarded.
+// A ticket's blocks were overwritten, it has already been restored or discarded, or it's from
+// another heap.
 pub data Gone {}
 
 NoRoom is Shown {
@@ -48,11 +49,13 @@ NoRoom is Shown {
 }
 
 NotLive is Shown {
-  fn text(self) -> Text { "the block has already been freed, or is listed twice" }
+  fn text(self) -> Text {
+    "the block has already been freed, is from another heap, or is listed twice"
+  }
 }
 
 Gone is Shown {
-  fn text(self) -> Text { "the ticket's blocks are gone" }
+  fn text(self) -> Text { "the ticket's blocks are gone, or it's from another heap" }
 }
 
 // The two counts give out serial numbers. Groups have their own, since theirs also breaks ties.
@@ -70,6 +73,7 @@ pub type UndoHeap {
   claim are_grouped(@spans.slots, @groups), are_linked(@spans.slots)
   claim @finder.tracks(@spans)
   claim are_numbered(@spans.slots, @groups, @requests_made, @groups_freed)
+  claim are_own(@groups, @id)
   // Its id never changes.
   claim every pub method except [bytes] { @id == old @id }
   // The heap never writes a byte itself, so a freed block is intact until it's given away.
@@ -82,6 +86,8 @@ pub type UndoHeap {
   claim every pub method except [bytes, free, free_group] { @groups_freed == old @groups_freed }
 
 // All of the capacity is there for blocks, since the heap keeps its own records elsewhere.
+// No other heap should have this id, or have had it, since they couldn't tell each other's handles
+// and tickets apart. A copy of a heap keeps its id.
 pub fn UndoHeap.new(capacity: Size, id: Int) -> UndoHeap {
   claim terminates
   claim result.capacity() == capacity, result.id() == id
@@ -140,8 +146,8 @@ pub fn UndoHeap.allocate(edit self, size: Size) -> Block fails NoRoom {
   if @spans.occupy(size, serial) is some(span) {
     proof window.stay_linked(old @spans.slots, @spans.slots)
     proof finder.keeps_tracking(@finder, old @spans, @spans)
-    proof hole_is_free(before, @extent_of(Block { span, serial }))
-    return Block { span, serial }
+    proof hole_is_free(before, @extent_of(Block { heap_id: @id, span, serial }))
+    return Block { heap_id: @id, span, serial }
   }
 
   found = @finder.cheapest(@spans, size)
@@ -154,11 +160,18 @@ pub fn UndoHeap.allocate(edit self, size: Size) -> Block fails NoRoom {
   span = @spans.occupy(size, serial) else panic("clearing a stretch leaves a hole that fits")
   proof window.stay_linked(cleared.spans.slots, @spans.slots)
   proof finder.keeps_tracking(@finder, cleared.spans, @spans)
-  proof loses_the_same(before, Extent { start, size }, @extent_of(Block { span, serial }))
-  Block { span, serial }
+  proof loses_the_same(before, Extent { start, size }, @extent_of(Block {
+    heap_id: @id,
+    span,
+    serial,
+  }))
+
+  Block { heap_id: @id, span, serial }
 }
 
-pub fn UndoHeap.is_live(self, block: Block) -> Bool { @spans.is_live(block.span, block.serial) }
+pub fn UndoHeap.is_live(self, block: Block) -> Bool {
+  block.heap_id == @id and @spans.is_live(block.span, block.serial)
+}
 
 // Returns where a live block starts in the heap. That never changes.
 pub fn UndoHeap.offset(self, block: Block) -> Size fails NotLive {
@@ -257,11 +270,11 @@ pub fn UndoHeap.free_group(edit self, blocks: [Block], value: Value) -> Ticket f
   }
 
   proof members_are_linked(old @spans.slots, @spans.slots, members, group, serial, value)
-  Ticket { group, serial }
+  Ticket { heap_id: @id, group, serial }
 }
 
 pub fn UndoHeap.can_restore(self, ticket: Ticket) -> Bool {
-  @groups.has(ticket.group, ticket.serial)
+  ticket.heap_id == @id and @groups.has(ticket.group, ticket.serial)
 }
 
 // Makes a ticket's blocks live again, and returns them in the order that they were given.

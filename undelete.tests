@@ -230,21 +230,22 @@ test "a change that fails passes its failure on, and keeps what it had written" 
 
 test "each failure says what went wrong" {
   expect NoRoom { size: 1 }.text() == "the live blocks leave no room for 1 byte"
-  expect Gone {}.text() == "the ticket's blocks are gone"
+  expect Gone {}.text() == "the ticket's blocks are gone, or it's from another heap"
 }
 
-// free_group's claim says that it's only refused for these two reasons.
-test "a refused group's message is true of a freed block and of a repeated one" {
+// free_group's claim says that it's only refused for a block that isn't live, or is repeated.
+test "a refused group's message is true of a freed, a foreign and a repeated block" {
+  (_, foreign) = heap_with("a", id: 2)
   var heap = UndoHeap(2, id: 1)
   kept = heap.add("a")
   freed = heap.add("b")
   _ = heap.free(freed, value: 1)
   message = {
-    _ = heap.free_group([kept, each(kept, freed)], value: 1)
+    _ = heap.free_group([kept, each(freed, foreign, kept)], value: 1)
     ""
   } catch refusal {
     "{refusal}"
   }
 
-  expect message == "the block has already been freed, or is listed twice"
+  expect message == "the block has already been freed, is from another heap, or is listed twice"
 }

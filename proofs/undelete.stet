@@ -46,6 +46,15 @@ spec fn are_numbered(slots: [Span], groups: Groups, requests_made: Int, groups_f
     }
 }
 
+// No group lists a block of another heap.
+spec fn are_own(groups: Groups, heap_id: Int) -> Bool {
+  every id: GroupId {
+    if groups.get(id) is some(group) {
+      every block in group.blocks { block.heap_id == heap_id }
+    }
+  }
+}
+
 spec fn changes_only_states(before: [Span], after: [Span], blocks: [Block]) -> Bool {
   after.size == before.size and every slot, span in after {
     span.start == before[slot].start
@@ -95,7 +104,7 @@ spec fn UndoHeap.block_in(self, slot: Int) -> Block {
 
   match @spans.slots[slot].state {
     :hole => never
-    :live(serial) => Block { span: SpanId(slot), serial }
+    :live(serial) => Block { heap_id: @id, span: SpanId(slot), serial }
     :freed(freed) => {
       group = @groups.get(freed.group) else never
       group.blocks.first_where(block => Int(block.span) == slot) else never
