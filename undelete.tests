@@ -214,6 +214,16 @@ test "a block can be written from another, whichever comes first" {
   expect heap.edit_from(target, source, (edit _, _) => {}) fails NotLive { .. }
 }
 
+test "a block that's both target and source is refused, whether or not it's live" {
+  var (heap, block) = heap_with("abcd", id: 1)
+  expect heap.edit_from(block, block, (edit _, _) => panic("lent")) fails NotLive { block }
+  expect heap.text(block) == "abcd"
+
+  ticket = heap.free(block, value: 1)
+  expect heap.edit_from(block, block, (edit _, _) => panic("lent")) fails NotLive { block }
+  expect heap.restore(ticket) == [block] and heap.text(block) == "abcd"
+}
+
 data GaveUp {}
 
 test "a change that fails passes its failure on, and keeps what it had written" {
