@@ -1,7 +1,7 @@
 // Laws about a whole heap, or about several calls. This file is only here for its proofs, and the
 // package's users can't import it.
 
-import ./undelete { Block, Extent, NoRoom, NotLive, Ticket, UndoHeap, Value }
+import ./undelete { Block, Extent, Gone, NoRoom, NotLive, Ticket, UndoHeap, Value }
 
 // Each block that's live or can be restored has bytes of its own, inside the heap.
 pub proof fn blocks_never_overlap(heap: UndoHeap, block: Block, other: Block) {
@@ -92,6 +92,47 @@ pub fn write_and_fail(edit heap: UndoHeap, target: Block, source: Block, content
     to.copy_from(contents)
     fail GaveUp {}
   })
+}
+
+// A wrong handle never causes a panic, and changes nothing. It may be freed, lost or another
+// heap's.
+pub fn use_wrong_block(edit heap: UndoHeap, block: Block, value: Value) {
+  proved require not heap.is_live(block)
+  claim never panics
+  claim identical(heap, old heap)
+
+  _ = heap.offset(block) catch NotLive { .. } {}
+  heap.bytes(block).fill(0) catch NotLive { .. } {}
+  _ = heap.free(block, value) catch NotLive { .. } {}
+}
+
+// Nor does a pair with a wrong handle, or with one block twice. `change` isn't called.
+pub fn edit_wrong_pair(edit heap: UndoHeap, target: Block, source: Block) fails NotLive {
+  proved require target == source or not heap.is_live(target) or not heap.is_live(source)
+  claim never panics
+  claim fails, identical(heap, old heap)
+
+  heap.edit_from(target, source, (edit _, _) => panic("a refused call lent bytes"))
+}
+
+// Nor does a group with a wrong handle, or with one block twice.
+pub fn free_wrong_group(edit heap: UndoHeap, blocks: [Block], value: Value) fails NotLive {
+  proved require not undelete.are_distinct(blocks)
+    or any block in blocks { not heap.is_live(block) }
+  claim never panics
+  claim fails, identical(heap, old heap)
+
+  _ = heap.free_group(blocks, value)
+}
+
+// Nor does a wrong ticket, which may be spent, lost or another heap's.
+pub fn use_wrong_ticket(edit heap: UndoHeap, ticket: Ticket) {
+  proved require not heap.can_restore(ticket)
+  claim never panics
+  claim identical(heap, old heap)
+
+  _ = heap.restore(ticket) catch Gone {} {}
+  heap.discard(ticket)
 }
 
 // If giving up one group would have made room, however many of its blocks are in the way, then no

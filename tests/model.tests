@@ -90,15 +90,10 @@ fn Model.allocate(edit self, size: Size) {
 
 // Overwrites all that `edit_from` lends to change, with bytes that depend on all that it lends.
 fn Model.edit_from(edit self, target: Int, source: Int) {
-  if target == source { return }  // Callers are required not to do this.
-
   to = @blocks[target]
   from = @blocks[source]
-  if not (to.is_live and from.is_live) {
-    expect @heap.edit_from(to.handle, from.handle, (edit bytes, _) => bytes.fill(0)) fails NotLive {
-      ..,
-    }
-
+  if target == source or not (to.is_live and from.is_live) {
+    expect @heap.edit_from(to.handle, from.handle, never_lent) fails NotLive { .. }
     return
   }
 
