@@ -4,7 +4,6 @@
 - **What does "recoverable blocks never cause a request to fail" cover?** Here it's judged on the heap as it stands: a request fails only if live blocks leave no stretch that's long enough. Sparing a freed block does change where later blocks land, and blocks never move, so the live ones can end up spread differently than in a heap with no undelete. In a heap of 10 bytes, allocate 4, free it and allocate 4 again, and a request for 6 is refused. Had the first block been discarded, it would fit. Ruling that out would take moving blocks, or sacrificing while a hole fits.
 - **Does a group have one value, or one for each block?** Here it has one, given when its blocks are freed together. A group can't be added to afterward.
 - **Should several blocks be allocated all or nothing?** Here each request stands alone. An edit that needs four tiles can sacrifice undos for the first three, and then be refused the fourth. The alternative is one call for all of them, or one that says whether they'd fit.
-- **Should `edit_from` with the same block twice fail, and not panic?** Here it's the caller's mistake, and `bytes` is the way to change a block in place.
 
 ## Rules that must always hold
 1. My ticket brings back its whole group, in place and byte for byte, or nothing at all.
@@ -15,6 +14,7 @@
 6. A call that's refused costs me nothing.
 7. An old handle or ticket never reaches the bytes of a newer block in its heap.
 8. A handle or a ticket from a heap with another id never reads, changes, frees, restores or discards anything in mine.
+9. A wrong handle or ticket never stops my program, and the refusal costs me nothing.
 
 ## Other rules
 - If stretches lose the same value, the one with the fewest groups is chosen, and then the one whose groups were freed earliest on average.
@@ -24,6 +24,6 @@
 - Blocks never move, so a request can fail though enough bytes are free in total.
 - Sizes are exact, with no rounding or alignment. A block may have no bytes, and a group no blocks. A group with no bytes is never sacrificed, so it lasts until it's restored or discarded.
 - A group that lists a block twice is refused with `NotLive`.
-- If the function that's given to `edit_from` fails, the failure is passed on, and what it had written stays. Giving `edit_from` the same block twice panics.
+- If the function that's given to `edit_from` fails, the failure is passed on, and what it had written stays.
 - `Gone` doesn't say whether a ticket was overwritten, restored or discarded, or is from another heap.
 - A heap can track 2^32 blocks and holes at once, or as many groups, and panics past that. Their records would fill hundreds of gigabytes first.

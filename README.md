@@ -32,7 +32,7 @@ demo/main.stet is a tiny photo editor to start from. Build it with `stet build d
 | `UndoHeap(capacity, id)` | Makes a heap. All of its bytes are for blocks. The id is any `Int`. |
 | `allocate(size)` | Returns a block, whose bytes aren't cleared. It fails with `NoRoom` only if live blocks leave no stretch that long. |
 | `bytes(block)` | Lends a block's bytes, to read or change. |
-| `edit_from(target, source, change)` | Lends two different blocks at once, one to change and one to read. |
+| `edit_from(target, source, change)` | Lends two different blocks at once, one to change and one to read. Given the same block twice, it fails with `NotLive`. |
 | `offset(block)`, `is_live(block)` | Say where a block is, and whether it can be used now. |
 | `free(block, value)`, `free_group(blocks, value)` | Free blocks, and return a ticket. The value is 0 or more, and is for the whole group. |
 | `restore(ticket)` | Makes the group live again and returns its blocks, or fails with `Gone`. A ticket works once. |
@@ -72,7 +72,7 @@ These are proved of the code that ships, for a heap of any size and after any ca
 **Your bytes**
 - A ticket brings back every block of its group, in place and byte for byte, or none of them, whatever calls came between.
 - A live block stays live, in place and unchanged until you write it or free it. No two blocks overlap, whether they're live or recoverable.
-- `bytes` and `edit_from` lend exactly their own blocks' bytes, and refuse a block that isn't live. The heap itself never writes a byte.
+- `bytes` and `edit_from` lend exactly their own blocks' bytes, and refuse a block that isn't live or is given twice. The heap itself never writes a byte.
 - No handle or ticket is given out twice. Once a block is lost or a ticket is spent, it never works again.
 - Heaps with different ids never give out equal handles or tickets. One heap's handle is never live in the other, and its ticket can never be restored there.
 
@@ -88,8 +88,11 @@ These are proved of the code that ships, for a heap of any size and after any ca
 - None of those four touches any other block or ticket. A refused free or restore changes nothing, and a refused request changes no block or ticket.
 - Those four end, as do `allocate` and making a heap.
 
+**Wrong handles and tickets**
+- A handle that's freed, lost or from a heap with another id, a block that's given twice, or a ticket that can't be restored never causes a panic. The call changes nothing, and `edit_from` doesn't call `change`.
+
 **Where the proofs stop**
-- They're about calls that don't panic, and that none does is only tested, on up to a million blocks. Indexes and sums that aren't proved safe are checked at run time, and so is the rule that `edit_from` gets two different blocks.
+- The other proofs are about calls that don't panic, and that none does is only tested, on up to a million blocks. Indexes and sums that aren't proved safe are checked at run time.
 - A handle or a ticket from a heap with the same id can't corrupt this one, but may act on one of its blocks or groups.
 - `edit_from` is proved for any `change` that has no effects and can't fail, and for one sample that fails partway.
 

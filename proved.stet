@@ -63,8 +63,7 @@ pub fn write_from(
   source: Block,
   contents: [u8],
 ) -> (List<u8>, List<u8>) fails NotLive {
-  require target != source
-  claim succeeds == (heap.is_live(target) and heap.is_live(source))
+  claim succeeds == (target != source and heap.is_live(target) and heap.is_live(source))
   claim if succeeds {
     result.0 == (old heap).contents_of(target)
       and result.1 == (old heap).contents_of(source)
@@ -85,7 +84,6 @@ pub data GaveUp {}
 // A change that fails partway has still only written its target.
 pub fn write_and_fail(edit heap: UndoHeap, target: Block, source: Block, contents: [u8])
     fails NotLive | GaveUp {
-  require target != source
   claim fails, heap.has_only_written(old heap, target)
 
   heap.edit_from(target, source, (edit to, _) => {
@@ -102,7 +100,7 @@ pub fn use_wrong_block(edit heap: UndoHeap, block: Block, value: Value) {
   claim identical(heap, old heap)
 
   _ = heap.offset(block) catch NotLive { .. } {}
-  heap.bytes(block).fill(0) catch NotLive { .. } {}
+  _ = heap.bytes(block) catch NotLive { .. } {}
   _ = heap.free(block, value) catch NotLive { .. } {}
 }
 

@@ -35,7 +35,7 @@ Ticket is Equal
 // The live blocks leave no stretch of this many bytes.
 pub data NoRoom { size: Size }
 
-// A block has already been freed, is from another heap, or is listed twice in one group.
+// A block has already been freed, is from another heap, or is given twice in one call.
 pub data NotLive { block: Block }
 
 // A ticket's blocks were overwritten, it has already been restored or discarded, or it's from
@@ -50,7 +50,7 @@ NoRoom is Shown {
 
 NotLive is Shown {
   fn text(self) -> Text {
-    "the block has already been freed, is from another heap, or is listed twice"
+    "the block has already been freed, is from another heap, or is given twice"
   }
 }
 
@@ -188,17 +188,20 @@ pub fn UndoHeap.bytes(self, block: Block) -> edit [u8] fails NotLive {
   @memory[start..start + block.span.size]
 }
 
-// Lends one block's bytes to change and another's to read, as a copy or a filter needs.
+// Lends one block's bytes to change and another's to read, as a copy or a filter needs. They have
+// to be two different blocks.
 pub fn UndoHeap.edit_from<E>(
   edit self,
   target: Block,
   source: Block,
   change: fn(edit [u8], [u8]) fails E,
 ) fails NotLive | E {
-  require target != source
   claim @has_only_written(old self, target)
-  claim if not (@is_live(target) and @is_live(source)) { fails NotLive and @memory == old @memory }
+  claim if target == source or not (@is_live(target) and @is_live(source)) {
+    fails NotLive and identical(self, old self)
+  }
 
+  if target == source { fail NotLive { block: target } }
   to = @offset(target)
   from = @offset(source)
   to_end = @spans.end_of(target.span)

@@ -200,7 +200,13 @@ test "a block can be written from another, whichever comes first" {
   blocks = [heap.add("left"), heap.add(""), heap.add("ri")]
   target = blocks[each(0..3)]
   source = blocks[each(0..3)]
-  if target == source { return }
+  if target == source {
+    expect heap.edit_from(target, source, (edit _, _) => panic("lent")) fails NotLive {
+      block: target,
+    }
+
+    return
+  }
 
   original = heap.text(source)
   heap.edit_from(target, source, (edit to, from) => {
@@ -257,5 +263,5 @@ test "a refused group's message is true of a freed, a foreign and a repeated blo
     "{refusal}"
   }
 
-  expect message == "the block has already been freed, is from another heap, or is listed twice"
+  expect message == "the block has already been freed, is from another heap, or is given twice"
 }
