@@ -1,14 +1,12 @@
 # Notes
 
 ## Open questions
-- **What does "recoverable blocks never cause a request to fail" cover?** Here it's judged on the heap as it stands: a request fails only if live blocks leave no stretch that's long enough. Sparing a freed block does change where later blocks land, and blocks never move, so the live ones can end up spread differently than in a heap with no undelete. In a heap of 10 bytes, allocate 4, free it and allocate 4 again, and a request for 6 is refused. Had the first block been discarded, it would fit. Ruling that out would take moving blocks, or sacrificing while a hole fits.
-- **Does a group have one value, or one for each block?** Here it has one, given when its blocks are freed together. A group can't be added to afterward.
-- **Should several blocks be allocated all or nothing?** Here each request stands alone. An edit that needs four tiles can sacrifice undos for the first three, and then be refused the fourth. The alternative is one call for all of them, or one that says whether they'd fit.
+None.
 
 ## Rules that must always hold
 1. My ticket brings back its whole group, in place and byte for byte, or nothing at all.
 2. A block that I'm using is never moved, changed or given to anyone else.
-3. My request is never refused because of blocks that I've freed.
+3. My request is never refused because of blocks that I've freed. That's judged on the heap as it stands: it's refused only if live blocks leave no stretch that's long enough.
 4. Nothing of mine is sacrificed while an empty hole fits.
 5. When something has to go, I lose the least total value, with each group counted once.
 6. A call that's refused costs me nothing.
@@ -19,6 +17,7 @@
 ## Other rules
 - If stretches lose the same value, the one with the fewest groups is chosen, and then the one whose groups were freed earliest on average.
 - When a group is sacrificed, all of its blocks become empty space, even those outside the stretch.
+- A group can't be added to after it's freed.
 - A value of 0 is still recoverable, and is only sacrificed when no hole fits.
 - Among holes that fit, one of the smallest is used, give or take an eighth of its size.
 - Blocks never move, so a request can fail though enough bytes are free in total.

@@ -44,6 +44,10 @@ Using or freeing a block that's already freed fails with `NotLive`. A heap refus
 ## Limits
 **Each heap needs its own id, even one that replaces a closed heap,** whose handles and tickets may still be around. A counter that rises with each new heap will do. Heaps that have the same id can't tell each other's handles and tickets apart, so one is likely to lend, free, restore or discard the wrong blocks without an error. A copy of a heap keeps its id.
 
+**Keeping undos spreads the live blocks out.** A request is judged on the heap as it stands. New blocks go around freed ones, and blocks never move, so a large request can be refused which would have fitted had the undos never been kept. Discarding them by then doesn't help, since it's the live blocks that are in the way. With a photo of 192 tiles in a heap of 1,024, after 400 edits of small patches, the longest stretch was typically 40 to 66 tiles, against 642 with no undo. So give large buffers a heap of their own, or allocate them before the editing starts and keep them live.
+
+**Each request stands alone.** An edit that makes several can sacrifice undos for the first ones and then be refused, and those undos stay lost.
+
 ## Speed
 bench/main.stet keeps a quarter of a 1 GiB heap live and the rest full of freed groups. These are rough times to free one block and allocate another, on a noisy machine.
 
@@ -93,6 +97,7 @@ These are proved of the code that ships, for a heap of any size and after any ca
 
 **Where the proofs stop**
 - The other proofs are about calls that don't panic, and that none does is only tested, on up to a million blocks. Indexes and sums that aren't proved safe are checked at run time.
+- That a refused `free` or `free_group` never panics also rests on some unproved code in Stet's standard library.
 - A handle or a ticket from a heap with the same id can't corrupt this one, but may act on one of its blocks or groups.
 - `edit_from` is proved for any `change` that has no effects and can't fail, and for one sample that fails partway.
 

@@ -195,6 +195,24 @@ test "a request that can't be met sacrifices nothing" {
   expect heap.can_restore(ticket)
 }
 
+test "a request is judged on the heap as it stands, though keeping an undo has spread it out" {
+  var heap = UndoHeap(10, id: 1)
+  ticket = heap.free(heap.allocate(4), value: 1)
+  var without_undo = copy heap
+  _ = heap.allocate(4)
+  expect heap.allocate(6) fails NoRoom { size: 6 }
+  var restored = copy heap
+  expect restored.restore(ticket) succeeds
+
+  // By now it's too late for discarding to help.
+  heap.discard(ticket)
+  expect heap.allocate(6) fails NoRoom { size: 6 }
+
+  without_undo.discard(ticket)
+  _ = without_undo.allocate(4)
+  expect without_undo.allocate(6) succeeds
+}
+
 test "a block can be written from another, whichever comes first" {
   var heap = UndoHeap(8, id: 1)
   blocks = [heap.add("left"), heap.add(""), heap.add("ri")]
