@@ -96,7 +96,7 @@ These are proved of the code that ships, for a heap of any size and after any ca
 - A handle that's freed, lost or from a heap with another id, a block that's given twice, or a ticket that can't be restored never causes a panic. The call changes nothing, and `edit_from` doesn't call `change`.
 
 **Where the proofs stop**
-- The other proofs are about calls that don't panic, and that none does is only tested, on up to a million blocks. Indexes and sums that aren't proved safe are checked at run time.
+- Apart from wrong handles and tickets, they're about calls that don't panic, and that none does is only tested, on up to a million blocks. Indexes and sums that aren't proved safe are checked at run time.
 - That a refused `free` or `free_group` never panics also rests on some unproved code in Stet's standard library.
 - A handle or a ticket from a heap with the same id can't corrupt this one, but may act on one of its blocks or groups.
 - `edit_from` is proved for any `change` that has no effects and can't fail, and for one sample that fails partway.

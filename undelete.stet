@@ -146,8 +146,9 @@ pub fn UndoHeap.allocate(edit self, size: Size) -> Block fails NoRoom {
   if @spans.occupy(size, serial) is some(span) {
     proof window.stay_linked(old @spans.slots, @spans.slots)
     proof finder.keeps_tracking(@finder, old @spans, @spans)
-    proof hole_is_free(before, @extent_of(Block { heap_id: @id, span, serial }))
-    return Block { heap_id: @id, span, serial }
+    block = Block { heap_id: @id, span, serial }
+    proof hole_is_free(before, @extent_of(block))
+    return block
   }
 
   found = @finder.cheapest(@spans, size)
@@ -160,13 +161,9 @@ pub fn UndoHeap.allocate(edit self, size: Size) -> Block fails NoRoom {
   span = @spans.occupy(size, serial) else panic("clearing a stretch leaves a hole that fits")
   proof window.stay_linked(cleared.spans.slots, @spans.slots)
   proof finder.keeps_tracking(@finder, cleared.spans, @spans)
-  proof loses_the_same(before, Extent { start, size }, @extent_of(Block {
-    heap_id: @id,
-    span,
-    serial,
-  }))
-
-  Block { heap_id: @id, span, serial }
+  block = Block { heap_id: @id, span, serial }
+  proof loses_the_same(before, Extent { start, size }, @extent_of(block))
+  block
 }
 
 pub fn UndoHeap.is_live(self, block: Block) -> Bool {
