@@ -160,7 +160,6 @@ pub fn UndoHeap.allocate(edit self, size: Size) -> Block fails NoRoom {
   spec cleared = self
   span = @spans.occupy(size, serial) else panic("clearing a stretch leaves a hole that fits")
   proof window.stay_linked(cleared.spans.slots, @spans.slots)
-  proof finder.keeps_tracking(@finder, cleared.spans, @spans)
   block = Block { heap_id: @id, span, serial }
   proof loses_the_same(before, Extent { start, size }, @extent_of(block))
   block
