@@ -25,6 +25,9 @@ pub fn Groups.has(self, id: GroupId, serial: Int) -> Bool {
   @slots.get(Int(id)) is some(some(group)) and group.serial == serial
 }
 
+// Returns the serial number of the group that has this id now, if any has.
+pub fn Groups.serial_of(self, id: GroupId) -> Int? { @slots[id]?.serial }
+
 pub fn Groups.add(edit self, take group: Group) -> GroupId {
   claim (old self).get(result) is none, @get(result) == old group
   claim every other: GroupId { other == result or @get(other) == (old self).get(other) }

@@ -14,6 +14,7 @@ part terms, proofs/undelete
 
 import ./finder { Finder }
 import ./groups { Group, GroupId, Groups }
+import ./histories { Histories }
 import ./spans { Freed, Span, SpanId, Spans, are_apart, has_hole, is_ring, span_at }
 import ./window {
   Stretch, all_groups, are_linked, cost, is_best_of, is_clear, share, total, touches,
@@ -42,6 +43,9 @@ pub data NotLive { block: Block }
 // another heap.
 pub data Gone {}
 
+// A ticket's step is still kept, but its history has a newer one, which has to be restored first.
+pub data NotNewest {}
+
 NoRoom is Shown {
   fn text(self) -> Text {
     "the live blocks leave no room for {@size.with_noun("byte")}"
@@ -58,12 +62,19 @@ Gone is Shown {
   fn text(self) -> Text { "the ticket's blocks are gone, or it's from another heap" }
 }
 
+NotNewest is Shown {
+  fn text(self) -> Text {
+    "a newer step of the ticket's history has to be restored first"
+  }
+}
+
 // The two counts give out serial numbers. Groups have their own, since theirs also breaks ties.
 pub type UndoHeap {
   id: Int,
   memory: List<u8>,
   spans: Spans,
   groups: Groups,
+  histories: Histories = Histories(),
   finder: Finder = Finder(),
   requests_made: Int = 0,
   groups_freed: Int = 0,
@@ -210,7 +221,8 @@ pub fn UndoHeap.edit_from<E>(
 }
 
 // Frees a block as a group of its own.
-pub fn UndoHeap.free(edit self, block: Block, value: Value) -> Ticket fails NotLive {
+pub fn UndoHeap.free(edit self, block: Block, value: Value, history: Int? = none) -> Ticket
+    fails NotLive {
   claim terminates
   claim fails == not (old self).is_live(block)
   claim if succeeds {
@@ -219,11 +231,13 @@ pub fn UndoHeap.free(edit self, block: Block, value: Value) -> Ticket fails NotL
     identical(self, old self)
   }
 
-  @free_group([block], value)
+  @free_group([block], value, history)
 }
 
-// Frees blocks that are only useful together. The value is that of the whole group.
-pub fn UndoHeap.free_group(edit self, blocks: [Block], value: Value) -> Ticket fails NotLive {
+// Frees blocks that are only useful together. The value is that of the whole group. If a history is
+// named, the group becomes its newest step.
+pub fn UndoHeap.free_group(edit self, blocks: [Block], value: Value, history: Int? = none) -> Ticket
+    fails NotLive {
   claim terminates
   claim succeeds == (are_distinct(blocks) and every block in blocks { (old self).is_live(block) })
   claim if fails NotLive(refusal) {
@@ -248,6 +262,7 @@ pub fn UndoHeap.free_group(edit self, blocks: [Block], value: Value) -> Ticket f
   @groups_freed += 1
   serial = @groups_freed
   group = @groups.add(Group { serial, blocks, value: proof_only(value) })
+  if history is some(name) { @histories.add(group, name, serial) }
   var previous_member_end: Size = 0
   for at, block in members {
     invariant @spans.is_valid(), @finder.tracks(@spans)
@@ -272,12 +287,25 @@ pub fn UndoHeap.free_group(edit self, blocks: [Block], value: Value) -> Ticket f
   Ticket { heap_id: @id, group, serial }
 }
 
+// Returns the tickets of a history's remaining steps, oldest first.
+pub fn UndoHeap.steps(self, history: Int) -> List<Ticket> {
+  @histories.groups_of(history).map(group => {
+    serial = @groups.serial_of(group) else panic("a step leaves its history with its group")
+    Ticket { heap_id: @id, group, serial }
+  })
+}
+
+// Says whether `restore` would succeed now. Of a history's steps, only the newest can be restored.
 pub fn UndoHeap.can_restore(self, ticket: Ticket) -> Bool {
+  @has_group(ticket) and not @histories.has_newer(ticket.group)
+}
+
+fn UndoHeap.has_group(self, ticket: Ticket) -> Bool {
   ticket.heap_id == @id and @groups.has(ticket.group, ticket.serial)
 }
 
 // Makes a ticket's blocks live again, and returns them in the order that they were given.
-pub fn UndoHeap.restore(edit self, ticket: Ticket) -> ignorable List<Block> fails Gone {
+pub fn UndoHeap.restore(edit self, ticket: Ticket) -> ignorable List<Block> fails Gone | NotNewest {
   claim terminates
   claim fails == not (old self).can_restore(ticket)
   claim if fails { identical(self, old self) }
@@ -291,7 +319,9 @@ pub fn UndoHeap.restore(edit self, ticket: Ticket) -> ignorable List<Block> fail
     other == ticket or @can_restore(other) == (old self).can_restore(other)
   }
 
-  if not @can_restore(ticket) { fail Gone {} }
+  if not @has_group(ticket) { fail Gone {} }
+  if @histories.has_newer(ticket.group) { fail NotNewest {} }
+  @histories.remove(ticket.group)
   blocks = @groups.remove(ticket.group)
   for at, block in blocks {
     invariant changes_only_states(old @spans.slots, @spans.slots, blocks[..at])
@@ -306,7 +336,8 @@ pub fn UndoHeap.restore(edit self, ticket: Ticket) -> ignorable List<Block> fail
   blocks
 }
 
-// Gives up a ticket, so that its blocks become empty space. It does nothing if they're gone.
+// Gives up a ticket and any older steps of its history, so that their blocks become empty space. It
+// does nothing if the ticket is gone.
 pub fn UndoHeap.discard(edit self, ticket: Ticket) {
   claim terminates
   claim every block: Block { @is_live(block) == (old self).is_live(block) }
@@ -316,10 +347,10 @@ pub fn UndoHeap.discard(edit self, ticket: Ticket) {
     other == ticket or @can_restore(other) == (old self).can_restore(other)
   }
 
-  if @can_restore(ticket) { @destroy(ticket.group) }
+  if @has_group(ticket) { @lose(ticket.group) }
 }
 
-// Destroys each group that a stretch touches.
+// Loses each group that a stretch touches.
 fn UndoHeap.sacrifice(edit self, first: SpanId, size: Size) {
   spec slots = old @spans.slots
   spec start = old @spans.slots[first].start
@@ -340,7 +371,8 @@ fn UndoHeap.sacrifice(edit self, first: SpanId, size: Size) {
       @groups.get(id) == if groups[..at].has(id) { none } else { (old @groups).get(id) }
     }
 
-    @destroy(group)
+    // It may have just gone with a newer step.
+    if @groups.serial_of(group) is not none { @lose(group) }
   }
 
   prove every span in @spans.slots {
@@ -350,6 +382,12 @@ fn UndoHeap.sacrifice(edit self, first: SpanId, size: Size) {
   proof empty_space_is_one_hole(self, start, size)
 }
 
+// Destroys a group, along with the older steps that are no use without it.
+fn UndoHeap.lose(edit self, group: GroupId) {
+  for older in @histories.older_than(group) { @destroy(older) }
+  @destroy(group)
+}
+
 fn UndoHeap.destroy(edit self, group: GroupId) {
   proved require @groups.get(group) is not none
   claim @has_only_lost_groups(old self), @groups.get(group) is none
@@ -357,6 +395,7 @@ fn UndoHeap.destroy(edit self, group: GroupId) {
     other == group or @groups.get(other) == (old @groups).get(other)
   }
 
+  @histories.remove(group)
   blocks = @groups.remove(group)
   for at, block in blocks {
     invariant releases_only(old @spans.slots, @spans.slots, blocks[..at])

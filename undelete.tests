@@ -265,6 +265,7 @@ test "a change that fails passes its failure on, and keeps what it had written" 
 test "each failure says what went wrong" {
   expect NoRoom { size: 1 }.text() == "the live blocks leave no room for 1 byte"
   expect Gone {}.text() == "the ticket's blocks are gone, or it's from another heap"
+  expect NotNewest {}.text() == "a newer step of the ticket's history has to be restored first"
 }
 
 // free_group's claim says that it's only refused for a block that isn't live, or is repeated.
