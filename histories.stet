@@ -2,18 +2,23 @@
 // its history, so there's never a gap.
 
 import ./groups { GroupId }
+import ./undelete { Value }
+import ./window { Loss }
 
-// Its serial number is its group's.
-pub data Step { history: Int, serial: Int }
+// Its serial number is its group's. `running_total` adds up this step and all that were below it,
+// including any that have been lost since, so it never has to be brought up to date.
+pub data Step { history: Int, serial: Int, running_total: Loss }
 
-// Its steps are oldest first.
-data History { groups: Deque<GroupId> = Deque() }
+// Its steps are oldest first. `lost` is the running total of the last one that was lost.
+data History { groups: Deque<GroupId> = Deque(), lost: Loss = Loss {} }
 
 // A history is only here while it has steps. `steps` is indexed by group, and stays empty until a
 // history is used.
 pub type Histories { by_name: Map<Int, History> = Map(), steps: List<Step?> = [] }
 
 pub fn Histories.new() -> Histories { Histories {} }
+
+pub fn Histories.is_empty(self) -> Bool { @by_name.is_empty() }
 
 // Returns none for an ordinary group.
 pub fn Histories.step(self, group: GroupId) -> Step? { try @steps.get(Int(group)) }
@@ -37,11 +42,24 @@ pub fn Histories.older_than(self, group: GroupId) -> List<GroupId> {
   older
 }
 
+// What it would cost to lose a step, along with the older ones.
+pub fn Histories.loss_of(self, step: Step) -> Loss {
+  step.running_total.minus(@by_name[step.history].lost)
+}
+
 // Makes a group the newest step of a history.
-internal fn Histories.add(edit self, group: GroupId, name: Int, serial: Int) {
-  @by_name.get_or_insert(name, History {}).groups.push_back(group)
+internal fn Histories.add(edit self, group: GroupId, name: Int, serial: Int, value: Value) {
+  edit history = @by_name.get_or_insert(name, History {})
+  below = if history.groups.last() is some(newest) {
+    @steps[Int(newest)]?.running_total else panic("a history only lists steps")
+  } else {
+    history.lost
+  }
+
+  running_total = below.plus(Loss { value, groups: 1, serials: serial })
+  history.groups.push_back(group)
   @steps.grow_to(Int(group) + 1, none)
-  @steps[Int(group)] = Step { history: name, serial }
+  @steps[Int(group)] = Step { history: name, serial, running_total }
 }
 
 // Forgets a group. If it's a step, it has to be the oldest or the newest.
@@ -55,5 +73,6 @@ internal fn Histories.remove(edit self, group: GroupId) {
     history.groups.pop_back()
   } else {
     history.groups.pop_front()
+    history.lost = step.running_total
   }
 }

@@ -15,6 +15,7 @@ part terms, proofs/undelete
 import ./finder { Finder }
 import ./groups { Group, GroupId, Groups }
 import ./histories { Histories }
+import ./history_window
 import ./spans { Freed, Span, SpanId, Spans, are_apart, has_hole, is_ring, span_at }
 import ./window {
   Stretch, all_groups, are_linked, cost, is_best_of, is_clear, share, total, touches,
@@ -109,7 +110,8 @@ pub fn UndoHeap.new(capacity: Size, id: Int) -> UndoHeap {
 }
 
 // Returns a block of exactly this size. Its bytes are whatever was there before. If no hole fits,
-// it sacrifices the groups in the stretch that loses the least value.
+// it sacrifices the groups in the stretch that loses the least value, counting the older
+// steps that go with them.
 pub fn UndoHeap.allocate(edit self, size: Size) -> Block fails NoRoom {
   spec before = old self
   claim terminates
@@ -162,7 +164,12 @@ pub fn UndoHeap.allocate(edit self, size: Size) -> Block fails NoRoom {
     return block
   }
 
-  found = @finder.cheapest(@spans, size)
+  found = if @histories.is_empty() {
+    @finder.cheapest(@spans, size)
+  } else {
+    history_window.cheapest(@spans, @histories, size)
+  }
+
   proof beats_every_address(before, found, size)
   stretch = found else fail NoRoom { size }
   spec start = @spans.slots[stretch.first].start
@@ -262,7 +269,7 @@ pub fn UndoHeap.free_group(edit self, blocks: [Block], value: Value, history: In
   @groups_freed += 1
   serial = @groups_freed
   group = @groups.add(Group { serial, blocks, value: proof_only(value) })
-  if history is some(name) { @histories.add(group, name, serial) }
+  if history is some(name) { @histories.add(group, name, serial, value) }
   var previous_member_end: Size = 0
   for at, block in members {
     invariant @spans.is_valid(), @finder.tracks(@spans)

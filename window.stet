@@ -95,14 +95,30 @@ internal fn groups_in(spans: Spans, first: SpanId, size: Size) -> List<GroupId> 
   found
 }
 
-fn Loss.add(edit self, freed: Freed) {
+pub fn Loss.add(edit self, freed: Freed) {
   @value += freed.value
   @groups += 1
   @serials += freed.serial
 }
 
-fn Loss.remove(edit self, freed: Freed) {
+pub fn Loss.remove(edit self, freed: Freed) {
   @value -= freed.value
   @groups -= 1
   @serials -= freed.serial
+}
+
+pub fn Loss.plus(self, other: Loss) -> Loss {
+  Loss {
+    value: @value + other.value,
+    groups: @groups + other.groups,
+    serials: @serials + other.serials,
+  }
+}
+
+pub fn Loss.minus(self, other: Loss) -> Loss {
+  Loss {
+    value: @value - other.value,
+    groups: @groups - other.groups,
+    serials: @serials - other.serials,
+  }
 }
