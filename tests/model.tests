@@ -1,8 +1,9 @@
-// Checks a heap against a model that's written from SPEC.md. The model knows who owns each byte,
-// and judges each placement by trying every address. It uses only the public calls.
+// Checks a heap against a model that's written from SPEC.md and the rules for histories. The model
+// knows who owns each byte, and judges each placement by trying every address. It uses only the
+// public calls.
 
 import random
-import undelete { Block, Gone, NoRoom, NotLive, Ticket, UndoHeap, Value }
+import undelete { Block, Gone, NoRoom, NotLive, NotNewest, Ticket, UndoHeap, Value }
 
 type Owner = nobody | live | group(Int)
 
@@ -11,7 +12,13 @@ fn is_taken(owner: Owner) -> Bool { owner is not :nobody }
 data ModelBlock { handle: Block, start: Size, contents: List<u8>, is_live: Bool = true }
 
 // Its members are positions in the model's list of blocks.
-data ModelGroup { ticket: Ticket, members: List<Int>, value: Value, is_intact: Bool = true }
+data ModelGroup {
+  ticket: Ticket,
+  members: List<Int>,
+  value: Value,
+  history: Int?,
+  is_intact: Bool = true,
+}
 
 // Blocks and groups stay in their lists for good, so that stale handles keep being tried.
 type Model {
@@ -26,7 +33,32 @@ fn Model.new(capacity: Size, id: Int) -> Model {
   Model { heap: UndoHeap(capacity, id), owners: List.filled(capacity, Owner.nobody) }
 }
 
-// Returns the groups that a block here would overwrite, or none if a live block is in the way.
+// Returns a history's remaining steps, oldest first.
+fn Model.steps(self, history: Int) -> List<Int> {
+  List
+    .filled_by(@groups.size, at => at)
+    .filter(at => @groups[at].is_intact and @groups[at].history == history)
+}
+
+// Returns these groups and the older steps of their histories, each once.
+fn Model.with_older_steps(self, groups: [Int]) -> List<Int> {
+  var all = Set.of(groups)
+  for group in groups {
+    history = @groups[group].history else continue
+    for older in 0..group {
+      if @groups[older].is_intact and @groups[older].history == history { all.add(older) }
+    }
+  }
+
+  all.keys()
+}
+
+fn Model.has_newer_step(self, at: Int) -> Bool {
+  history = @groups[at].history else return false
+  @groups[at + 1..].any(later => later.is_intact and later.history == history)
+}
+
+// Returns the groups that a block here would lose, or none if a live block is in the way.
 fn Model.victims(self, start: Size, size: Size) -> List<Int>? {
   var found = List<Int>()
   for owner in @owners[start..start + size] {
@@ -37,7 +69,7 @@ fn Model.victims(self, start: Size, size: Size) -> List<Int>? {
     }
   }
 
-  found
+  @with_older_steps(found)
 }
 
 // The total value, and then the tie-breakers: how many groups, and how recently they were freed.
@@ -106,21 +138,21 @@ fn Model.edit_from(edit self, target: Int, source: Int) {
   @blocks[target].contents = contents
 }
 
-fn Model.free(edit self, members: [Int], value: Value) {
+fn Model.free(edit self, members: [Int], value: Value, history: Int? = none) {
   handles = members.map(member => @blocks[member].handle)
   if Set.of(members).size < members.size or members.any(member => not @blocks[member].is_live) {
-    expect @heap.free_group(handles, value) fails NotLive { .. }
+    expect @heap.free_group(handles, value, history) fails NotLive { .. }
     return
   }
 
   ticket = if handles is [only] {
-    @heap.free(only, value)
+    @heap.free(only, value, history)
   } else {
-    @heap.free_group(handles, value)
+    @heap.free_group(handles, value, history)
   }
 
   for member in members { @give(member, :group(@groups.size)) }
-  @groups.push(ModelGroup { ticket, members, value })
+  @groups.push(ModelGroup { ticket, members, value, history })
 }
 
 fn Model.restore(edit self, at: Int) {
@@ -130,13 +162,19 @@ fn Model.restore(edit self, at: Int) {
     return
   }
 
+  if @has_newer_step(at) {
+    expect @heap.restore(group.ticket) fails NotNewest {}
+    return
+  }
+
   expect @heap.restore(group.ticket) == group.members.map(member => @blocks[member].handle)
   @end_group(at, :live)
 }
 
 fn Model.discard(edit self, at: Int) {
   @heap.discard(@groups[at].ticket)
-  if @groups[at].is_intact { @end_group(at, :nobody) }
+  if not @groups[at].is_intact { return }
+  for group in @with_older_steps([at]) { @end_group(group, :nobody) }
 }
 
 fn Model.end_group(edit self, at: Int, new_owner: Owner) {
@@ -151,7 +189,13 @@ fn Model.give(edit self, member: Int, owner: Owner) {
 }
 
 fn Model.check_tickets(self) {
-  for group in @groups { expect @heap.can_restore(group.ticket) == group.is_intact }
+  for at, group in @groups {
+    expect @heap.can_restore(group.ticket) == (group.is_intact and not @has_newer_step(at))
+  }
+
+  for history in Set.of(@groups.filter_map(group => group.history)) {
+    expect @heap.steps(history) == @steps(history).map(at => @groups[at].ticket)
+  }
 }
 
 fn Model.check(self) {
@@ -207,12 +251,14 @@ fn Model.live_blocks(self) -> List<Int> {
 type Pick = Int where 0 <= it <= 7
 type Picks = List<Pick> where it.size <= 4
 type Small = Int where 0 <= it <= 6
+type HistoryName = Int where -1 <= it <= 1
 
 type Step =
   | allocate(Small)
   | edit_from(Pick, Pick)
   | free(Pick, Value)
   | free_group(Picks, Small)
+  | free_step(Picks, Value, HistoryName)
   | restore(Pick)
   | discard(Pick)
 
@@ -230,6 +276,8 @@ fn run_steps(capacity: Size, id: Int, steps: [Step]) -> Model {
       :free(pick, value) => model.free([picked(pick, model.blocks.size)], value)
       :free_group(picks, value) =>
         model.free(picks.map(pick => picked(pick, model.blocks.size)), value)
+      :free_step(picks, value, history) =>
+        model.free(picks.map(pick => picked(pick, model.blocks.size)), value, history)
       :restore(pick) => model.restore(picked(pick, model.groups.size))
       :discard(pick) => model.discard(picked(pick, model.groups.size))
     }
@@ -250,9 +298,14 @@ test "any calls, with stale and foreign handles too, agree with the model" (
   if twin_id != id { model.check_twin(run_steps(capacity * 3, twin_id, steps)) }
 }
 
+// Picks one of this many histories, or now and then none.
+fn pick_history(edit rng: random.Rng, histories: Int) -> Int? {
+  if histories == 0 or rng.below(4) == 0 { none } else { rng.below(histories) }
+}
+
 // Generated steps seldom fill a heap with freed blocks. This keeps one full of them, in groups
 // whose members are scattered, and with values that either tie often or seldom do.
-fn run_crowded(seed: u32, id: Int) -> Model {
+fn run_crowded(seed: u32, id: Int, histories: Int = 0) -> Model {
   var rng = random.new(seed), model = Model(240, id)
   largest = rng.between(2, 12)
   top_value = [0, 3, 1000][rng.below(3)]
@@ -260,7 +313,8 @@ fn run_crowded(seed: u32, id: Int) -> Model {
     live = model.live_blocks()
     roll = rng.below(20)
     if live.size > 10 {
-      model.free(rng.sample(live, rng.between(1, 3)), rng.between(0, top_value))
+      members = rng.sample(live, rng.between(if histories > 0 { 0 } else { 1 }, 3))
+      model.free(members, rng.between(0, top_value), pick_history(edit rng, histories))
     } else if roll == 0 and model.groups.size > 0 {
       model.restore(model.groups.size - 1 - rng.below(min(model.groups.size, 20)))
     } else if roll == 1 and model.groups.size > 0 {
@@ -284,10 +338,24 @@ test "a long, crowded run agrees with the model, whatever the id" (seed: u32, id
   model.check_twin(run_crowded(seed, ~id))
 }
 
+test "a long, crowded run with one history or many agrees with the model" (seed: u32, id: Int) {
+  set_time_limit(120s)
+  histories = [1, 2, 5, 40][seed % 4]
+  var model = run_crowded(seed, id, histories)
+  expect model.sacrifices > 0
+  model.check_twin(run_crowded(seed, ~id, histories))
+}
+
 // Frees all but a few live blocks, in groups of up to six. The members of a group are at most
 // `reach` blocks from each other, so a short reach interleaves groups within one stretch, and a
 // long one scatters them over the heap.
-fn Model.free_most(edit self, edit rng: random.Rng, reach: Int, top_value: Int) {
+fn Model.free_most(
+  edit self,
+  edit rng: random.Rng,
+  reach: Int,
+  top_value: Int,
+  histories: Int = 0,
+) {
   var live = @live_blocks().sorted_by(at => @blocks[at].start)
   while live.size > 20 {
     from = rng.below(live.size - 6)
@@ -295,7 +363,7 @@ fn Model.free_most(edit self, edit rng: random.Rng, reach: Int, top_value: Int) 
       rng.between(1, 6),
       _ => live.remove(from + rng.below(min(reach, live.size - from))),
     )
-    @free(members, rng.between(0, top_value))
+    @free(members, rng.between(0, top_value), pick_history(edit rng, histories))
   }
 }
 
@@ -322,4 +390,26 @@ test "scattered groups in a heap of many zones agree with the model" (seed: u32)
 
   model.check()
   expect model.sacrifices > 20
+}
+
+// A stretch here has many steps of each history, in no order. Every other round has no histories,
+// so the floors take over again after changes that they haven't seen.
+test "scattered steps, in a heap whose histories come and go, agree with the model" (seed: u32) {
+  set_time_limit(120s)
+  var rng = random.new(seed), model = Model(rng.between(700, 900), id: 1)
+  reach = [4, 30, 1000][rng.below(3)]
+  top_value = [0, 3, 1000][rng.below(3)]
+  histories = [1, 3, 12][rng.below(3)]
+  for round in 0..4 {
+    while model.owners.has(:nobody) { model.allocate(rng.between(1, 5)) }
+    model.free_most(edit rng, reach, top_value, if round % 2 == 0 { histories } else { 0 })
+    for _ in 0..10 { model.allocate(rng.between(4, 40)) }
+    for history in 0..histories {
+      if model.steps(history).last() is some(newest) { model.discard(newest) }
+    }
+
+    model.check()
+  }
+
+  expect model.sacrifices > 0
 }
