@@ -5,23 +5,34 @@ import ./groups { GroupId }
 import ./undelete { Value }
 import ./window { Loss }
 
+pub type HistoryId = index of Histories.slots
+
 // Its serial number is its group's. `running_total` adds up this step and all that were below it,
 // including any that have been lost since, so it never has to be brought up to date.
-pub data Step { history: Int, serial: Int, running_total: Loss }
+pub data Step { history: HistoryId, serial: Int, running_total: Loss }
 
 // Its steps are oldest first. `lost` is the running total of the last one that was lost.
-data History { groups: Deque<GroupId> = Deque(), lost: Loss = Loss {} }
+data History { name: Int, groups: Deque<GroupId> = Deque(), lost: Loss = Loss {} }
 
-// A history is only here while it has steps. `steps` is indexed by group, and stays empty until a
-// history is used.
-pub type Histories { by_name: Map<Int, History> = Map(), steps: List<Step?> = [] }
+// A history only has a slot while it has steps. `steps` is indexed by group, and stays empty until
+// a history is used.
+pub type Histories {
+  by_name: Map<Int, HistoryId> = Map(),
+  slots: List<History> = [],
+  vacant: List<HistoryId> = [],
+  steps: List<Step?> = [],
+}
 
 pub fn Histories.new() -> Histories { Histories {} }
 
 pub fn Histories.is_empty(self) -> Bool { @by_name.is_empty() }
 
+pub fn Histories.slot_count(self) -> Size { @slots.size }
+
 // Returns none for an ordinary group.
 pub fn Histories.step(self, group: GroupId) -> Step? { try @steps.get(Int(group)) }
+
+pub fn Histories.prefetch(self, group: GroupId) { @steps.prefetch(Int(group)) }
 
 // Returns a history's steps, oldest first.
 pub fn Histories.groups_of(self, name: Int) -> List<GroupId> {
@@ -30,49 +41,60 @@ pub fn Histories.groups_of(self, name: Int) -> List<GroupId> {
 }
 
 pub fn Histories.has_newer(self, group: GroupId) -> Bool {
-  @step(group) is some(step) and @by_name[step.history].groups.last() != group
+  @step(group) is some(step) and step.history.groups.last() != group
 }
 
 // Returns the steps that would be lost along with a group, oldest first.
 pub fn Histories.older_than(self, group: GroupId) -> List<GroupId> {
   step = @step(group) else return []
-  groups = @by_name[step.history].groups
+  groups = @slots[step.history].groups
   var older = List<GroupId>()
   while groups[older.size] != group { older.push(groups[older.size]) }
   older
 }
 
-// What it would cost to lose a step, along with the older ones.
-pub fn Histories.loss_of(self, step: Step) -> Loss {
-  step.running_total.minus(@by_name[step.history].lost)
+// Returns the running total of one of a history's steps, or for none, of the steps that it has
+// lost. So the difference between two of these is what lies between them.
+pub inline fn Histories.running_total(self, history: HistoryId, group: GroupId?) -> Loss {
+  id = group else return history.lost
+  @step(id)?.running_total else panic("only a step has a running total")
 }
 
 // Makes a group the newest step of a history.
 internal fn Histories.add(edit self, group: GroupId, name: Int, serial: Int, value: Value) {
-  edit history = @by_name.get_or_insert(name, History {})
-  below = if history.groups.last() is some(newest) {
-    @steps[Int(newest)]?.running_total else panic("a history only lists steps")
-  } else {
-    history.lost
-  }
-
+  history = @by_name.get(name) else @open(name)
+  below = @running_total(history, history.groups.last())
   running_total = below.plus(Loss { value, groups: 1, serials: serial })
   history.groups.push_back(group)
   @steps.grow_to(Int(group) + 1, none)
-  @steps[Int(group)] = Step { history: name, serial, running_total }
+  @steps[Int(group)] = Step { history, serial, running_total }
 }
 
 // Forgets a group. If it's a step, it has to be the oldest or the newest.
 internal fn Histories.remove(edit self, group: GroupId) {
   step = @step(group) else return
   @steps[Int(group)] = none
-  edit history = @by_name[step.history]
+  edit history = @slots[step.history]
   if history.groups.size == 1 {
-    @by_name.swap_remove(step.history)
+    history.groups = Deque()
+    @by_name.swap_remove(history.name)
+    @vacant.push(step.history)
   } else if history.groups.last() == group {
     history.groups.pop_back()
   } else {
     history.groups.pop_front()
     history.lost = step.running_total
   }
+}
+
+fn Histories.open(edit self, name: Int) -> HistoryId {
+  if @vacant.pop() is some(id) {
+    @slots[id] = History { name }
+    @by_name[name] = id
+    return id
+  }
+
+  @slots.push(History { name })
+  @by_name[name] = HistoryId(@slots.size - 1)
+  HistoryId(@slots.size - 1)
 }

@@ -8,5 +8,5 @@ test "a history that has lost or restored its last step leaves no record" {
     histories.remove(GroupId(1 - name % 2))
   }
 
-  expect histories.by_name.is_empty() and histories.steps.size == 2
+  expect histories.is_empty() and histories.slots.size == 1 and histories.steps.size == 2
 }
