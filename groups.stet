@@ -28,6 +28,13 @@ pub fn Groups.has(self, id: GroupId, serial: Int) -> Bool {
 // Returns the serial number of the group that has this id now, if any has.
 pub fn Groups.serial_of(self, id: GroupId) -> Int? { @slots[id]?.serial }
 
+pub fn Groups.prefetch(self, id: GroupId) { @slots.prefetch(Int(id)) }
+
+// Returns a group's blocks, or none if no group has this id now.
+pub fn Groups.blocks_in(self, id: GroupId) -> [Block]? {
+  if @slots.get(Int(id)) is some(some(group)) { group.blocks[..] } else { none }
+}
+
 pub fn Groups.add(edit self, take group: Group) -> GroupId {
   claim (old self).get(result) is none, @get(result) == old group
   claim every other: GroupId { other == result or @get(other) == (old self).get(other) }

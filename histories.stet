@@ -44,15 +44,6 @@ pub fn Histories.has_newer(self, group: GroupId) -> Bool {
   @step(group) is some(step) and step.history.groups.last() != group
 }
 
-// Returns the steps that would be lost along with a group, oldest first.
-pub fn Histories.older_than(self, group: GroupId) -> List<GroupId> {
-  step = @step(group) else return []
-  groups = @slots[step.history].groups
-  var older = List<GroupId>()
-  while groups[older.size] != group { older.push(groups[older.size]) }
-  older
-}
-
 // Returns the running total of one of a history's steps, or for none, of the steps that it has
 // lost. So the difference between two of these is what lies between them.
 pub inline fn Histories.running_total(self, history: HistoryId, group: GroupId?) -> Loss {
@@ -70,21 +61,27 @@ internal fn Histories.add(edit self, group: GroupId, name: Int, serial: Int, val
   @steps[Int(group)] = Step { history, serial, running_total }
 }
 
-// Forgets a group. If it's a step, it has to be the oldest or the newest.
-internal fn Histories.remove(edit self, group: GroupId) {
+// Takes a group out of its history, if it's in one. It has to be the newest step.
+internal fn Histories.remove_newest(edit self, group: GroupId) {
   step = @step(group) else return
   @steps[Int(group)] = none
+  step.history.groups.pop_back()
+  @close_if_empty(step.history)
+}
+
+// Takes a group out of its history, if it's in one, along with the older steps. Those are added to
+// `older`.
+internal fn Histories.cut(edit self, group: GroupId, edit older: List<GroupId>) {
+  step = @step(group) else return
   edit history = @slots[step.history]
-  if history.groups.size == 1 {
-    history.groups = Deque()
-    @by_name.swap_remove(history.name)
-    @vacant.push(step.history)
-  } else if history.groups.last() == group {
-    history.groups.pop_back()
-  } else {
-    history.groups.pop_front()
-    history.lost = step.running_total
+  history.lost = step.running_total
+  while history.groups.pop_front() is some(oldest) {
+    @steps[Int(oldest)] = none
+    if oldest == group { break }
+    older.push(oldest)
   }
+
+  @close_if_empty(step.history)
 }
 
 fn Histories.open(edit self, name: Int) -> HistoryId {
@@ -97,4 +94,11 @@ fn Histories.open(edit self, name: Int) -> HistoryId {
   @slots.push(History { name })
   @by_name[name] = HistoryId(@slots.size - 1)
   HistoryId(@slots.size - 1)
+}
+
+fn Histories.close_if_empty(edit self, id: HistoryId) {
+  if not id.groups.is_empty() { return }
+  id.groups = Deque()
+  @by_name.swap_remove(id.name)
+  @vacant.push(id)
 }

@@ -328,7 +328,7 @@ pub fn UndoHeap.restore(edit self, ticket: Ticket) -> ignorable List<Block> fail
 
   if not @has_group(ticket) { fail Gone {} }
   if @histories.has_newer(ticket.group) { fail NotNewest {} }
-  @histories.remove(ticket.group)
+  @histories.remove_newest(ticket.group)
   blocks = @groups.remove(ticket.group)
   for at, block in blocks {
     invariant changes_only_states(old @spans.slots, @spans.slots, blocks[..at])
@@ -354,10 +354,14 @@ pub fn UndoHeap.discard(edit self, ticket: Ticket) {
     other == ticket or @can_restore(other) == (old self).can_restore(other)
   }
 
-  if @has_group(ticket) { @lose(ticket.group) }
+  if not @has_group(ticket) { return }
+  var older = List<GroupId>()
+  @histories.cut(ticket.group, edit older)
+  @destroy_all(older)
+  @destroy(ticket.group)
 }
 
-// Loses each group that a stretch touches.
+// Destroys each group that a stretch touches, and the older steps that go with them.
 fn UndoHeap.sacrifice(edit self, first: SpanId, size: Size) {
   spec slots = old @spans.slots
   spec start = old @spans.slots[first].start
@@ -371,16 +375,9 @@ fn UndoHeap.sacrifice(edit self, first: SpanId, size: Size) {
   // So `allocate` always finds a hole afterward.
   claim has_hole(@spans.slots, size)
 
-  groups = window.groups_in(@spans, first, size)
-  for at, group in groups {
-    invariant @has_only_lost_groups(old self)
-    invariant every id: GroupId {
-      @groups.get(id) == if groups[..at].has(id) { none } else { (old @groups).get(id) }
-    }
-
-    // It may have just gone with a newer step.
-    if @groups.serial_of(group) is not none { @lose(group) }
-  }
+  var lost = window.groups_in(@spans, first, size)
+  for at in 0..lost.size { @histories.cut(lost[at], edit lost) }
+  @destroy_all(lost)
 
   prove every span in @spans.slots {
     span.state is :hole or not window.overlaps(span, start, start + size)
@@ -389,10 +386,25 @@ fn UndoHeap.sacrifice(edit self, first: SpanId, size: Size) {
   proof empty_space_is_one_hole(self, start, size)
 }
 
-// Destroys a group, along with the older steps that are no use without it.
-fn UndoHeap.lose(edit self, group: GroupId) {
-  for older in @histories.older_than(group) { @destroy(older) }
-  @destroy(group)
+// A group may be listed more than once.
+fn UndoHeap.destroy_all(edit self, groups: [GroupId]) {
+  for at, group in groups {
+    @prefetch(groups[at..])
+    if @groups.serial_of(group) is not none { @destroy(group) }
+  }
+}
+
+// Starts to fetch what destroying these groups will read. Each record leads to the next, so each is
+// fetched a few groups later than the one before.
+inline fn UndoHeap.prefetch(self, groups: [GroupId]) {
+  if groups.size <= 16 { return }
+  @groups.prefetch(groups[16])
+  if @groups.blocks_in(groups[12]) is some(blocks) { blocks.prefetch(0) }
+  if @groups.blocks_in(groups[8])?.first() is some(block) { @spans.slots.prefetch(Int(block.span)) }
+  if @groups.blocks_in(groups[4])?.first() is some(block) {
+    @spans.slots.prefetch(Int(block.span.previous))
+    @spans.slots.prefetch(Int(block.span.next))
+  }
 }
 
 fn UndoHeap.destroy(edit self, group: GroupId) {
@@ -402,7 +414,6 @@ fn UndoHeap.destroy(edit self, group: GroupId) {
     other == group or @groups.get(other) == (old @groups).get(other)
   }
 
-  @histories.remove(group)
   blocks = @groups.remove(group)
   for at, block in blocks {
     invariant releases_only(old @spans.slots, @spans.slots, blocks[..at])
