@@ -2,7 +2,7 @@
 // bytes, so this is the cost of the bookkeeping alone.
 
 import random
-import undelete { Block, UndoHeap }
+import undelete { UndoHeap }
 
 const tile_size = 16 << 10
 const tile_count = 1 << 16
@@ -27,15 +27,18 @@ fn all_steps(histories: Int) -> UndoHeap {
 
 // Times the first request on each of a few such heaps, since later ones may find its leftovers.
 fn time_sacrifice(histories: Int, tiles: Int) {
-  times = List
-    .filled_by(5, _ => {
-      var heap = all_steps(histories)
-      start = Clock.monotonic()
-      _ = heap.allocate(tiles * tile_size)
-      (Clock.monotonic() - start).micros()
-    })
-    .sorted()
+  var pixels = List.filled(64 << 20, u8(0)), times = List<Int>()
+  for _ in 0..5 {
+    var heap = all_steps(histories)
 
+    // This pushes the heap's records out of the cache, as work on a photo would.
+    for edit pixel in pixels { pixel +%= 1 }
+    start = Clock.monotonic()
+    _ = heap.allocate(tiles * tile_size)
+    times.push((Clock.monotonic() - start).micros())
+  }
+
+  times.sort()
   name = "{tiles.with_noun("tile")} from {histories.with_noun("history", "histories")}"
   Console.print("{name.pad_end(45)}{times[2].with_commas().pad_start(7)} µs")
 }

@@ -53,7 +53,44 @@ fn a_group_for_each_block() {
   check(tickets.count(ticket => heap.can_restore(ticket)) == end / block_size, "the rest survive")
 }
 
+// Later blocks are older steps, so the first block costs the whole history.
+fn one_long_history() {
+  var heap = UndoHeap(count * block_size, id: 1)
+  blocks = fill(edit heap)
+  tickets = blocks.reversed().map(block => heap.free(block, value: 1, history: 1))
+  check(heap.steps(1) == tickets, "all are listed, oldest first")
+  check(not heap.can_restore(tickets[0]), "the oldest waits for the others")
+  for number, ticket in tickets.reversed() {
+    check(heap.bytes(heap.restore(ticket)[0]).load_le32(0) == number, "each comes back in turn")
+  }
+
+  for block in reverse blocks { _ = heap.free(block, value: 1, history: 1) }
+  check(heap.offset(heap.allocate(block_size)) == (count - 1) * block_size, "the oldest goes first")
+  heap.discard(heap.free_group([], value: 1, history: 1))
+  check(heap.steps(1).is_empty(), "one call discards them all")
+  _ = heap.allocate((count - 1) * block_size)
+}
+
+fn a_million_steps_under_one_block() {
+  var heap = UndoHeap(1, id: 1)
+  for _ in 0..count { _ = heap.free_group([], Int.max_value(), history: 1) }
+  _ = heap.free(heap.allocate(1), value: 0, history: 1)
+  _ = heap.allocate(1)
+  check(heap.steps(1).is_empty(), "one request drops them all")
+}
+
+fn a_history_for_each_block() {
+  var heap = UndoHeap(count * block_size, id: 1)
+  for number, block in fill(edit heap) { _ = heap.free(block, count - number, history: number) }
+  half = count / 2
+  check(heap.offset(heap.allocate(half * block_size)) == half * block_size, "the cheaper half goes")
+  check(heap.steps(half - 1).size == 1 and heap.steps(half).is_empty(), "the other half stays")
+}
+
 fn main() {
   one_huge_group()
   a_group_for_each_block()
+  one_long_history()
+  a_million_steps_under_one_block()
+  a_history_for_each_block()
 }
