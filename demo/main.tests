@@ -2,16 +2,16 @@ import random
 import system { FakeLog, FakeStdout }
 import undelete { NoRoom }
 
-test "only the edit that's worth least can't be undone" {
+test "the oldest edit is lost first, though a later one is worth less" {
   var stdout = FakeStdout.new()
   code = with Console = edit stdout, Log = FakeLog.new() { main() }
   expect code == 0
   expect stdout.out.utf8_lossy().lines()[4..] == [
-    "burn (worth 40)        80  20 185 185   can undo: retouch, brighten, burn",
-    "undo burn              80  80 185 185   can undo: retouch, brighten",
-    "undo brighten          50  50 155 155   can undo: retouch",
-    "undo invert: gone      50  50 155 155   can undo: retouch",
-    "undo retouch          100 100 155 155   can undo: nothing",
+    "burn (worth 40)        80  20 185 185   can undo: invert, brighten, burn",
+    "undo burn              80  80 185 185   can undo: invert, brighten",
+    "undo brighten          50  50 155 155   can undo: invert",
+    "undo invert            50  50 100 100   can undo: nothing",
+    "undo retouch: gone     50  50 100 100   can undo: nothing",
   ]
 }
 
@@ -23,13 +23,25 @@ test "an edit that doesn't fit leaves the photo, and the room, as they were" {
   expect editor.heap.allocate(2 * tile_size) succeeds
 }
 
-test "an edit isn't undone from under a later one that's gone" {
+test "a cheap edit is kept while a dear one under it can make the room" {
   var editor = Editor(id: 1)
   with Console = FakeStdout.new() {
     editor.apply("retouch", first: 0, count: 2, value: 90, filter: pixel => pixel / 2)
     editor.apply("brighten", first: 0, count: 4, value: 5, filter: pixel => pixel + 30)
     editor.apply("burn", first: 0, count: 4, value: 40, filter: pixel => pixel / 4)
     for _ in 0..3 { editor.undo() }
+  }
+
+  expect editor.tiles.map(tile => editor.heap.bytes(tile)[0]) == [50, 50, 100, 100]
+}
+
+test "an edit isn't undone from under a later one that's gone" {
+  var editor = Editor(id: 1)
+  with Console = FakeStdout.new() {
+    editor.apply("retouch", first: 0, count: 2, value: 90, filter: pixel => pixel / 2)
+    editor.apply("brighten", first: 0, count: 4, value: 5, filter: pixel => pixel + 30)
+    editor.heap.discard(editor.edits[1].ticket)
+    for _ in 0..2 { editor.undo() }
   }
 
   expect editor.tiles.map(tile => editor.heap.bytes(tile)[0]) == [80, 80, 130, 130]
@@ -50,7 +62,7 @@ fn Editor.check_shows(self, shifts: [Shift]) {
 // Undoes the last `count` edits. Those that the editor offers beforehand have to come off, and no
 // others.
 fn Editor.check_undo(edit self, count: Size, edit shifts: List<Shift>) {
-  offered = @history.last_items(count).map(each => each.ticket).filter(t => @heap.can_restore(t))
+  offered = copy @heap.steps(undo_history).last_items(count)
   for _ in 0..count { @undo() }
   shifts.retain(shift => not offered.has(shift.ticket))
   @check_shows(shifts)
@@ -77,7 +89,7 @@ test "the photo always shows just the edits that haven't been undone" (seed: u32
         continue
       }
 
-      ticket = editor.history.last()?.ticket else panic("an edit goes in the history")
+      ticket = editor.edits.last()?.ticket else panic("an edit goes in the history")
       expect editor.heap.can_restore(ticket)
       shifts.push(Shift { first, count, amount, ticket })
       editor.check_shows(shifts)
