@@ -26,8 +26,8 @@ fn all_steps(histories: Int) -> UndoHeap {
 }
 
 // Times the first request on each of a few such heaps, since later ones may find its leftovers.
-fn time_sacrifice(histories: Int, tiles: Int) {
-  var pixels = List.filled(64 << 20, u8(0)), times = List<Int>()
+fn time_sacrifice(histories: Int, tiles: Int, edit pixels: [u8]) {
+  var times = List<Int>()
   for _ in 0..5 {
     var heap = all_steps(histories)
 
@@ -62,8 +62,9 @@ fn time_step(steps: Int) {
 }
 
 fn main() {
+  var pixels = List.filled(64 << 20, u8(0))
   for histories in [1, 100, 5000, 20_000, tile_count] {
-    for tiles in [1, 16, 1000, 30_000] { time_sacrifice(histories, tiles) }
+    for tiles in [1, 16, 1000, 30_000] { time_sacrifice(histories, tiles, edit pixels) }
   }
 
   for steps in [0, 10, 1_000_000] { time_step(steps) }
