@@ -1,15 +1,24 @@
 // Which groups are steps of a history, and in what order. A step only joins or leaves at an end of
 // its history, so there's never a gap.
 
+part proofs/histories
+
 import ./groups { GroupId }
 import ./undelete { Value }
-import ./window { Loss }
+import ./window { Loss, Part, all_groups }
 
 pub type HistoryId = index of Histories.slots
 
 // Its serial number is its group's. `running_total` adds up this step and all that were below it,
 // including any that have been lost since, so it never has to be brought up to date.
-pub data Step { history: HistoryId, serial: Int, running_total: Loss }
+// The history's name and the group's value are only kept for proofs.
+pub data Step {
+  history: HistoryId,
+  serial: Int,
+  running_total: Loss,
+  name: ProofOnly<Int>,
+  value: ProofOnly<Value>,
+}
 
 // Its steps are oldest first. `lost` is the running total of the last one that was lost.
 data History { name: Int, groups: Deque<GroupId> = Deque(), lost: Loss = Loss {} }
@@ -22,12 +31,28 @@ pub type Histories {
   vacant: List<HistoryId> = [],
   steps: List<Step?> = [],
 }
+  claim are_named(@slots, @by_name, @vacant)
+  claim are_lined_up(@slots, @steps), are_added_up(@slots, @steps)
 
-pub fn Histories.new() -> Histories { Histories {} }
+pub fn Histories.new() -> Histories {
+  claim every group: GroupId { result.step(group) is none }
 
-pub fn Histories.is_empty(self) -> Bool { @by_name.is_empty() }
+  Histories {}
+}
 
-pub fn Histories.slot_count(self) -> Size { @slots.size }
+pub fn Histories.is_empty(self) -> Bool {
+  claim every group: GroupId { not result or @step(group) is none }
+
+  @by_name.is_empty()
+}
+
+pub fn Histories.slot_count(self) -> Size {
+  claim every group: GroupId {
+    if @step(group) is some(step) { Int(step.history) < result }
+  }
+
+  @slots.size
+}
 
 // Returns none for an ordinary group.
 pub fn Histories.step(self, group: GroupId) -> Step? { try @steps.get(Int(group)) }
@@ -36,11 +61,22 @@ pub fn Histories.prefetch(self, group: GroupId) { @steps.prefetch(Int(group)) }
 
 // Returns a history's steps, oldest first.
 pub fn Histories.groups_of(self, name: Int) -> List<GroupId> {
+  claim every group: GroupId {
+    result.has(group) == (@step(group) is some(step) and step.name == name)
+  }
+
+  claim every j in 0..result.size {
+    every i in 0..j { @is_older(result[i], result[j]) }
+  }
+
   history = @by_name.get(name) else return []
   history.groups.map(group => group)
 }
 
 pub fn Histories.has_newer(self, group: GroupId) -> Bool {
+  claim never panics
+  claim result == any other: GroupId { @is_older(group, other) }
+
   @step(group) is some(step) and step.history.groups.last() != group
 }
 
@@ -53,16 +89,35 @@ pub inline fn Histories.running_total(self, history: HistoryId, group: GroupId?)
 
 // Makes a group the newest step of a history.
 internal fn Histories.add(edit self, group: GroupId, name: Int, serial: Int, value: Value) {
+  proved require serial > 0, @step(group) is none
+  proved require every other: GroupId { @serial_of(other) < serial }
+  claim @step(group) is some(step)
+    and step.name == name
+    and step.serial == serial
+    and step.value == value
+  claim every other: GroupId { other == group or @step(other) == (old self).step(other) }
+
   history = @by_name.get(name) else @open(name)
   below = @running_total(history, history.groups.last())
   running_total = below.plus(Loss { value, groups: 1, serials: serial })
   history.groups.push_back(group)
   @steps.grow_to(Int(group) + 1, none)
-  @steps[Int(group)] = Step { history, serial, running_total }
+  @steps[Int(group)] = Step {
+    history,
+    serial,
+    running_total,
+    name: proof_only(name),
+    value: proof_only(value),
+  }
 }
 
 // Takes a group out of its history, if it's in one. It has to be the newest step.
 internal fn Histories.remove_newest(edit self, group: GroupId) {
+  proved require every other: GroupId { not @is_older(group, other) }
+  claim every id: GroupId {
+    @step(id) == if id == group { none } else { (old self).step(id) }
+  }
+
   step = @step(group) else return
   @steps[Int(group)] = none
   step.history.groups.pop_back()
@@ -72,19 +127,64 @@ internal fn Histories.remove_newest(edit self, group: GroupId) {
 // Takes a group out of its history, if it's in one, along with the older steps. Those are added to
 // `older`.
 internal fn Histories.cut(edit self, group: GroupId, edit older: List<GroupId>) {
-  step = @step(group) else return
-  edit history = @slots[step.history]
-  history.lost = step.running_total
-  while history.groups.pop_front() is some(oldest) {
-    @steps[Int(oldest)] = none
-    if oldest == group { break }
-    older.push(oldest)
+  claim terminates
+  claim every id: GroupId {
+    @step(id)
+      == if id == group or (old self).is_older(id, group) { none } else { (old self).step(id) }
   }
 
-  @close_if_empty(step.history)
+  claim (old older).is_prefix_of(older)
+  claim every id: GroupId {
+    older.has(id) == ((old older).has(id) or (old self).is_older(id, group))
+  }
+
+  step = @step(group) else return
+  loop {
+    decreases @slots[step.history].groups.size
+    invariant @step(group) == step
+    invariant every id: GroupId {
+      @step(id) == (old self).step(id) or (@step(id) is none and (old self).is_older(id, group))
+    }
+
+    invariant (old older).is_prefix_of(older)
+    invariant every id: GroupId {
+      older.has(id)
+        == ((old older).has(id) or ((old self).is_older(id, group) and @step(id) is none))
+    }
+
+    oldest = @remove_oldest(step.history)
+    if oldest == group { return }
+    older.push(oldest)
+  }
+}
+
+inline fn Histories.remove_oldest(edit self, history: HistoryId) -> GroupId {
+  proved require any group: GroupId { @step(group)?.history == history }
+  claim (old self).step(result)?.history == history
+  claim every other: GroupId {
+    if other != result and (old self).step(other)?.history == history {
+      (old self).is_older(result, other)
+    }
+  }
+
+  claim every id: GroupId {
+    @step(id) == if id == result { none } else { (old self).step(id) }
+  }
+
+  claim @slots.size == old @slots.size,
+    @slots[history].groups.size < (old self).slots[history].groups.size
+
+  oldest = history.groups.pop_front() else panic("a history has a slot only while it has steps")
+  step = @steps[Int(oldest)].take() else panic("a history only lists steps")
+  history.lost = step.running_total
+  @close_if_empty(history)
+  oldest
 }
 
 fn Histories.open(edit self, name: Int) -> HistoryId {
+  proved require not @by_name.has(name)
+  claim @by_name.get(name) == result, @steps == old @steps
+
   if @vacant.pop() is some(id) {
     @slots[id] = History { name }
     @by_name[name] = id
@@ -97,6 +197,10 @@ fn Histories.open(edit self, name: Int) -> HistoryId {
 }
 
 fn Histories.close_if_empty(edit self, id: HistoryId) {
+  proved require Int(id) < @slots.size, @by_name.get(@slots[id].name) == id
+  claim @steps == old @steps
+  claim @slots.size == old @slots.size, @slots[id].groups.size == (old self).slots[id].groups.size
+
   if not id.groups.is_empty() { return }
   id.groups = Deque()
   @by_name.swap_remove(id.name)

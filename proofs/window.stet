@@ -87,6 +87,14 @@ pub spec type Part = value | groups | serials
 
 pub spec fn Loss.parts(self) -> (Int, Int, Int) { (@value, @groups, @serials) }
 
+pub spec fn Loss.part(self, part: Part) -> Int {
+  match part {
+    :value => @value
+    :groups => @groups
+    :serials => @serials
+  }
+}
+
 pub spec fn weight(span: Span, part: Part) -> Int {
   :freed(freed) = span.state else return 0
   match part {
