@@ -80,11 +80,26 @@ pub fn Histories.has_newer(self, group: GroupId) -> Bool {
   @step(group) is some(step) and step.history.groups.last() != group
 }
 
-// Returns the running total of one of a history's steps, or for none, of the steps that it has
-// lost. So the difference between two of these is what lies between them.
-pub inline fn Histories.running_total(self, history: HistoryId, group: GroupId?) -> Loss {
-  id = group else return history.lost
-  @step(id)?.running_total else panic("only a step has a running total")
+// Returns what it would cost to lose a step, on top of losing an older one, or none.
+internal inline fn Histories.between(
+  self,
+  history: HistoryId,
+  older: GroupId?,
+  newer: GroupId,
+) -> Loss {
+  spec from = if older is some(id) { @serial_of(id) } else { 0 }
+  proved require @step(newer)?.history == history,
+    if older is some(id) { @step(id)?.history == history }
+  claim every part: Part {
+    result.part(part)
+      == @total_up_to(part, history, @serial_of(newer)) - @total_up_to(part, history, from)
+  } by {
+    none_come_to_nothing(self, part, history)
+    totals_are_right(self, part, newer)
+    if older is some(id) { totals_are_right(self, part, id) }
+  }
+
+  @running_total(history, newer).minus(@running_total(history, older))
 }
 
 // Makes a group the newest step of a history.
@@ -179,6 +194,13 @@ inline fn Histories.remove_oldest(edit self, history: HistoryId) -> GroupId {
   history.lost = step.running_total
   @close_if_empty(history)
   oldest
+}
+
+// Returns the running total of one of a history's steps, or for none, of the steps that it has
+// lost.
+inline fn Histories.running_total(self, history: HistoryId, group: GroupId?) -> Loss {
+  id = group else return history.lost
+  @step(id)?.running_total else panic("only a step has a running total")
 }
 
 fn Histories.open(edit self, name: Int) -> HistoryId {

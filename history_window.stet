@@ -2,10 +2,15 @@
 // overwrite. Each history costs what its newest step in the window does, along with all that are
 // older, so one change can alter the cost of stretches anywhere, and floors can't be kept for them.
 
+part proofs/history_window
+
 import ./groups { GroupId }
-import ./histories { Histories }
-import ./spans { Freed, SpanId, Spans, edge }
-import ./window { Loss, Stretch }
+import ./histories { Histories, HistoryId }
+import ./spans { Span, SpanId, Spans, edge }
+import ./window {
+  Loss, Part, Stretch, all_groups, are_linked, can_be_searched, cost, is_window, overlaps, share,
+  starts_stretch, total, touches, weight,
+}
 
 // How many spans ahead of the window their records are fetched. They're scattered in memory, and
 // waiting for each in turn would take most of the time.
@@ -22,14 +27,34 @@ type Tally { loss: Loss = Loss {}, queues: List<Deque<Contender>> }
 // Returns the cheapest stretch of `size` bytes with no live block.
 internal fn cheapest(spans: Spans, histories: Histories, size: Size) -> Stretch? {
   require size > 0
+  spec slots = spans.slots
+  proved require can_be_searched(slots)
+  claim is_cheapest(result, slots, histories, slots[0].start, size)
 
   var tally = Tally { queues: List.filled(histories.slot_count(), Deque()) }, ahead = edge
   for _ in 0..lookahead { ahead = prefetch(spans, histories, ahead) }
 
   // The window runs from `first` up to `beyond`, which isn't in it.
   var best: Stretch? = none, first = spans.first(), beyond = first
+  proof no_bytes_cost_nothing(slots, histories, 0, 0)
   while first != edge {
+    decreases 2 * slots[0].start - spans.slots[first].start - spans.slots[beyond].start
+    invariant is_window(slots, Int(first), Int(beyond), size)
+    invariant tally.is_true_of(
+      slots,
+      histories,
+      spans.slots[first].start,
+      spans.slots[beyond].start,
+    )
+    invariant is_cheapest(best, slots, histories, spans.slots[first].start, size)
+
     is_long_enough = beyond.start - first.start >= size
+    proof if is_long_enough {
+      from = spans.slots[first].start
+      covering_costs_no_less(slots, histories, from, spans.slots[beyond].start, from, from + size)
+      covering_costs_no_less(slots, histories, from, from + size, from, spans.slots[beyond].start)
+    }
+
     if is_long_enough and (best is not some(rival) or tally.loss < rival.loss) {
       best = Stretch { first, loss: tally.loss }
     }
@@ -43,6 +68,12 @@ internal fn cheapest(spans: Spans, histories: Histories, size: Size) -> Stretch?
     // By now the window is empty if it has to step over a live block.
     if beyond.state is :live(_) {
       first = beyond.next
+      proof no_bytes_cost_nothing(
+        slots,
+        histories,
+        spans.slots[first].start,
+        spans.slots[first].start,
+      )
     } else {
       tally.enter(spans, histories, first, beyond)
     }
@@ -69,6 +100,20 @@ inline fn Tally.enter(
   first: SpanId,
   beyond: SpanId,
 ) {
+  spec slots = spans.slots
+  spec from = spans.slots[first].start
+  spec to = spans.slots[beyond].start
+  spec end = to + spans.slots[beyond].size
+  proved require can_be_searched(slots),
+    is_window(slots, Int(first), Int(beyond), slots[0].start),
+    beyond != edge
+  proved require @is_true_of(slots, histories, from, to)
+  claim @is_true_of(slots, histories, from, end)
+
+  proof window.is_new_to_window(slots, Int(first), Int(beyond), slots[0].start)
+  proof span_adds(slots, histories, :value, Int(beyond), from, to, from, end)
+  proof span_adds(slots, histories, :groups, Int(beyond), from, to, from, end)
+  proof span_adds(slots, histories, :serials, Int(beyond), from, to, from, end)
   :freed(freed) = beyond.state else return
   step = histories.step(freed.group) else {
     if freed.previous_member_end <= first.start { @loss.add(freed) }
@@ -76,13 +121,42 @@ inline fn Tally.enter(
   }
 
   edit queue = @queues[Int(step.history)]
+  spec before = queue.items()
+  proof first_is_newest(before, slots, histories, step.history, from, to)
   newest = queue.first()?.group
-  while queue.last() is some(last) and last.serial <= step.serial { queue.pop_back() }
-  if queue.is_empty() {
-    @loss = @loss.plus(step.running_total.minus(histories.running_total(step.history, newest)))
+  contender = Contender { span: beyond, group: freed.group, serial: step.serial }
+  join(edit queue, contender)
+  proof stays_a_queue(
+    before,
+    queue.items(),
+    contender,
+    slots,
+    histories,
+    Int(step.history),
+    from,
+    to,
+    end,
+  )
+  if queue.size == 1 {
+    @loss = @loss.plus(histories.between(step.history, newest, freed.group))
+  }
+}
+
+// Adds a block to a queue, and drops those that are no newer, since it will outlast them.
+inline fn join(edit queue: Deque<Contender>, contender: Contender) {
+  claim has_joined(old queue.items(), queue.items(), contender)
+
+  while queue.last() is some(last) and last.serial <= contender.serial {
+    decreases queue.size
+    invariant queue.items().is_prefix_of(old queue.items())
+    invariant every i in queue.size..old queue.size {
+      (old queue).items()[i].serial <= contender.serial
+    }
+
+    queue.pop_back()
   }
 
-  queue.push_back(Contender { span: beyond, group: freed.group, serial: step.serial })
+  queue.push_back(contender)
 }
 
 // Stops counting the span `first`.
@@ -93,6 +167,19 @@ inline fn Tally.leave(
   first: SpanId,
   beyond: SpanId,
 ) {
+  spec slots = spans.slots
+  spec start = spans.slots[first].start
+  spec from = start + spans.slots[first].size
+  spec to = spans.slots[beyond].start
+  proved require can_be_searched(slots),
+    is_window(slots, Int(first), Int(beyond), slots[0].start),
+    start < to
+  proved require @is_true_of(slots, histories, start, to)
+  claim @is_true_of(slots, histories, from, to)
+
+  proof span_adds(slots, histories, :value, Int(first), from, to, start, to)
+  proof span_adds(slots, histories, :groups, Int(first), from, to, start, to)
+  proof span_adds(slots, histories, :serials, Int(first), from, to, start, to)
   :freed(freed) = first.state else return
   step = histories.step(freed.group) else {
     if freed.next_member_start >= beyond.start { @loss.remove(freed) }
@@ -100,8 +187,10 @@ inline fn Tally.leave(
   }
 
   edit queue = @queues[Int(step.history)]
+  proof first_is_newest(queue.items(), slots, histories, step.history, start, to)
   if queue[0].span != first { return }
   queue.pop_front()
+  proof first_is_newest(queue.items(), slots, histories, step.history, from, to)
   newest = queue.first()?.group
-  @loss = @loss.minus(step.running_total.minus(histories.running_total(step.history, newest)))
+  @loss = @loss.minus(histories.between(step.history, newest, freed.group))
 }

@@ -203,7 +203,7 @@ pub proof fn covering_costs_no_less(
 }
 
 // The spans from `first` up to `beyond` have no live block, and a stretch would reach each of them.
-spec fn is_window(slots: [Span], first: Int, beyond: Int, size: Int) -> Bool {
+pub spec fn is_window(slots: [Span], first: Int, beyond: Int, size: Int) -> Bool {
   slots.get(first) is some(a)
     and slots.get(beyond) is some(b)
     and (first == 0 or a.size > 0)
@@ -268,7 +268,7 @@ proof fn span_adds(
   )
 }
 
-proof fn is_new_to_window(slots: [Span], first: Int, beyond: Int, size: Int) {
+pub proof fn is_new_to_window(slots: [Span], first: Int, beyond: Int, size: Int) {
   require can_be_searched(slots), is_window(slots, first, beyond, size), beyond != 0
 
   spec from = slots[first].start
