@@ -1,7 +1,7 @@
 // Laws about a whole heap, or about several calls. This file is only here for its proofs, and the
 // package's users can't import it.
 
-import ./undelete { Block, Extent, Gone, NoRoom, NotLive, Ticket, UndoHeap, Value }
+import ./undelete { Block, Extent, Gone, NoRoom, NotLive, NotNewest, Ticket, UndoHeap, Value }
 
 // Each block that's live or can be restored has bytes of its own, inside the heap.
 pub proof fn blocks_never_overlap(heap: UndoHeap, block: Block, other: Block) {
@@ -23,7 +23,7 @@ pub proof fn each_block_has_one_owner(heap: UndoHeap, block: Block, ticket: Tick
   }
 
   claim if heap.holds(block) { heap.has_given(block) }
-  claim if heap.can_restore(ticket) { heap.has_issued(ticket) }
+  claim if heap.keeps(ticket) { heap.has_issued(ticket) }
 
   undelete.has_an_owner(heap, block)
 }
@@ -35,7 +35,7 @@ pub proof fn heaps_share_nothing(mine: UndoHeap, theirs: UndoHeap, block: Block,
 
   claim if theirs.has_given(block) { not mine.has_given(block) and not mine.holds(block) }
   claim if theirs.has_issued(ticket) {
-    not mine.has_issued(ticket) and not mine.can_restore(ticket)
+    not mine.has_issued(ticket) and not mine.keeps(ticket) and not mine.can_restore(ticket)
   }
 }
 
@@ -94,14 +94,14 @@ pub fn write_and_fail(edit heap: UndoHeap, target: Block, source: Block, content
 
 // A wrong handle never causes a panic, and changes nothing. It may be freed, lost or another
 // heap's.
-pub fn use_wrong_block(edit heap: UndoHeap, block: Block, value: Value) {
+pub fn use_wrong_block(edit heap: UndoHeap, block: Block, value: Value, history: Int?) {
   proved require not heap.is_live(block)
   claim never panics
   claim identical(heap, old heap)
 
   _ = heap.offset(block) catch NotLive { .. } {}
   _ = heap.bytes(block) catch NotLive { .. } {}
-  _ = heap.free(block, value) catch NotLive { .. } {}
+  _ = heap.free(block, value, history) catch NotLive { .. } {}
 }
 
 // Nor does a pair with a wrong handle, or with one block twice. `change` isn't called.
@@ -114,23 +114,33 @@ pub fn edit_wrong_pair(edit heap: UndoHeap, target: Block, source: Block) fails 
 }
 
 // Nor does a group with a wrong handle, or with one block twice.
-pub fn free_wrong_group(edit heap: UndoHeap, blocks: [Block], value: Value) fails NotLive {
+pub fn free_wrong_group(edit heap: UndoHeap, blocks: [Block], value: Value, history: Int?)
+    fails NotLive {
   proved require not undelete.are_distinct(blocks)
     or any block in blocks { not heap.is_live(block) }
   claim never panics
   claim fails, identical(heap, old heap)
 
-  _ = heap.free_group(blocks, value)
+  _ = heap.free_group(blocks, value, history)
 }
 
 // Nor does a wrong ticket, which may be spent, lost or another heap's.
-pub fn use_wrong_ticket(edit heap: UndoHeap, ticket: Ticket) {
-  proved require not heap.can_restore(ticket)
+pub fn use_wrong_ticket(edit heap: UndoHeap, ticket: Ticket) fails NotNewest {
+  proved require not heap.keeps(ticket)
   claim never panics
-  claim identical(heap, old heap)
+  claim succeeds, identical(heap, old heap)
 
   _ = heap.restore(ticket) catch Gone {} {}
   heap.discard(ticket)
+}
+
+// Nor does presenting a step that has a newer one, which is refused, and not as gone.
+pub fn restore_too_soon(edit heap: UndoHeap, ticket: Ticket, newer: Ticket) fails Gone | NotNewest {
+  proved require heap.is_older_step(ticket, newer)
+  claim never panics
+  claim fails NotNewest, identical(heap, old heap)
+
+  heap.restore(ticket)
 }
 
 // If giving up one group would have made room, however many of its blocks are in the way, then no
@@ -140,19 +150,17 @@ pub fn allocate_over_one_group(edit heap: UndoHeap, start: Size, size: Size, che
   spec before = old heap
   spec extent = Extent { start, size }
   proved require before.is_available(extent)
-  proved require every ticket: Ticket {
-    ticket == cheap or not before.is_in_the_way(ticket, extent)
-  }
+  proved require every ticket: Ticket { ticket == cheap or not before.would_lose(ticket, extent) }
 
   claim succeeds
   claim every ticket: Ticket {
-    if before.value_of(ticket) > before.value_of(cheap) { heap.can_restore(ticket) }
+    if before.value_of(ticket) > before.value_of(cheap) { heap.keeps(ticket) }
   }
 
   _block = heap.allocate(size)
   proof undelete.counts_once(before, extent, cheap)
   prove every ticket: Ticket {
-    if before.is_in_the_way(ticket, heap.extent_of(_block)) {
+    if before.would_lose(ticket, heap.extent_of(_block)) {
       before.value_of(ticket) <= before.loss_at(heap.extent_of(_block)).0
     }
   } by {
@@ -165,8 +173,8 @@ pub type Call =
   | allocate(Size)
   | write(Block, List<u8>)
   | write_from(Block, Block, List<u8>)
-  | free(Block, Value)
-  | free_group(List<Block>, Value)
+  | free(Block, Value, Int?)
+  | free_group(List<Block>, Value, Int?)
   | restore(Ticket)
   | discard(Ticket)
 
@@ -186,7 +194,7 @@ fn make(edit heap: UndoHeap, call: Call) {
   }
 
   claim every ticket: Ticket {
-    if not heap.can_restore(ticket) and call != :restore(ticket) {
+    if not heap.keeps(ticket) and call != :restore(ticket) {
       every block in (old heap).blocks_of(ticket) { not heap.holds(block) }
     }
   }
@@ -196,8 +204,8 @@ fn make(edit heap: UndoHeap, call: Call) {
       :allocate(size) => _ = heap.allocate(size)
       :write(block, contents) => write(edit heap, block, contents)
       :write_from(to, from, contents) => _ = write_from(edit heap, to, from, contents)
-      :free(block, value) => _ = heap.free(block, value)
-      :free_group(blocks, value) => _ = heap.free_group(blocks, value)
+      :free(block, value, history) => _ = heap.free(block, value, history)
+      :free_group(blocks, value, history) => _ = heap.free_group(blocks, value, history)
       :restore(ticket) => heap.restore(ticket)
       :discard(ticket) => heap.discard(ticket)
     }
@@ -219,8 +227,8 @@ spec fn writes(call: Call, block: Block) -> Bool {
 }
 
 spec fn frees(call: Call, block: Block) -> Bool {
-  (call is :free(freed, _) and freed == block)
-    or (call is :free_group(blocks, _) and blocks.has(block))
+  (call is :free(freed, _, _) and freed == block)
+    or (call is :free_group(blocks, _, _) and blocks.has(block))
 }
 
 spec fn is_intact(heap: UndoHeap, before: UndoHeap, block: Block) -> Bool {
@@ -229,9 +237,21 @@ spec fn is_intact(heap: UndoHeap, before: UndoHeap, block: Block) -> Bool {
 }
 
 // Whatever happens between freeing a group and presenting its ticket, all of its blocks come back
-// in place and byte for byte, or none of them does. Returns whether they did.
-pub fn undo_later(edit heap: UndoHeap, blocks: [Block], value: Value, calls: [Call]) -> Bool
-    fails NotLive {
+// in place and byte for byte, or none of them does. Returns whether they did. A step may instead
+// have to wait, and then its blocks are all still kept for it.
+pub fn undo_later(
+  edit heap: UndoHeap,
+  blocks: [Block],
+  value: Value,
+  history: Int?,
+  calls: [Call],
+) -> Bool fails NotLive | NotNewest {
+  claim if fails NotNewest(_) {
+    history is not none and every block in blocks {
+      heap.holds(block) and not heap.is_live(block) and is_intact(heap, old heap, block)
+    }
+  }
+
   claim if succeeds {
     every block in blocks {
       if result {
@@ -242,20 +262,21 @@ pub fn undo_later(edit heap: UndoHeap, blocks: [Block], value: Value, calls: [Ca
     }
   }
 
-  ticket = heap.free_group(blocks, value)
+  ticket = heap.free_group(blocks, value, history)
   for call in calls {
     invariant heap.has_issued(ticket), every block in blocks { heap.has_given(block) }
-    invariant if heap.can_restore(ticket) {
+    invariant if heap.keeps(ticket) {
       heap.blocks_of(ticket) == blocks
+        and heap.history_of(ticket) == history
         and every block in blocks { is_intact(heap, old heap, block) }
     }
 
-    invariant heap.can_restore(ticket) or every block in blocks { not heap.holds(block) }
+    invariant heap.keeps(ticket) or every block in blocks { not heap.holds(block) }
 
     if call != :restore(ticket) { make(edit heap, call) }
   }
 
-  _ = heap.restore(ticket) catch _ { return false }
+  _ = heap.restore(ticket) catch Gone {} { return false }
   true
 }
 
@@ -271,9 +292,9 @@ pub fn use_others(edit heap: UndoHeap, block: Block, calls: [Call]) {
 // Once a block is lost or a ticket is spent, it never works again.
 pub fn keep_stale(edit heap: UndoHeap, block: Block, ticket: Ticket, calls: [Call]) {
   spec is_lost = (old heap).has_given(block) and not (old heap).holds(block)
-  spec is_spent = (old heap).has_issued(ticket) and not (old heap).can_restore(ticket)
+  spec is_spent = (old heap).has_issued(ticket) and not (old heap).keeps(ticket)
   claim if is_lost { not heap.is_live(block) }
-  claim if is_spent { not heap.can_restore(ticket) }
+  claim if is_spent { not heap.keeps(ticket) and not heap.can_restore(ticket) }
 
   for call in calls {
     invariant heap.revives_nothing(old heap)

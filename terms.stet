@@ -52,28 +52,51 @@ pub spec fn UndoHeap.is_available(self, extent: Extent) -> Bool {
   }
 }
 
+// Says whether a ticket's group is still there. It may have to wait for newer steps.
+pub spec fn UndoHeap.keeps(self, ticket: Ticket) -> Bool { @has_group(ticket) }
+
+// The history that a ticket is a step of, which is none if it's an ordinary group or is gone.
+pub spec fn UndoHeap.history_of(self, ticket: Ticket) -> Int? {
+  if @keeps(ticket) and @histories.step(ticket.group) is some(step) { step.name } else { none }
+}
+
+// They're remaining steps of one history, and the first was freed before the second.
+pub spec fn UndoHeap.is_older_step(self, ticket: Ticket, other: Ticket) -> Bool {
+  @history_of(ticket) is not none
+    and @history_of(ticket) == @history_of(other)
+    and ticket.serial < other.serial
+}
+
 // The blocks that a ticket would restore, which are none if it's gone.
 pub spec fn UndoHeap.blocks_of(self, ticket: Ticket) -> [Block] {
-  if @can_restore(ticket) and @groups.get(ticket.group) is some(group) { group.blocks } else { [] }
+  if @keeps(ticket) and @groups.get(ticket.group) is some(group) { group.blocks } else { [] }
 }
 
 // What a ticket is worth, which is 0 if it's gone.
 pub spec fn UndoHeap.value_of(self, ticket: Ticket) -> Int {
-  if @can_restore(ticket) and @groups.get(ticket.group) is some(group) { group.value } else { 0 }
+  if @keeps(ticket) and @groups.get(ticket.group) is some(group) { group.value } else { 0 }
 }
 
 pub spec fn UndoHeap.is_in_the_way(self, ticket: Ticket, extent: Extent) -> Bool {
   any block in @blocks_of(ticket) { @extent_of(block).overlaps(extent) }
 }
 
-// What a new block here would cost: the total value of the groups that are in its way, each counted
+// A new block here would cost this ticket, since it or a newer step of its history is in the way.
+pub spec fn UndoHeap.would_lose(self, ticket: Ticket, extent: Extent) -> Bool {
+  opaque
+
+  @is_in_the_way(ticket, extent) or any newer: Ticket {
+    @is_older_step(ticket, newer) and @is_in_the_way(newer, extent)
+  }
+}
+
+// What a new block here would cost: the total value of the groups that it would lose, each counted
 // once. Then come the tie-breakers, which are their number and how recently they were freed.
 pub spec fn UndoHeap.loss_at(self, extent: Extent) -> (Int, Int, Int) {
   opaque
 
-  lost = all_groups()
-    .map(group => @latest_ticket(group))
-    .filter(ticket => @is_in_the_way(ticket, extent))
+  lost =
+    all_groups().map(group => @latest_ticket(group)).filter(ticket => @would_lose(ticket, extent))
   (lost.sum(ticket => @value_of(ticket)), lost.size, lost.sum(ticket => ticket.serial))
 }
 
@@ -104,9 +127,10 @@ pub spec fn UndoHeap.moves_nothing(self, before: UndoHeap) -> Bool {
     if before.holds(block) and @holds(block) { @extent_of(block) == before.extent_of(block) }
   })
     and every ticket: Ticket {
-      if before.can_restore(ticket) and @can_restore(ticket) {
+      if before.keeps(ticket) and @keeps(ticket) {
         @blocks_of(ticket) == before.blocks_of(ticket)
           and @value_of(ticket) == before.value_of(ticket)
+          and @history_of(ticket) == before.history_of(ticket)
       }
     }
 }
@@ -119,9 +143,18 @@ pub spec fn UndoHeap.revives_nothing(self, before: UndoHeap) -> Bool {
   })
     and every ticket: Ticket {
       if before.has_issued(ticket) {
-        @has_issued(ticket) and (before.can_restore(ticket) or not @can_restore(ticket))
+        @has_issued(ticket) and (before.keeps(ticket) or not @keeps(ticket))
       }
     }
+}
+
+// Each step that's still kept has all of the newer ones that it had.
+pub spec fn UndoHeap.leaves_no_gap(self, before: UndoHeap) -> Bool {
+  every older: Ticket {
+    every newer: Ticket {
+      if before.is_older_step(older, newer) and @keeps(older) { @keeps(newer) }
+    }
+  }
 }
 
 // The next ticket in turn stands for just these blocks, and no other block or ticket has come or
@@ -131,18 +164,18 @@ pub spec fn UndoHeap.has_freed(
   before: UndoHeap,
   blocks: [Block],
   value: Int,
+  history: Int?,
   ticket: Ticket,
 ) -> Bool {
   ticket.serial == before.groups_freed + 1
     and @groups_freed == ticket.serial
     and @blocks_of(ticket) == blocks
     and @value_of(ticket) == value
+    and @history_of(ticket) == history
     and (every block: Block {
       @is_live(block) == (before.is_live(block) and not blocks.has(block))
     })
-    and every other: Ticket {
-      @can_restore(other) == (other == ticket or before.can_restore(other))
-    }
+    and every other: Ticket { @keeps(other) == (other == ticket or before.keeps(other)) }
 }
 
 // Nothing has changed but this block's bytes.
@@ -150,6 +183,7 @@ pub spec fn UndoHeap.has_only_written(self, before: UndoHeap, block: Block) -> B
   @id == before.id
     and identical(@spans, before.spans)
     and identical(@groups, before.groups)
+    and identical(@histories, before.histories)
     and @requests_made == before.requests_made
     and @groups_freed == before.groups_freed
     and every other: Block {

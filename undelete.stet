@@ -15,7 +15,7 @@ part terms, proofs/undelete
 import ./finder { Finder }
 import ./groups { Group, GroupId, Groups }
 import ./histories { Histories }
-import ./history_window
+import ./history_window { dooms, full_cost, full_share, full_total, is_cheapest }
 import ./spans { Freed, Span, SpanId, Spans, are_apart, has_hole, is_ring, span_at }
 import ./window {
   Stretch, all_groups, are_linked, cost, is_best_of, is_clear, share, total, touches,
@@ -85,15 +85,17 @@ pub type UndoHeap {
   claim are_grouped(@spans.slots, @groups), are_linked(@spans.slots)
   claim @finder.tracks(@spans)
   claim are_numbered(@spans.slots, @groups, @requests_made, @groups_freed)
-  claim are_own(@groups, @id)
+  claim are_own(@groups, @id), are_steps_of(@histories, @groups)
   // Its id never changes.
   claim every pub method except [bytes] { @id == old @id }
   // The heap never writes a byte itself, so a freed block is intact until it's given away.
   claim every pub method except [bytes, edit_from] { @memory == old @memory }
-  // No block moves or changes its size, and no ticket comes to stand for other blocks.
+  // No block moves or changes its size, and no ticket changes its blocks, value or history.
   claim every pub method except [bytes] { @moves_nothing(old self) }
   // A handle or a ticket that has stopped working for good is never given out again.
   claim every pub method except [bytes] { @revives_nothing(old self) }
+  // No step outlasts a newer one, unless that's restored.
+  claim every pub method except [bytes, restore] { @leaves_no_gap(old self) }
   // Only freeing moves the count of groups, so tickets are numbered in turn.
   claim every pub method except [bytes, free, free_group] { @groups_freed == old @groups_freed }
 
@@ -104,7 +106,7 @@ pub fn UndoHeap.new(capacity: Size, id: Int) -> UndoHeap {
   claim terminates
   claim result.capacity() == capacity, result.id() == id
   claim every block: Block { not result.holds(block) }
-  claim every ticket: Ticket { not result.can_restore(ticket) }
+  claim every ticket: Ticket { not result.keeps(ticket) }
 
   UndoHeap { id, memory: List.filled(capacity, u8(0)), spans: Spans(capacity), groups: Groups() }
 }
@@ -119,7 +121,10 @@ pub fn UndoHeap.allocate(edit self, size: Size) -> Block fails NoRoom {
   // It's refused only if live blocks leave no room, and then no block or ticket changes.
   claim succeeds == any start: Size { before.is_available(Extent { start, size }) }
   claim if fails NoRoom(refusal) {
-    refusal.size == size and identical(@spans, old @spans) and identical(@groups, old @groups)
+    refusal.size == size
+      and identical(@spans, old @spans)
+      and identical(@groups, old @groups)
+      and identical(@histories, old @histories)
   }
 
   // The block is new and has this size, and the other live blocks are the same as before.
@@ -131,11 +136,10 @@ pub fn UndoHeap.allocate(edit self, size: Size) -> Block fails NoRoom {
     @is_live(block) == (before.is_live(block) or (succeeds and block == result))
   }
 
-  // A ticket is lost exactly if the new block has taken one of its bytes.
+  // A ticket is lost exactly if the new block has taken one of its bytes, or one of a newer step's.
   claim if succeeds {
     every ticket: Ticket {
-      @can_restore(ticket)
-        == (before.can_restore(ticket) and not before.is_in_the_way(ticket, @extent_of(result)))
+      @keeps(ticket) == (before.keeps(ticket) and not before.would_lose(ticket, @extent_of(result)))
     }
   }
 
@@ -170,6 +174,7 @@ pub fn UndoHeap.allocate(edit self, size: Size) -> Block fails NoRoom {
     history_window.cheapest(@spans, @histories, size)
   }
 
+  proof if @histories.is_empty() { is_cheapest_without_steps(before, found, size) }
   proof beats_every_address(before, found, size)
   stretch = found else fail NoRoom { size }
   spec start = @spans.slots[stretch.first].start
@@ -233,7 +238,7 @@ pub fn UndoHeap.free(edit self, block: Block, value: Value, history: Int? = none
   claim terminates
   claim fails == not (old self).is_live(block)
   claim if succeeds {
-    @has_freed(old self, [block], value, result)
+    @has_freed(old self, [block], value, history, result)
   } else {
     identical(self, old self)
   }
@@ -253,7 +258,7 @@ pub fn UndoHeap.free_group(edit self, blocks: [Block], value: Value, history: In
   }
 
   claim if succeeds {
-    @has_freed(old self, blocks, value, result)
+    @has_freed(old self, blocks, value, history, result)
   } else {
     identical(self, old self)
   }
@@ -296,6 +301,11 @@ pub fn UndoHeap.free_group(edit self, blocks: [Block], value: Value, history: In
 
 // Returns the tickets of a history's remaining steps, oldest first.
 pub fn UndoHeap.steps(self, history: Int) -> List<Ticket> {
+  claim every ticket: Ticket { result.has(ticket) == (@history_of(ticket) == history) }
+  claim every j in 0..result.size {
+    every i in 0..j { @is_older_step(result[i], result[j]) }
+  }
+
   @histories.groups_of(history).map(group => {
     serial = @groups.serial_of(group) else panic("a step leaves its history with its group")
     Ticket { heap_id: @id, group, serial }
@@ -304,6 +314,9 @@ pub fn UndoHeap.steps(self, history: Int) -> List<Ticket> {
 
 // Says whether `restore` would succeed now. Of a history's steps, only the newest can be restored.
 pub fn UndoHeap.can_restore(self, ticket: Ticket) -> Bool {
+  claim result == (@keeps(ticket) and every other: Ticket { not @is_older_step(ticket, other) })
+
+  proof steps_agree(self)
   @has_group(ticket) and not @histories.has_newer(ticket.group)
 }
 
@@ -315,16 +328,16 @@ fn UndoHeap.has_group(self, ticket: Ticket) -> Bool {
 pub fn UndoHeap.restore(edit self, ticket: Ticket) -> ignorable List<Block> fails Gone | NotNewest {
   claim terminates
   claim fails == not (old self).can_restore(ticket)
+  claim (fails Gone) == not (old self).keeps(ticket)
   claim if fails { identical(self, old self) }
   claim if succeeds { result == (old self).blocks_of(ticket) }
   claim every block: Block {
-    @is_live(block) == ((old self).is_live(block) or (old self).blocks_of(ticket).has(block))
+    @is_live(block)
+      == ((old self).is_live(block) or (succeeds and (old self).blocks_of(ticket).has(block)))
   }
 
-  claim not @can_restore(ticket)
-  claim every other: Ticket {
-    other == ticket or @can_restore(other) == (old self).can_restore(other)
-  }
+  claim if succeeds { not @keeps(ticket) }
+  claim every other: Ticket { other == ticket or @keeps(other) == (old self).keeps(other) }
 
   if not @has_group(ticket) { fail Gone {} }
   if @histories.has_newer(ticket.group) { fail NotNewest {} }
@@ -348,12 +361,16 @@ pub fn UndoHeap.restore(edit self, ticket: Ticket) -> ignorable List<Block> fail
 pub fn UndoHeap.discard(edit self, ticket: Ticket) {
   claim terminates
   claim every block: Block { @is_live(block) == (old self).is_live(block) }
-  claim every block in (old self).blocks_of(ticket) { @is_empty((old self).extent_of(block)) }
-  claim not @can_restore(ticket)
   claim every other: Ticket {
-    other == ticket or @can_restore(other) == (old self).can_restore(other)
+    if other == ticket or (old self).is_older_step(other, ticket) {
+      not @keeps(other)
+        and every block in (old self).blocks_of(other) { @is_empty((old self).extent_of(block)) }
+    } else {
+      @keeps(other) == (old self).keeps(other)
+    }
   }
 
+  proof steps_agree(self)
   if not @has_group(ticket) { return }
   var older = List<GroupId>()
   @histories.cut(ticket.group, edit older)
@@ -369,14 +386,41 @@ fn UndoHeap.sacrifice(edit self, first: SpanId, size: Size) {
   claim @has_only_lost_groups(old self)
   claim every id: GroupId {
     @groups.get(id)
-      == if touches(slots, Int(id), start, start + size) { none } else { (old @groups).get(id) }
+      == if dooms(slots, old @histories, id, start, start + size) {
+        none
+      } else {
+        (old @groups).get(id)
+      }
   }
 
   // So `allocate` always finds a hole afterward.
   claim has_hole(@spans.slots, size)
 
   var lost = window.groups_in(@spans, first, size)
-  for at in 0..lost.size { @histories.cut(lost[at], edit lost) }
+  spec touched = lost
+  for at in 0..lost.size {
+    invariant touched.is_prefix_of(lost)
+    invariant every id: GroupId {
+      lost.has(id) == (touched.has(id) or is_under_any(old @histories, id, touched[..at]))
+    }
+
+    invariant every id: GroupId {
+      @histories.step(id)
+        == if touched[..at].has(id) or is_under_any(old @histories, id, touched[..at]) {
+          none
+        } else {
+          (old @histories).step(id)
+        }
+    }
+
+    @histories.cut(lost[at], edit lost)
+  }
+
+  proof history_window.dooms_the_older_steps(slots, old @histories, start, start + size)
+  prove every id: GroupId {
+    lost.has(id) == dooms(slots, old @histories, id, start, start + size)
+  }
+
   @destroy_all(lost)
 
   prove every span in @spans.slots {
@@ -388,7 +432,19 @@ fn UndoHeap.sacrifice(edit self, first: SpanId, size: Size) {
 
 // A group may be listed more than once.
 fn UndoHeap.destroy_all(edit self, groups: [GroupId]) {
+  proved require every group in groups { @histories.step(group) is none }
+  claim @has_only_lost_groups(old self)
+  claim every id: GroupId {
+    @groups.get(id) == if groups.has(id) { none } else { (old @groups).get(id) }
+  }
+
   for at, group in groups {
+    invariant @has_only_lost_groups(old self),
+      every each in groups { @histories.step(each) is none }
+    invariant every id: GroupId {
+      @groups.get(id) == if groups[..at].has(id) { none } else { (old @groups).get(id) }
+    }
+
     @prefetch(groups[at..])
     if @groups.serial_of(group) is not none { @destroy(group) }
   }
@@ -408,7 +464,7 @@ inline fn UndoHeap.prefetch(self, groups: [GroupId]) {
 }
 
 fn UndoHeap.destroy(edit self, group: GroupId) {
-  proved require @groups.get(group) is not none
+  proved require @groups.get(group) is not none, @histories.step(group) is none
   claim @has_only_lost_groups(old self), @groups.get(group) is none
   claim every other: GroupId {
     other == group or @groups.get(other) == (old @groups).get(other)

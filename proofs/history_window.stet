@@ -38,7 +38,23 @@ pub spec fn newest_in(
   if overlaps(last, from, to) { max(rest, serial_in(histories, history, last)) } else { rest }
 }
 
-// What one group adds to a loss. A step is lost if it's no newer than one that's in the way.
+// Says whether overwriting these bytes would lose a group. A step is lost if it's no newer than one
+// that's in the way.
+pub spec fn dooms(slots: [Span], histories: Histories, group: GroupId, from: Int, to: Int) -> Bool {
+  step = histories.step(group) else return touches(slots, Int(group), from, to)
+  step.serial <= newest_in(slots, histories, step.history, from, to)
+}
+
+pub proof fn dooms_the_older_steps(slots: [Span], histories: Histories, from: Int, to: Int) {
+  claim every group: GroupId {
+    dooms(slots, histories, group, from, to)
+      == (touches(slots, Int(group), from, to) or any newer: GroupId {
+        histories.is_older(group, newer) and touches(slots, Int(newer), from, to)
+      })
+  }
+}
+
+// What one group adds to a loss.
 pub spec fn full_share(
   slots: [Span],
   histories: Histories,
@@ -61,6 +77,9 @@ pub spec fn full_share(
 pub spec fn full_total(slots: [Span], histories: Histories, part: Part, from: Int, to: Int) -> Int {
   opaque
 
+  claim result >= 0
+
+  sum_bounds(all_groups(), group => full_share(slots, histories, part, group, from, to), 0, 1 << 63)
   all_groups().sum(group => full_share(slots, histories, part, group, from, to))
 }
 
@@ -138,6 +157,53 @@ pub proof fn covering_costs_no_less(
       group => full_share(slots, histories, part, group, from, to),
       group => full_share(slots, histories, part, group, wide_from, wide_to),
     )
+  }
+}
+
+// Bytes that only touch groups which others would lose are cheaper, unless they lose them all.
+pub proof fn fewer_groups_cost_less(
+  slots: [Span],
+  histories: Histories,
+  from: Int,
+  to: Int,
+  other_from: Int,
+  other_to: Int,
+) {
+  spec mine = full_cost(slots, histories, from, to)
+  spec theirs = full_cost(slots, histories, other_from, other_to)
+
+  require are_linked(slots)
+  require every id: GroupId {
+    if touches(slots, Int(id), from, to) { dooms(slots, histories, id, other_from, other_to) }
+  }
+
+  claim mine <= theirs
+  claim every id: GroupId {
+    dooms(slots, histories, id, from, to) == dooms(slots, histories, id, other_from, other_to)
+      or mine < theirs
+  }
+
+  prove every id: GroupId {
+    if dooms(slots, histories, id, from, to) { dooms(slots, histories, id, other_from, other_to) }
+  }
+
+  prove every part: Part {
+    full_total(slots, histories, part, from, to)
+      <= full_total(slots, histories, part, other_from, other_to)
+  } by {
+    sum_le(
+      all_groups(),
+      group => full_share(slots, histories, part, group, from, to),
+      group => full_share(slots, histories, part, group, other_from, other_to),
+    )
+  }
+
+  prove every id: GroupId {
+    if dooms(slots, histories, id, other_from, other_to)
+        and not dooms(slots, histories, id, from, to) {
+      full_total(slots, histories, :groups, from, to)
+        < full_total(slots, histories, :groups, other_from, other_to)
+    }
   }
 }
 

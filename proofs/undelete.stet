@@ -55,6 +55,41 @@ spec fn are_own(groups: Groups, heap_id: Int) -> Bool {
   }
 }
 
+// Each step is a group that's still there.
+spec fn are_steps_of(histories: Histories, groups: Groups) -> Bool {
+  every id: GroupId {
+    if histories.step(id) is some(step) {
+      groups.get(id) is some(group) and group.serial == step.serial and group.value == step.value
+    }
+  }
+}
+
+spec fn is_under_any(histories: Histories, id: GroupId, groups: [GroupId]) -> Bool {
+  any newer in groups { histories.is_older(id, newer) }
+}
+
+// The user's words and the histories' put steps in the same order.
+proof fn steps_agree(heap: UndoHeap) {
+  claim every ticket: Ticket {
+    every other: Ticket {
+      heap.is_older_step(ticket, other)
+        == (heap.keeps(ticket)
+          and heap.keeps(other)
+          and heap.histories.is_older(ticket.group, other.group))
+    }
+  }
+
+  claim every group: GroupId {
+    every other: GroupId {
+      if heap.histories.is_older(group, other) {
+        heap.is_older_step(heap.latest_ticket(Int(group)), heap.latest_ticket(Int(other)))
+      }
+    }
+  }
+
+  histories.names_tell_histories_apart(heap.histories)
+}
+
 spec fn changes_only_states(before: [Span], after: [Span], blocks: [Block]) -> Bool {
   after.size == before.size and every slot, span in after {
     span.start == before[slot].start
@@ -80,7 +115,9 @@ spec fn UndoHeap.has_only_lost_groups(self, before: UndoHeap) -> Bool {
     and @requests_made == before.requests_made
     and @groups_freed == before.groups_freed
     and (every id: GroupId {
-      @groups.get(id) is none or @groups.get(id) == before.groups.get(id)
+      @groups.get(id) is none
+        or (@groups.get(id) == before.groups.get(id)
+          and @histories.step(id) == before.histories.step(id))
     })
     and before.spans.slots.size <= @spans.slots.size
     and every slot, now in @spans.slots {
@@ -209,8 +246,15 @@ proof fn agrees_with_spans(heap: UndoHeap, extent: Extent) {
 
   claim heap.is_available(extent) == is_clear(slots, extent.start, end)
   claim every ticket: Ticket {
+    heap.would_lose(ticket, extent)
+      == (heap.keeps(ticket) and dooms(slots, heap.histories, ticket.group, extent.start, end))
+  }
+
+  steps_agree(heap)
+  history_window.dooms_the_older_steps(slots, heap.histories, extent.start, end)
+  prove every ticket: Ticket {
     heap.is_in_the_way(ticket, extent)
-      == (heap.can_restore(ticket) and touches(slots, Int(ticket.group), extent.start, end))
+      == (heap.keeps(ticket) and touches(slots, Int(ticket.group), extent.start, end))
   }
 
   prove every slot, span in slots {
@@ -228,25 +272,28 @@ proof fn loss_is_cost(heap: UndoHeap, extent: Extent) {
 
   require heap.contains(extent)
 
-  claim heap.loss_at(extent) == cost(slots, extent.start, end)
+  claim heap.loss_at(extent) == full_cost(slots, heap.histories, extent.start, end)
 
   agrees_with_spans(heap, extent)
   prove every group in all_groups() {
     ticket = heap.latest_ticket(group)
-    is_lost = heap.is_in_the_way(ticket, extent)
-    share(slots, :value, group, extent.start, end)
+    is_lost = heap.would_lose(ticket, extent)
+    full_share(slots, heap.histories, :value, group, extent.start, end)
         == (if is_lost { heap.value_of(ticket) } else { 0 })
-      and share(slots, :groups, group, extent.start, end) == (if is_lost { 1 } else { 0 })
-      and share(slots, :serials, group, extent.start, end)
+      and full_share(slots, heap.histories, :groups, group, extent.start, end)
+        == (if is_lost { 1 } else { 0 })
+      and full_share(slots, heap.histories, :serials, group, extent.start, end)
         == (if is_lost { ticket.serial } else { 0 })
   }
 
   lost = all_groups()
     .map(group => heap.latest_ticket(group))
-    .filter(ticket => heap.is_in_the_way(ticket, extent))
-  prove lost.sum(ticket => heap.value_of(ticket)) == total(slots, :value, extent.start, end)
-  prove lost.size == total(slots, :groups, extent.start, end)
-  prove lost.sum(ticket => ticket.serial) == total(slots, :serials, extent.start, end)
+    .filter(ticket => heap.would_lose(ticket, extent))
+  prove lost.sum(ticket => heap.value_of(ticket))
+    == full_total(slots, heap.histories, :value, extent.start, end)
+  prove lost.size == full_total(slots, heap.histories, :groups, extent.start, end)
+  prove lost.sum(ticket => ticket.serial)
+    == full_total(slots, heap.histories, :serials, extent.start, end)
 }
 
 // A block that's put in a hole loses nothing, which can't be beaten.
@@ -256,12 +303,39 @@ proof fn hole_is_free(heap: UndoHeap, hole: Extent) {
     span.state is :hole or not window.overlaps(span, hole.start, hole.start + hole.size)
   }
 
-  claim heap.is_available(hole), every ticket: Ticket { not heap.is_in_the_way(ticket, hole) }
+  claim heap.is_available(hole), every ticket: Ticket { not heap.would_lose(ticket, hole) }
   claim every start: Size {
     other = Extent { start, size: hole.size }
     if heap.is_available(other) { heap.loss_at(hole) <= heap.loss_at(other) }
   } by {
     loss_is_cost(heap, hole)
+    loss_is_cost(heap, Extent { start, size: hole.size })
+    history_window.no_bytes_cost_nothing(
+      heap.spans.slots,
+      heap.histories,
+      hole.start,
+      hole.start + hole.size,
+    )
+  }
+
+  agrees_with_spans(heap, hole)
+}
+
+// The floors know nothing of histories, so they're only used while there are none.
+proof fn is_cheapest_without_steps(heap: UndoHeap, found: Stretch?, size: Size) {
+  spec slots = heap.spans.slots
+
+  require every group: GroupId { heap.histories.step(group) is none }
+  require is_best_of(found, slots, 0, slots[0].start, size)
+  require if found is some(stretch) { stretch.is_true_of(slots, size) }
+
+  claim is_cheapest(found, slots, heap.histories, slots[0].start, size)
+
+  prove every span in slots {
+    full_cost(slots, heap.histories, span.start, span.start + size)
+      == cost(slots, span.start, span.start + size)
+  } by {
+    history_window.no_steps_add_nothing(slots, heap.histories, span.start, span.start + size)
   }
 }
 
@@ -269,8 +343,7 @@ proof fn hole_is_free(heap: UndoHeap, hole: Extent) {
 proof fn beats_every_address(heap: UndoHeap, found: Stretch?, size: Size) {
   spec slots = heap.spans.slots
 
-  require size > 0, is_best_of(found, slots, 0, slots[0].start, size)
-  require if found is some(stretch) { stretch.is_true_of(slots, size) }
+  require size > 0, is_cheapest(found, slots, heap.histories, slots[0].start, size)
 
   claim every start: Size {
     if heap.is_available(Extent { start, size }) {
@@ -283,11 +356,15 @@ proof fn beats_every_address(heap: UndoHeap, found: Stretch?, size: Size) {
     loss_is_cost(heap, Extent { start, size })
     first = span_at(slots, start)
     prove window.starts_stretch(slots, first, size)
-    window.covering_costs_no_less(
+    if found is some(stretch) {
+      loss_is_cost(heap, Extent { start: slots[Int(stretch.first)].start, size })
+    }
+
+    history_window.covering_costs_no_less(
       slots,
+      heap.histories,
       slots[first].start,
       slots[first].start + size,
-      slots,
       start,
       start + size,
     )
@@ -295,7 +372,7 @@ proof fn beats_every_address(heap: UndoHeap, found: Stretch?, size: Size) {
 }
 
 // Once the cheapest stretch is cleared, the block may go in any hole that this has made. That hole
-// had all of the same groups in it, or else it would have been cheaper.
+// would have lost all of the same groups, or else it would have been cheaper.
 proof fn loses_the_same(heap: UndoHeap, cheapest: Extent, used: Extent) {
   spec slots = heap.spans.slots
 
@@ -310,22 +387,35 @@ proof fn loses_the_same(heap: UndoHeap, cheapest: Extent, used: Extent) {
     if window.overlaps(span, used.start, used.start + used.size) {
       span.state is :hole
         or (span.state is :freed(freed)
-          and touches(slots, Int(freed.group), cheapest.start, cheapest.start + cheapest.size))
+          and dooms(
+            slots,
+            heap.histories,
+            freed.group,
+            cheapest.start,
+            cheapest.start + cheapest.size,
+          ))
     }
   }
 
   claim heap.is_available(used), heap.loss_at(used) == heap.loss_at(cheapest)
   claim every ticket: Ticket {
-    heap.is_in_the_way(ticket, used)
-      == (heap.can_restore(ticket)
-        and touches(slots, Int(ticket.group), cheapest.start, cheapest.start + cheapest.size))
+    heap.would_lose(ticket, used)
+      == (heap.keeps(ticket)
+        and dooms(
+          slots,
+          heap.histories,
+          ticket.group,
+          cheapest.start,
+          cheapest.start + cheapest.size,
+        ))
   }
 
   agrees_with_spans(heap, used)
   loss_is_cost(heap, used)
   loss_is_cost(heap, cheapest)
-  window.fewer_groups_cost_less(
+  history_window.fewer_groups_cost_less(
     slots,
+    heap.histories,
     used.start,
     used.start + used.size,
     cheapest.start,
@@ -333,35 +423,35 @@ proof fn loses_the_same(heap: UndoHeap, cheapest: Extent, used: Extent) {
   )
 }
 
-// A loss has the value of each group that's in the way, and has it only once.
+// A loss has the value of each group that would be lost, and has it only once.
 pub proof fn counts_once(heap: UndoHeap, extent: Extent, ticket: Ticket) {
   require heap.contains(extent)
-  claim if heap.is_in_the_way(ticket, extent) { heap.value_of(ticket) <= heap.loss_at(extent).0 }
-  claim if every other: Ticket { other == ticket or not heap.is_in_the_way(other, extent) } {
+  claim if heap.would_lose(ticket, extent) { heap.value_of(ticket) <= heap.loss_at(extent).0 }
+  claim if every other: Ticket { other == ticket or not heap.would_lose(other, extent) } {
     heap.loss_at(extent).0 <= heap.value_of(ticket)
   }
 
   slots = heap.spans.slots
   end = extent.start + extent.size
   own = Int(ticket.group)
-  worth = if heap.is_in_the_way(ticket, extent) { heap.value_of(ticket) } else { 0 }
+  worth = if heap.would_lose(ticket, extent) { heap.value_of(ticket) } else { 0 }
   loss_is_cost(heap, extent)
   agrees_with_spans(heap, extent)
   sum_differs_at(all_groups(), own, group => if group == own { worth } else { 0 }, _ => 0)
   sum_le(
     all_groups(),
     group => if group == own { worth } else { 0 },
-    group => share(slots, :value, group, extent.start, end),
+    group => full_share(slots, heap.histories, :value, group, extent.start, end),
   )
-  if every other: Ticket { other == ticket or not heap.is_in_the_way(other, extent) } {
+  if every other: Ticket { other == ticket or not heap.would_lose(other, extent) } {
     prove every group in all_groups() {
-      heap.is_in_the_way(heap.latest_ticket(group), extent)
-        == touches(slots, group, extent.start, end)
+      heap.would_lose(heap.latest_ticket(group), extent)
+        == dooms(slots, heap.histories, GroupId(group), extent.start, end)
     }
 
     sum_le(
       all_groups(),
-      group => share(slots, :value, group, extent.start, end),
+      group => full_share(slots, heap.histories, :value, group, extent.start, end),
       group => if group == own { worth } else { 0 },
     )
   }

@@ -321,34 +321,3 @@ proof fn first_leaves(slots: [Span], first: Int, beyond: Int, size: Int) {
   span_adds(slots, first, span.start + span.size, to, span.start, to, :groups)
   span_adds(slots, first, span.start + span.size, to, span.start, to, :serials)
 }
-
-// Bytes that touch only some of the groups that others do are cheaper, unless they touch them all.
-pub proof fn fewer_groups_cost_less(
-  slots: [Span],
-  from: Int,
-  to: Int,
-  other_from: Int,
-  other_to: Int,
-) {
-  require are_linked(slots)
-  require every id: GroupId {
-    if touches(slots, Int(id), from, to) { touches(slots, Int(id), other_from, other_to) }
-  }
-
-  claim cost(slots, from, to) <= cost(slots, other_from, other_to)
-  claim every id: GroupId {
-    if touches(slots, Int(id), other_from, other_to) and not touches(slots, Int(id), from, to) {
-      cost(slots, from, to) < cost(slots, other_from, other_to)
-    }
-  }
-
-  prove every part: Part {
-    total(slots, part, from, to) <= total(slots, part, other_from, other_to)
-  }
-
-  prove every id: GroupId {
-    if touches(slots, Int(id), other_from, other_to) and not touches(slots, Int(id), from, to) {
-      total(slots, :groups, from, to) < total(slots, :groups, other_from, other_to)
-    }
-  }
-}
