@@ -39,6 +39,21 @@ pub proof fn heaps_share_nothing(mine: UndoHeap, theirs: UndoHeap, block: Block,
   }
 }
 
+// Histories make no difference to an ordinary group. It can be restored as long as it's kept, is
+// only lost if it's in the way itself, and takes no other with it.
+pub proof fn ordinary_groups_stand_alone(
+  heap: UndoHeap,
+  ticket: Ticket,
+  other: Ticket,
+  extent: Extent,
+) {
+  require heap.history_of(ticket) is none
+
+  claim heap.can_restore(ticket) == heap.keeps(ticket)
+  claim heap.would_lose(ticket, extent) == heap.is_in_the_way(ticket, extent)
+  claim not heap.is_older_step(ticket, other) and not heap.is_older_step(other, ticket)
+}
+
 // `bytes` lends all of a live block's bytes, and no others.
 pub proof fn bytes_reads_its_block(heap: UndoHeap, block: Block) {
   claim if heap.is_live(block) {
@@ -194,6 +209,19 @@ fn make(edit heap: UndoHeap, call: Call) {
   }
 
   claim every ticket: Ticket {
+    heap.history_of(ticket) is none or (old heap).keeps(ticket) or names_history(call)
+  }
+
+  claim every older: Ticket {
+    every newer: Ticket {
+      if (old heap).is_older_step(older, newer) and call != :restore(newer) {
+        (heap.keeps(newer) or not heap.keeps(older))
+          and every block in (old heap).blocks_of(older) { not heap.is_live(block) }
+      }
+    }
+  }
+
+  claim every ticket: Ticket {
     if not heap.keeps(ticket) and call != :restore(ticket) {
       every block in (old heap).blocks_of(ticket) { not heap.holds(block) }
     }
@@ -229,6 +257,10 @@ spec fn writes(call: Call, block: Block) -> Bool {
 spec fn frees(call: Call, block: Block) -> Bool {
   (call is :free(freed, _, _) and freed == block)
     or (call is :free_group(blocks, _, _) and blocks.has(block))
+}
+
+spec fn names_history(call: Call) -> Bool {
+  call is :free(_, _, some(_)) | :free_group(_, _, some(_))
 }
 
 spec fn is_intact(heap: UndoHeap, before: UndoHeap, block: Block) -> Bool {
@@ -301,4 +333,53 @@ pub fn keep_stale(edit heap: UndoHeap, block: Block, ticket: Ticket, calls: [Cal
 
     make(edit heap, call)
   }
+}
+
+// A new step goes on top of its history, and can be restored at once.
+pub fn add_step(edit heap: UndoHeap, blocks: [Block], value: Value, history: Int) -> Ticket
+    fails NotLive {
+  claim if succeeds {
+    heap.can_restore(result) and every other: Ticket {
+      heap.is_older_step(other, result) == ((old heap).history_of(other) == history)
+    }
+  }
+
+  heap.free_group(blocks, value, history)
+}
+
+// Until a newer step is restored, an older one never outlasts it, and none of its blocks comes
+// back.
+pub fn wait_for_newer(edit heap: UndoHeap, older: Ticket, newer: Ticket, calls: [Call]) {
+  spec blocks = (old heap).blocks_of(older)
+  proved require heap.is_older_step(older, newer), not calls.has(:restore(newer))
+  claim heap.keeps(newer) or not heap.keeps(older)
+  claim not heap.can_restore(older), every block in blocks { not heap.is_live(block) }
+
+  for call in calls {
+    invariant heap.has_issued(older),
+      heap.has_issued(newer),
+      every block in blocks { heap.has_given(block) }
+    invariant if heap.keeps(older) {
+      heap.is_older_step(older, newer) and heap.blocks_of(older) == blocks
+    } else {
+      every block in blocks { not heap.holds(block) }
+    }
+
+    make(edit heap, call)
+  }
+}
+
+// A heap only has ordinary groups until a call names a history.
+pub fn name_no_history(capacity: Size, id: Int, calls: [Call]) -> UndoHeap {
+  proved require every call in calls { not names_history(call) }
+  claim every ticket: Ticket { result.history_of(ticket) is none }
+
+  var heap = UndoHeap(capacity, id)
+  for call in calls {
+    invariant every ticket: Ticket { heap.history_of(ticket) is none }
+
+    make(edit heap, call)
+  }
+
+  heap
 }
