@@ -94,7 +94,6 @@ internal inline fn Histories.between(
     result.part(part)
       == @total_up_to(part, history, @serial_of(newer)) - @total_up_to(part, history, from)
   } by {
-    none_come_to_nothing(self, part, history)
     totals_are_right(self, part, newer)
     if older is some(id) { totals_are_right(self, part, id) }
   }
@@ -161,7 +160,6 @@ internal fn Histories.cut(edit self, group: GroupId, edit older: List<GroupId>) 
       @step(id) == (old self).step(id) or (@step(id) is none and (old self).is_older(id, group))
     }
 
-    invariant (old older).is_prefix_of(older)
     invariant every id: GroupId {
       older.has(id)
         == ((old older).has(id) or ((old self).is_older(id, group) and @step(id) is none))

@@ -149,9 +149,6 @@ inline fn join(edit queue: Deque<Contender>, contender: Contender) {
   while queue.last() is some(last) and last.serial <= contender.serial {
     decreases queue.size
     invariant queue.items().is_prefix_of(old queue.items())
-    invariant every i in queue.size..old queue.size {
-      (old queue).items()[i].serial <= contender.serial
-    }
 
     queue.pop_back()
   }

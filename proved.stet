@@ -247,6 +247,19 @@ fn make(edit heap: UndoHeap, call: Call) {
   } by {
     undelete.has_an_owner(heap, block)
   }
+
+  // A block that has a ticket now had the same one before, unless it was live.
+  prove every owner: Ticket {
+    every block in heap.blocks_of(owner) {
+      (old heap).is_live(block) or (old heap).blocks_of(owner).has(block)
+    }
+  }
+
+  // Only `restore` makes a freed block live.
+  prove every ticket: Ticket {
+    call == :restore(ticket)
+      or every block in (old heap).blocks_of(ticket) { not heap.is_live(block) }
+  }
 }
 
 spec fn writes(call: Call, block: Block) -> Bool {
@@ -375,11 +388,7 @@ pub fn name_no_history(capacity: Size, id: Int, calls: [Call]) -> UndoHeap {
   claim every ticket: Ticket { result.history_of(ticket) is none }
 
   var heap = UndoHeap(capacity, id)
-  for call in calls {
-    invariant every ticket: Ticket { heap.history_of(ticket) is none }
-
-    make(edit heap, call)
-  }
+  for call in calls { make(edit heap, call) }
 
   heap
 }

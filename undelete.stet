@@ -399,7 +399,6 @@ fn UndoHeap.sacrifice(edit self, first: SpanId, size: Size) {
   var lost = window.groups_in(@spans, first, size)
   spec touched = lost
   for at in 0..lost.size {
-    invariant touched.is_prefix_of(lost)
     invariant every id: GroupId {
       lost.has(id) == (touched.has(id) or is_under_any(old @histories, id, touched[..at]))
     }
@@ -439,8 +438,6 @@ fn UndoHeap.destroy_all(edit self, groups: [GroupId]) {
   }
 
   for at, group in groups {
-    invariant @has_only_lost_groups(old self),
-      every each in groups { @histories.step(each) is none }
     invariant every id: GroupId {
       @groups.get(id) == if groups[..at].has(id) { none } else { (old @groups).get(id) }
     }

@@ -85,16 +85,6 @@ spec fn are_added_up(slots: [History], steps: [Step?]) -> Bool {
     }
 }
 
-pub proof fn names_tell_histories_apart(histories: Histories) {
-  claim every group: GroupId {
-    every other: GroupId {
-      if histories.step(group) is some(a) and histories.step(other) is some(b) {
-        (a.history == b.history) == (a.name == b.name)
-      }
-    }
-  }
-}
-
 pub spec fn Step.weight(self, part: Part) -> Int {
   match part {
     :value => @value
@@ -127,18 +117,12 @@ pub spec fn Histories.total_up_to(self, part: Part, history: HistoryId, serial: 
   all_groups().sum(group => @share_up_to(part, group, history, serial))
 }
 
-pub proof fn none_come_to_nothing(histories: Histories, part: Part, history: HistoryId) {
-  claim histories.total_up_to(part, history, 0) == 0
-
-  sum_bounds(all_groups(), group => histories.share_up_to(part, group, history, 0), 0, 0)
-}
-
-pub spec fn Histories.lost(self, history: HistoryId) -> Loss {
+spec fn Histories.lost(self, history: HistoryId) -> Loss {
   @slots.get(Int(history))?.lost else Loss {}
 }
 
 // A running total has what its history has lost, its own step, and each older one.
-pub proof fn totals_are_right(histories: Histories, part: Part, group: GroupId) {
+proof fn totals_are_right(histories: Histories, part: Part, group: GroupId) {
   decreases histories.serial_of(group)
   claim if histories.step(group) is some(step) {
     step.running_total.part(part)
@@ -151,7 +135,6 @@ pub proof fn totals_are_right(histories: Histories, part: Part, group: GroupId) 
     below = history.groups.items().get(position(history, step) - 1)
     serial = if below is some(older) { histories.serial_of(older) } else { 0 }
     if below is some(older) { totals_are_right(histories, part, older) }
-    none_come_to_nothing(histories, part, step.history)
     sum_differs_at(
       all_groups(),
       Int(group),

@@ -122,16 +122,6 @@ pub spec fn is_cheapest(
 pub proof fn no_steps_add_nothing(slots: [Span], histories: Histories, from: Int, to: Int) {
   require every group: GroupId { histories.step(group) is none }
   claim full_cost(slots, histories, from, to) == cost(slots, from, to)
-
-  prove every part: Part {
-    full_total(slots, histories, part, from, to) == total(slots, part, from, to)
-  } by {
-    sum_same(
-      all_groups(),
-      group => full_share(slots, histories, part, group, from, to),
-      group => share(slots, part, group, from, to),
-    )
-  }
 }
 
 pub proof fn covering_costs_no_less(
@@ -151,12 +141,6 @@ pub proof fn covering_costs_no_less(
   prove every part: Part {
     full_total(slots, histories, part, from, to)
       <= full_total(slots, histories, part, wide_from, wide_to)
-  } by {
-    sum_le(
-      all_groups(),
-      group => full_share(slots, histories, part, group, from, to),
-      group => full_share(slots, histories, part, group, wide_from, wide_to),
-    )
   }
 }
 
@@ -211,9 +195,7 @@ pub proof fn no_bytes_cost_nothing(slots: [Span], histories: Histories, from: In
   require every span in slots { span.state is :hole or not overlaps(span, from, to) }
   claim full_cost(slots, histories, from, to) == (0, 0, 0)
 
-  prove every part: Part { full_total(slots, histories, part, from, to) == 0 } by {
-    sum_bounds(all_groups(), group => full_share(slots, histories, part, group, from, to), 0, 0)
-  }
+  prove every part: Part { full_total(slots, histories, part, from, to) == 0 }
 }
 
 // The wider range has just one more span, at either end.
@@ -278,13 +260,6 @@ proof fn span_adds(
   claim full_total(slots, histories, part, wide_from, wide_to)
     == full_total(slots, histories, part, from, to)
       + added(slots, histories, part, slots[slot], from, to)
-
-  prove every history: HistoryId {
-    newest_in(slots, histories, history, wide_from, wide_to) == max(
-      newest_in(slots, histories, history, from, to),
-      serial_in(histories, history, slots[slot]),
-    )
-  }
 
   if slots[slot].state is :freed(freed) and histories.step(freed.group) is some(step) {
     newest = newest_in(slots, histories, step.history, from, to)

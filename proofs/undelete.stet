@@ -86,8 +86,6 @@ proof fn steps_agree(heap: UndoHeap) {
       }
     }
   }
-
-  histories.names_tell_histories_apart(heap.histories)
 }
 
 spec fn changes_only_states(before: [Span], after: [Span], blocks: [Block]) -> Bool {
@@ -309,7 +307,6 @@ proof fn hole_is_free(heap: UndoHeap, hole: Extent) {
     if heap.is_available(other) { heap.loss_at(hole) <= heap.loss_at(other) }
   } by {
     loss_is_cost(heap, hole)
-    loss_is_cost(heap, Extent { start, size: hole.size })
     history_window.no_bytes_cost_nothing(
       heap.spans.slots,
       heap.histories,
@@ -355,10 +352,6 @@ proof fn beats_every_address(heap: UndoHeap, found: Stretch?, size: Size) {
     agrees_with_spans(heap, Extent { start, size })
     loss_is_cost(heap, Extent { start, size })
     first = span_at(slots, start)
-    prove window.starts_stretch(slots, first, size)
-    if found is some(stretch) {
-      loss_is_cost(heap, Extent { start: slots[Int(stretch.first)].start, size })
-    }
 
     history_window.covering_costs_no_less(
       slots,
