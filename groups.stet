@@ -25,9 +25,6 @@ pub fn Groups.has(self, id: GroupId, serial: Int) -> Bool {
   @slots.get(Int(id)) is some(some(group)) and group.serial == serial
 }
 
-// Returns the serial number of the group that has this id now, if any has.
-pub fn Groups.serial_of(self, id: GroupId) -> Int? { @slots[id]?.serial }
-
 pub fn Groups.prefetch(self, id: GroupId) { @slots.prefetch(Int(id)) }
 
 // Returns a group's blocks, or none if no group has this id now.

@@ -307,7 +307,7 @@ pub fn UndoHeap.steps(self, history: Int) -> List<Ticket> {
   }
 
   @histories.groups_of(history).map(group => {
-    serial = @groups.serial_of(group) else panic("a step leaves its history with its group")
+    serial = @histories.step(group)?.serial else panic("a history only lists steps")
     Ticket { heap_id: @id, group, serial }
   })
 }
@@ -443,7 +443,7 @@ fn UndoHeap.destroy_all(edit self, groups: [GroupId]) {
     }
 
     @prefetch(groups[at..])
-    if @groups.serial_of(group) is not none { @destroy(group) }
+    if @groups.blocks_in(group) is not none { @destroy(group) }
   }
 }
 
