@@ -57,7 +57,9 @@ pub fn Histories.slot_count(self) -> Size {
 // Returns none for an ordinary group.
 pub fn Histories.step(self, group: GroupId) -> Step? { try @steps.get(Int(group)) }
 
-pub fn Histories.prefetch(self, group: GroupId) { @steps.prefetch(Int(group)) }
+pub fn Histories.prefetch(self, history: HistoryId) { @slots.prefetch(Int(history)) }
+
+pub fn Histories.prefetch_step(self, group: GroupId) { @steps.prefetch(Int(group)) }
 
 // Returns a history's steps, oldest first.
 pub fn Histories.groups_of(self, name: Int) -> List<GroupId> {

@@ -12,10 +12,6 @@ import ./window {
   starts_stretch, total, touches, weight,
 }
 
-// How many spans ahead of the window their records are fetched. They're scattered in memory, and
-// waiting for each in turn would take most of the time.
-const lookahead = 16
-
 // A block of a step.
 data Contender { span: SpanId, group: GroupId, serial: Int }
 
@@ -31,8 +27,8 @@ internal fn cheapest(spans: Spans, histories: Histories, size: Size) -> Stretch?
   proved require can_be_searched(slots)
   claim is_cheapest(result, slots, histories, slots[0].start, size)
 
-  var tally = Tally { queues: List.filled(histories.slot_count(), Deque()) }, ahead = edge
-  for _ in 0..lookahead { ahead = prefetch(spans, histories, ahead) }
+  var tally = Tally { queues: List.filled(histories.slot_count(), Deque()) }
+  var ahead = Lookahead(spans)
 
   // The window runs from `first` up to `beyond`, which isn't in it.
   var best: Stretch? = none, first = spans.first(), beyond = first
@@ -79,17 +75,10 @@ internal fn cheapest(spans: Spans, histories: Histories, size: Size) -> Stretch?
     }
 
     beyond = beyond.next
-    ahead = prefetch(spans, histories, ahead)
+    ahead.advance(spans, histories, tally)
   }
 
   best
-}
-
-// Starts to fetch a span's step, and the next span, which it returns.
-inline fn prefetch(spans: Spans, histories: Histories, id: SpanId) -> SpanId {
-  if id.state is :freed(freed) { histories.prefetch(freed.group) }
-  spans.slots.prefetch(Int(id.next))
-  id.next
 }
 
 // Counts the span `beyond`.
@@ -186,8 +175,35 @@ inline fn Tally.leave(
   edit queue = @queues[Int(step.history)]
   proof first_is_newest(queue.items(), slots, histories, step.history, start, to)
   if queue[0].span != first { return }
-  queue.pop_front()
+
+  // An emptied queue gives its memory back, for the next history to use while it's still cached.
+  if queue.size == 1 { queue = Deque() } else { queue.pop_front() }
   proof first_is_newest(queue.items(), slots, histories, step.history, from, to)
   newest = queue.first()?.group
   @loss = @loss.minus(histories.between(step.history, newest, freed.group))
+}
+
+// Fetches records before the window reaches them, since they're scattered in memory, and waiting
+// for each in turn would take most of the time. A span leads to its step, which is fetched at
+// `far`, and a step leads to its history, which is fetched at `near`.
+type Lookahead { far: SpanId = edge, near: SpanId = edge }
+
+fn Lookahead.new(spans: Spans) -> Lookahead {
+  for slot in 0..spans.slots.size { spans.slots.prefetch(slot) }
+  var ahead = Lookahead {}
+  for _ in 0..16 { ahead.far = ahead.far.next }
+  for _ in 0..8 { ahead.near = ahead.near.next }
+  ahead
+}
+
+inline fn Lookahead.advance(edit self, spans: Spans, histories: Histories, tally: Tally) {
+  if @far.state is :freed(freed) { histories.prefetch_step(freed.group) }
+  if @near.state is :freed(freed) and histories.step(freed.group) is some(step) {
+    histories.prefetch(step.history)
+    tally.queues.prefetch(Int(step.history))
+  }
+
+  @far = @far.next
+  @near = @near.next
+  spans.slots.prefetch(Int(@far))
 }
