@@ -1,7 +1,8 @@
 # Notes
 
 ## Open questions
-None.
+- Is "under 10 ms with 65,000 tiles" meant to cover a request for nearly half of the heap, when its tiles are spread over 5,000 histories or more? Such a request drops 30,000 to 60,000 steps, and takes 10 to 28 ms, mostly in releasing them. The others in README.md's table are under 10 ms.
+- Is it acceptable that `restore` can now fail with `NotNewest`? Its calls are written as before, but a caller that lists its failures, as in `fails Gone`, has to add or catch that one even if it uses no history. A failure that can be told from `Gone` seemed to need it.
 
 ## Rules that must always hold
 1. My ticket brings back its whole group, in place and byte for byte, or nothing at all.

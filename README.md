@@ -1,7 +1,7 @@
 # undelete
 A heap that keeps freed blocks recoverable until their bytes are really needed, so that a program can offer undo without setting memory aside for it.
 
-Freeing a block, or a group that's only useful whole, records a value and returns a ticket. A new block goes in empty space if any fits. Otherwise it goes in the stretch that loses the least total value, with each group counted once. A ticket restores its whole group in place, or fails with `Gone`.
+Freeing a block, or a group that's only useful whole, records a value and returns a ticket. A new block goes in empty space if any fits. Otherwise it goes in the stretch that loses the least total value, with each group counted once. A ticket restores its whole group in place, or fails with `Gone`. Where each undo needs the newer ones, keep them in a [history](#histories).
 
 Add the package to a project with `stet add DIR local/undelete`, where DIR is this folder.
 
@@ -25,7 +25,7 @@ fn main() {
 }
 ```
 
-demo/main.stet is a tiny photo editor to start from. Build it with `stet build demo/main.stet -o tmp/demo`, and run tmp/demo. The heap doesn't know that one undo can depend on another, so the demo shows how to give up those that lie under an edit that's gone.
+demo/main.stet is a tiny photo editor to start from. Build it with `stet build demo/main.stet -o tmp/demo`, and run tmp/demo. It keeps its undos in a history.
 
 | Call | What it does |
 |-|-|
@@ -34,14 +34,67 @@ demo/main.stet is a tiny photo editor to start from. Build it with `stet build d
 | `bytes(block)` | Lends a block's bytes, to read or change. |
 | `edit_from(target, source, change)` | Lends two different blocks at once, one to change and one to read. Given the same block twice, it fails with `NotLive`. |
 | `offset(block)`, `is_live(block)` | Say where a block is, and whether it can be used now. |
-| `free(block, value)`, `free_group(blocks, value)` | Free blocks, and return a ticket. The value is 0 or more, and is for the whole group. |
-| `restore(ticket)` | Makes the group live again and returns its blocks, or fails with `Gone`. A ticket works once. |
+| `free(block, value)`, `free_group(blocks, value)` | Free blocks, and return a ticket. The value is 0 or more, and is for the whole group. With `history: name`, the group becomes that history's newest step. |
+| `steps(history)` | Returns the tickets of a history's remaining steps, oldest first. |
+| `restore(ticket)` | Makes the group live again and returns its blocks, or fails with `Gone`. A step that has a newer one fails with `NotNewest`, and stays. A ticket works once. |
 | `can_restore(ticket)` | Says whether `restore` would succeed. |
-| `discard(ticket)` | Gives a group up, so that it becomes empty space. |
+| `discard(ticket)` | Gives a group up, along with any older steps of its history, so that they become empty space. |
 
 Using or freeing a block that's already freed fails with `NotLive`. A heap refuses the handles and tickets of a heap with another id, as it would a lost one of its own: with `NotLive` or `Gone`, and `discard` does nothing.
 
+## Histories
+Undo goes back a step at a time, so once a step is lost, all older ones are useless. Name a history when you free a group, and the heap takes that into account:
+- Only the newest step can be restored. A step that's added after undos goes on top of those that remain.
+- When a step is sacrificed or discarded, all older ones go with it. So discarding the newest clears a history.
+- A stretch costs all that would be lost: the groups in its way and their older steps, each counted once.
+
+A history's name is any `Int`. It needs no setting up, and belongs to its heap alone. Ordinary groups and any number of histories share a heap, so one layer's undos are weighed against another's, or against cached previews. Undo and redo are two histories:
+
+```stet
+import local/undelete { Block, UndoHeap }
+
+const undo = 1
+const redo = 2
+
+type Caption { heap: UndoHeap, block: Block }
+
+fn Caption.rewrite(edit self, text: Str) {
+  // A new edit ends what could be redone. Clearing that first makes room which costs no undo.
+  if @heap.steps(redo).last() is some(newest) { @heap.discard(newest) }
+  block = @heap.allocate(text.size)
+  @heap.bytes(block).copy_from(text)
+  _ = @heap.free(@block, value: 10, history: undo)
+  @block = block
+}
+
+// Brings back one history's newest step, and keeps what it replaces as a step of the other.
+fn Caption.go(edit self, from: Int, to: Int) {
+  newest = @heap.steps(from).last() else return
+  restored = @heap.restore(newest)[0]
+  _ = @heap.free(@block, value: 10, history: to)
+  @block = restored
+}
+
+fn main() {
+  var heap = UndoHeap(64, id: 1)
+  block = heap.allocate(0)
+  var caption = Caption { heap, block }
+  for text in ["dawn", "noon", "dusk"] { caption.rewrite(text) }
+
+  for _ in 0..2 { caption.go(from: undo, to: redo) }
+  caption.go(from: redo, to: undo)
+  Console.print(caption.heap.bytes(caption.block).utf8_lossy())  // noon
+
+  caption.rewrite("night")
+  Console.print("{caption.heap.steps(redo).size}")  // 0
+}
+```
+
+`steps` makes a list of the whole history, so keep the tickets yourself if it's very long. A function that calls `restore` and lists its failures has to list or catch `NotNewest`, even if it uses no history.
+
 ## Limits
+**A history is one line of steps, with no branches.** A step needs all of the newer ones in its history, and nothing in any other. So the heap can't keep an undo tree, or a step that two histories share.
+
 **Each heap needs its own id, even one that replaces a closed heap,** whose handles and tickets may still be around. A counter that rises with each new heap will do. Heaps that have the same id can't tell each other's handles and tickets apart, so one is likely to lend, free, restore or discard the wrong blocks without an error. A copy of a heap keeps its id.
 
 **Keeping undos spreads the live blocks out.** A request is judged on the heap as it stands. New blocks go around freed ones, and blocks never move, so a large request can be refused which would have fitted had the undos never been kept. Discarding them by then doesn't help, since it's the live blocks that are in the way. With a photo of 192 tiles in a heap of 1,024, after 400 edits of small patches, the longest stretch was typically 40 to 66 tiles, against 642 with no undo. So give large buffers a heap of their own, or allocate them before the editing starts and keep them live.
@@ -68,7 +121,19 @@ Holes are found through bins of sizes (holes.stet). The window (window.stet) onl
 | The same with values that all tie, or with sizes from 16 B to 4 MiB | 3 to 35 ms |
 | 20,000 freed blocks of 16 B, packed beside a live one of 1 GiB | 0.4 ms |
 
-The heap's own records are outside its capacity, and came to under 300 bytes a block with a million blocks.
+While a heap has any steps, a request that fits no hole slides a window over all of it (history_window.stet), even if it's then refused. bench/histories.stet times that with a cold cache, on 65,536 tiles that are each a step, in no order. These are typical times, and a busy machine has taken up to twice as long.
+
+| Histories | 1 tile | 16 tiles | 1,000 tiles | 30,000 tiles |
+|-|-:|-:|-:|-:|
+| 1 | 5 ms | 4 ms | 6 ms | 9 ms |
+| 100 | 4 ms | 3 ms | 7 ms | 8 ms |
+| 5,000 | 3 ms | 3 ms | 5 ms | 10 ms |
+| 20,000 | 4 ms | 4 ms | 5 ms | 12 ms |
+| 65,536 | 7 ms | 7 ms | 8 ms | 28 ms |
+
+The larger requests spend most of that on dropping tens of thousands of steps. One call dropped a million steps of one history in 60 ms. Requests that fit a hole, and adding or restoring a step, don't slow down as a history grows: the three together take under 0.1 µs, on top of ten steps or a million.
+
+The heap's own records are outside its capacity, and came to under 300 bytes a block with a million blocks. A step adds about 70 bytes, and a history that has steps about 250.
 
 ## What's proved and what's tested
 These are proved of the code that ships, for a heap of any size and after any calls. The claims are in undelete.stet and proved.stet, and terms.stet defines their words.
@@ -83,17 +148,23 @@ These are proved of the code that ships, for a heap of any size and after any ca
 **Placing a block**
 - `allocate` returns a new block of exactly the size that you asked for. It's refused exactly when live blocks leave no stretch that long.
 - Nothing is sacrificed while that many empty bytes lie together.
-- A ticket is lost exactly if the new block takes one of its group's bytes.
-- No other address would have lost less total value, with each group counted once. Of those that lose the same, none would have lost fewer groups, or as many that were older on average.
+- A ticket is lost exactly if the new block takes one of its group's bytes, or one of a newer step's in its history.
+- No other address would have lost less total value, counting the older steps that would go, and each group once. Of those that lose the same, none would have lost fewer groups, or as many that were older on average.
+
+**Histories**
+- A history never has a gap: until a step is restored, no older one outlasts it.
+- A step never comes back before the newer ones. Presenting it fails with `NotNewest`, doesn't panic and changes nothing.
+- A new step is its history's newest, and stays in that history. `steps` lists just the remaining ones, oldest first.
+- An ordinary group can be restored as long as it's kept, is only sacrificed if it's in the way itself, and takes no other with it. A heap has only those until a call names a history.
 
 **The other calls**
-- `free` and `free_group` succeed exactly when their blocks are live and none is listed twice. The new ticket stands for just those blocks, with that value.
-- `restore` succeeds exactly when `can_restore` says so, and returns the blocks in the order that they were given. `discard` turns them into empty space. Each spends its ticket.
-- None of those four touches any other block or ticket. A refused free or restore changes nothing, and a refused request changes no block or ticket.
+- `free` and `free_group` succeed exactly when their blocks are live and none is listed twice. The new ticket stands for just those blocks, with that value and history.
+- `restore` succeeds exactly when `can_restore` says so, which is when the group is kept and has no newer step. It returns the blocks in the order that they were given. `discard` turns them, and those of the older steps, into empty space. Each spends those tickets.
+- None of those four frees, loses or brings back any other block or ticket. A refused free or restore changes nothing, and a refused request changes no block or ticket.
 - Those four end, as do `allocate` and making a heap.
 
 **Wrong handles and tickets**
-- A handle that's freed, lost or from a heap with another id, a block that's given twice, or a ticket that can't be restored never causes a panic. The call changes nothing, and `edit_from` doesn't call `change`.
+- A handle that's freed, lost or from a heap with another id, a block that's given twice, or a ticket that's gone never causes a panic. The call changes nothing, and `edit_from` doesn't call `change`.
 
 **Where the proofs stop**
 - Apart from wrong handles and tickets, they're about calls that don't panic, and that none does is only tested, on up to a million blocks. Indexes and sums that aren't proved safe are checked at run time.
@@ -103,7 +174,7 @@ These are proved of the code that ships, for a heap of any size and after any ca
 
 **Only tested**
 - That one of the smallest holes is used, and that the id has no effect on where blocks go or on what's sacrificed.
-- That the heap's records are reused, that a million blocks take a reasonable time, and that slowly changing sizes seldom cost a pass over the heap. The times above are measured by hand.
-- The demo.
+- That the heap's records are reused, including an emptied history's, that a million blocks or steps take a reasonable time, and that slowly changing sizes seldom cost a pass over the heap. The times above are measured by hand.
+- The demo. This page's examples were only run by hand.
 
 tests/model.tests also tries the rules against a model that tracks each byte and tries every address, on heaps of up to about 2,000 bytes and 700 blocks.
