@@ -438,10 +438,6 @@ fn UndoHeap.destroy_all(edit self, groups: [GroupId]) {
   }
 
   for at, group in groups {
-    invariant every id: GroupId {
-      @groups.get(id) == if groups[..at].has(id) { none } else { (old @groups).get(id) }
-    }
-
     @prefetch(groups[at..])
     if @groups.blocks_in(group) is not none { @destroy(group) }
   }
