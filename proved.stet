@@ -145,6 +145,7 @@ pub fn use_wrong_ticket(edit heap: UndoHeap, ticket: Ticket) fails NotNewest {
   claim never panics
   claim succeeds, identical(heap, old heap)
 
+  _ = heap.can_restore(ticket)
   _ = heap.restore(ticket) catch Gone {} {}
   heap.discard(ticket)
 }
