@@ -1,8 +1,7 @@
 # Notes
 
 ## Open questions
-- Is "under 10 ms with 65,000 tiles" meant to cover a request for nearly half of the heap, when its tiles are spread over 5,000 histories or more? Such a request drops 30,000 to 60,000 steps, and takes 10 to 28 ms, mostly in releasing them. The others in README.md's table are under 10 ms.
-- Is it acceptable that `restore` can now fail with `NotNewest`? Its calls are written as before, but a caller that lists its failures, as in `fails Gone`, has to add or catch that one even if it uses no history. A failure that can be told from `Gone` seemed to need it.
+None.
 
 ## Rules that must always hold
 1. My ticket brings back its whole group, in place and byte for byte, or nothing at all.
@@ -10,14 +9,17 @@
 3. My request is never refused because of blocks that I've freed. That's judged on the heap as it stands: it's refused only if live blocks leave no stretch that's long enough.
 4. Nothing of mine is sacrificed while an empty hole fits.
 5. When something has to go, I lose the least total value, counting the older steps that go with it, and each group once.
-6. A call that's refused costs me nothing.
+6. A call that's refused costs me nothing. That includes one for several blocks, even if its earlier sizes would have sacrificed something.
 7. An old handle or ticket never reaches the bytes of a newer block in its heap.
 8. A handle or a ticket from a heap with another id never reads, changes, frees, restores or discards anything in mine.
 9. A wrong handle or ticket never stops my program, and the refusal costs me nothing.
 10. A history never has a gap: if a step is kept, each newer one is kept or has been restored.
 11. A step never comes back before the newer ones, and trying costs me nothing.
+12. When I ask for several blocks in one call, I get every one of them, or none.
+13. The blocks that I get are where single requests in the same order would have put them.
 
 ## Other rules
+- In a call for several blocks, rules 3 to 5 hold for each size in turn, on the heap as the earlier ones left it. So the call can be refused, or lose more, where another order or packing wouldn't have.
 - If stretches lose the same value, the one with the fewest groups is chosen, and then the one whose groups were freed earliest on average. Both count all that would be lost, including older steps and those with no bytes.
 - When a group is sacrificed, all of its blocks become empty space, even those outside the stretch. So do those of the older steps that go with it.
 - A group can't be added to after it's freed.
