@@ -188,6 +188,33 @@ pub fn UndoHeap.allocate(edit self, size: Size) -> Block fails NoRoom {
   block
 }
 
+// Returns a block for each size, just as calling `allocate` with each in turn would. If one of them
+// is refused, the heap is left as it was, and keeps what the earlier ones would have sacrificed.
+pub fn UndoHeap.allocate_all(edit self, sizes: [Size]) -> List<Block> fails NoRoom {
+  if sizes.is_empty() { return [] }
+
+  // A request never writes a byte, so the records are all that has to be put back.
+  spans = copy @spans
+  groups = copy @groups
+  histories = copy @histories
+  finder = copy @finder
+  requests_made = @requests_made
+
+  var blocks = List<Block>()
+  for size in sizes {
+    blocks.push(@allocate(size) catch refusal {
+      @spans = spans
+      @groups = groups
+      @histories = histories
+      @finder = finder
+      @requests_made = requests_made
+      fail refusal
+    })
+  }
+
+  blocks
+}
+
 pub fn UndoHeap.is_live(self, block: Block) -> Bool {
   block.heap_id == @id and @spans.is_live(block.span, block.serial)
 }
