@@ -4,6 +4,7 @@
 
 import random
 import undelete { Block, Gone, NoRoom, NotLive, NotNewest, Ticket, UndoHeap, Value }
+import ./helpers { place }
 
 type Owner = nobody | live | group(Int)
 
@@ -97,10 +98,11 @@ fn Model.check_hole(self, start: Size, size: Size) {
   expect smallest is some(least) and 8 * used <= 9 * least
 }
 
-fn Model.allocate(edit self, size: Size) {
+// Returns whether there was room.
+fn Model.allocate(edit self, size: Size) -> ignorable Bool {
   handle = @heap.allocate(size) catch NoRoom { .. } {
     expect @lowest_price(size) is none
-    return
+    return false
   }
 
   start = @heap.offset(handle)
@@ -118,6 +120,27 @@ fn Model.allocate(edit self, size: Size) {
   @heap.bytes(handle).copy_from(contents)
   @owners[start..start + size].fill(:live)
   @blocks.push(ModelBlock { handle, start, contents })
+  true
+}
+
+// Makes the single requests on a copy, where the model judges each. If one is refused, the heap has
+// to be as it was. Otherwise it has to agree with the copy.
+fn Model.allocate_all(edit self, sizes: [Size]) {
+  var singly = copy self
+  for size in sizes {
+    if singly.allocate(size) { continue }
+    expect @heap.allocate_all(sizes) fails NoRoom { size }
+    @check()
+    return
+  }
+
+  handles = @heap.allocate_all(sizes)
+  new_blocks = singly.blocks[@blocks.size..]
+  expect handles == new_blocks.map(block => block.handle)
+  for block in new_blocks { @heap.bytes(block.handle).copy_from(block.contents) }
+  swap(edit singly.heap, edit @heap)
+  self = singly
+  @check()
 }
 
 // Overwrites all that `edit_from` lends to change, with bytes that depend on all that it lends.
@@ -251,10 +274,12 @@ fn Model.live_blocks(self) -> List<Int> {
 type Pick = Int where 0 <= it <= 7
 type Picks = List<Pick> where it.size <= 4
 type Small = Int where 0 <= it <= 6
+type Sizes = List<Small> where it.size <= 4
 type HistoryName = Int where -1 <= it <= 1
 
 type Step =
   | allocate(Small)
+  | allocate_all(Sizes)
   | edit_from(Pick, Pick)
   | free(Pick, Value)
   | free_group(Picks, Small)
@@ -271,6 +296,7 @@ fn run_steps(capacity: Size, id: Int, steps: [Step]) -> Model {
   for step in steps {
     match step {
       :allocate(size) => model.allocate(size)
+      :allocate_all(sizes) => model.allocate_all(sizes.map(size => Size(size)))
       :edit_from(target, source) =>
         model.edit_from(picked(target, model.blocks.size), picked(source, model.blocks.size))
       :free(pick, value) => model.free([picked(pick, model.blocks.size)], value)
@@ -321,6 +347,9 @@ fn run_crowded(seed: u32, id: Int, histories: Int = 0) -> Model {
       model.discard(rng.below(model.groups.size))
     } else if roll == 3 and not live.is_empty() {
       model.edit_from(live[rng.below(live.size)], live[rng.below(live.size)])
+    } else if roll == 4 {
+      sizes = List.filled_by(rng.between(0, 4), _ => Size(rng.between(0, 2 * largest)))
+      model.allocate_all(sizes + if rng.below(3) == 0 { [rng.between(40, 240)] } else { [] })
     } else {
       model.allocate(rng.between(1, if roll == 2 { 4 * largest } else { largest }))
     }
@@ -412,4 +441,28 @@ test "scattered steps, in a heap whose histories come and go, agree with the mod
   }
 
   expect model.sacrifices > 0
+}
+
+// Equal values make many stretches tie, and which of those is taken can depend on the floors that
+// earlier requests left. So a refused call mustn't leave a trace even there.
+test "after refused calls for several blocks, later ones go where they would have anyway" (
+  seed: u32,
+) {
+  var rng = random.new(seed), model = Model(rng.between(700, 900), id: 1)
+  while model.owners.has(:nobody) { model.allocate(rng.between(1, 5)) }
+  model.free_most(edit rng, reach: 4, top_value: 0, histories: [0, 0, 3][rng.below(3)])
+  var undisturbed = copy model.heap
+  for _ in 0..40 {
+    sizes = List.filled_by(rng.between(1, 4), _ => Size(rng.between(0, 20)))
+    expect model.heap.allocate_all(sizes + [1000]) fails NoRoom { .. }
+
+    size = rng.between(1, 20)
+    if model.allocate(size) {
+      expect place(edit undisturbed, size) == model.blocks.last()?.start
+    } else {
+      expect undisturbed.allocate(size) fails NoRoom { size }
+    }
+  }
+
+  model.check()
 }
