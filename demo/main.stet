@@ -17,7 +17,7 @@ type Editor { heap: UndoHeap, tiles: List<Block>, edits: List<Edit> = [] }
 // id that no other has had.
 fn Editor.new(id: Int) -> Editor {
   var heap = UndoHeap(12 * tile_size, id)
-  tiles = List.filled_by(tiles_in_photo, _ => heap.allocate(tile_size))
+  tiles = heap.allocate_all(List.filled(tiles_in_photo, tile_size))
   for tile in tiles { heap.bytes(tile).fill(100) }
   Editor { heap, tiles }
 }
@@ -31,15 +31,8 @@ fn Editor.apply(
   value: Value,
   filter: fn(u8) -> u8,
 ) {
-  // If there's no room for all of the new tiles, this fails before the photo has changed.
-  var new_tiles = List<Block>()
-  for _ in 0..count {
-    new_tiles.push(@heap.allocate(tile_size) catch e {
-      @heap.discard(@heap.free_group(new_tiles, value: 0))
-      fail e
-    })
-  }
-
+  // If there's no room for all of the new tiles, this fails, and costs no undo.
+  new_tiles = @heap.allocate_all(List.filled(count, tile_size))
   for at, tile in new_tiles {
     @heap.edit_from(tile, @tiles[first + at], (edit pixels, original) => {
       for i, pixel in original { pixels[i] = filter(pixel) }

@@ -23,6 +23,18 @@ test "an edit that doesn't fit leaves the photo, and the room, as they were" {
   expect editor.heap.allocate(2 * tile_size) succeeds
 }
 
+test "an edit that doesn't fit costs no undo" {
+  var editor = Editor(id: 1)
+  _ = editor.heap.allocate(6 * tile_size)
+  with Console = FakeStdout.new() {
+    editor.apply("retouch", first: 0, count: 2, value: 90, filter: pixel => pixel / 2)
+    expect editor.apply("clear", first: 0, count: 4, value: 1, filter: _ => 0) fails NoRoom { .. }
+    editor.undo()
+  }
+
+  expect editor.tiles.all(tile => editor.heap.bytes(tile)[0] == 100)
+}
+
 test "a cheap edit is kept while a dear one under it can make the room" {
   var editor = Editor(id: 1)
   with Console = FakeStdout.new() {
@@ -71,7 +83,7 @@ fn Editor.check_undo(edit self, count: Size, edit shifts: List<Shift>) {
 test "the photo always shows just the edits that haven't been undone" (seed: u32) {
   var rng = random.new(seed), editor = Editor(id: 1), shifts = List<Shift>()
 
-  // With less room, some edits are refused after they've sacrificed others.
+  // With less room, some edits are refused, though their first tiles would have fitted.
   _ = editor.heap.allocate(rng.between(0, 6) * tile_size)
   with Console = FakeStdout.new() {
     for _ in 0..30 {
