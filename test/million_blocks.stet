@@ -87,10 +87,26 @@ fn a_history_for_each_block() {
   check(heap.steps(half - 1).size == 1 and heap.steps(half).is_empty(), "the other half stays")
 }
 
+// Later blocks are worth less, so each size takes the last one that's left.
+fn a_million_sizes_in_one_call() {
+  var heap = UndoHeap(count * block_size, id: 1), tickets = List<undelete.Ticket>()
+  for number, block in fill(edit heap) { tickets.push(heap.free(block, value: count - number)) }
+
+  _ = heap.allocate_all(List.filled(count + 1, block_size)) catch NoRoom { .. } {}
+  check(tickets.all(ticket => heap.can_restore(ticket)), "one size too many costs nothing")
+
+  blocks = heap.allocate_all(List.filled(count, block_size))
+  check(blocks.size == count, "each size gets a block")
+  for number, block in blocks {
+    check(heap.offset(block) == (count - 1 - number) * block_size, "the cheapest goes first")
+  }
+}
+
 fn main() {
   one_huge_group()
   a_group_for_each_block()
   one_long_history()
   a_million_steps_under_one_block()
   a_history_for_each_block()
+  a_million_sizes_in_one_call()
 }
