@@ -187,6 +187,7 @@ pub fn allocate_over_one_group(edit heap: UndoHeap, start: Size, size: Size, che
 // Everything that can change a heap. The handles and tickets may be any at all.
 pub type Call =
   | allocate(Size)
+  | allocate_all(List<Size>)
   | write(Block, List<u8>)
   | write_from(Block, Block, List<u8>)
   | free(Block, Value, Int?)
@@ -231,6 +232,7 @@ fn make(edit heap: UndoHeap, call: Call) {
   {
     match call {
       :allocate(size) => _ = heap.allocate(size)
+      :allocate_all(sizes) => _ = heap.allocate_all(sizes)
       :write(block, contents) => write(edit heap, block, contents)
       :write_from(to, from, contents) => _ = write_from(edit heap, to, from, contents)
       :free(block, value, history) => _ = heap.free(block, value, history)

@@ -157,6 +157,20 @@ pub spec fn UndoHeap.leaves_no_gap(self, before: UndoHeap) -> Bool {
   }
 }
 
+// There's a new block of each size, and no other has become live or stopped being so. Tickets may
+// have been lost, but there's no new one.
+pub spec fn UndoHeap.has_allocated(self, before: UndoHeap, sizes: [Size], blocks: [Block]) -> Bool {
+  blocks.size == sizes.size
+    and are_distinct(blocks)
+    and (every at, block in blocks {
+      @extent_of(block).size == sizes[at] and not before.has_given(block)
+    })
+    and (every block: Block {
+      @is_live(block) == (before.is_live(block) or blocks.has(block))
+    })
+    and every ticket: Ticket { before.keeps(ticket) or not @keeps(ticket) }
+}
+
 // The next ticket in turn stands for just these blocks, and no other block or ticket has come or
 // gone.
 pub spec fn UndoHeap.has_freed(

@@ -191,9 +191,20 @@ pub fn UndoHeap.allocate(edit self, size: Size) -> Block fails NoRoom {
 // Returns a block for each size, just as calling `allocate` with each in turn would. If one of them
 // is refused, the heap is left as it was, and keeps what the earlier ones would have sacrificed.
 pub fn UndoHeap.allocate_all(edit self, sizes: [Size]) -> List<Block> fails NoRoom {
+  spec before = old self
+  claim terminates
+
+  // It returns the same blocks as the single requests, at the same cost, or fails as they do.
+  claim same as UndoHeap.allocate_singly
+
+  // It gives a new block of each size, or else nothing changes.
+  claim if succeeds { @has_allocated(before, sizes, result) } else { identical(self, before) }
+  claim if sizes.is_empty() { succeeds and identical(self, before) }
+
   if sizes.is_empty() { return [] }
 
-  // A request never writes a byte, so the records are all that has to be put back.
+  // A request never writes a byte, so the records are all that has to be put back. That includes
+  // the finder, whose floors decide between stretches that tie.
   spans = copy @spans
   groups = copy @groups
   histories = copy @histories
@@ -201,7 +212,13 @@ pub fn UndoHeap.allocate_all(edit self, sizes: [Size]) -> List<Block> fails NoRo
   requests_made = @requests_made
 
   var blocks = List<Block>()
-  for size in sizes {
+  for at, size in sizes {
+    invariant identical(self, UndoHeap.allocate_singly.after(at).trial)
+    invariant blocks == UndoHeap.allocate_singly.after(at).blocks
+    invariant @id == before.id, @memory == before.memory, @groups_freed == before.groups_freed
+    invariant @moves_nothing(before), @revives_nothing(before), @leaves_no_gap(before)
+    invariant @has_allocated(before, sizes[..at], blocks)
+
     blocks.push(@allocate(size) catch refusal {
       @spans = spans
       @groups = groups
@@ -212,6 +229,14 @@ pub fn UndoHeap.allocate_all(edit self, sizes: [Size]) -> List<Block> fails NoRo
     })
   }
 
+  blocks
+}
+
+// What `allocate_all` has to do. Only its claim uses this, since copying a heap copies its bytes.
+fn UndoHeap.allocate_singly(edit self, sizes: [Size]) -> List<Block> fails NoRoom {
+  var trial = copy self, blocks = List<Block>()
+  for size in sizes { blocks.push(trial.allocate(size)) }
+  self = trial
   blocks
 }
 
