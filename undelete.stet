@@ -215,7 +215,6 @@ pub fn UndoHeap.allocate_all(edit self, sizes: [Size]) -> List<Block> fails NoRo
   for at, size in sizes {
     invariant identical(self, UndoHeap.allocate_singly.after(at).trial)
     invariant blocks == UndoHeap.allocate_singly.after(at).blocks
-    invariant @id == before.id, @memory == before.memory, @groups_freed == before.groups_freed
     invariant @moves_nothing(before), @revives_nothing(before), @leaves_no_gap(before)
     invariant @has_allocated(before, sizes[..at], blocks)
 
