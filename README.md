@@ -25,12 +25,13 @@ fn main() {
 }
 ```
 
-demo/main.stet is a tiny photo editor to start from. Build it with `stet build demo/main.stet -o tmp/demo`, and run tmp/demo. It keeps its undos in a history.
+demo/main.stet is a tiny photo editor to start from. Build it with `stet build demo/main.stet -o tmp/demo`, and run tmp/demo. It asks for an edit's tiles in one call, and keeps its undos in a history.
 
 | Call | What it does |
 |-|-|
 | `UndoHeap(capacity, id)` | Makes a heap. All of its bytes are for blocks. The id is any `Int`. |
 | `allocate(size)` | Returns a block, whose bytes aren't cleared. It fails with `NoRoom` only if live blocks leave no stretch that long. |
+| `allocate_all(sizes)` | Returns a block for each size, in order, or fails with `NoRoom` and changes nothing. See [Several blocks at once](#several-blocks-at-once). |
 | `bytes(block)` | Lends a block's bytes, to read or change. |
 | `edit_from(target, source, change)` | Lends two different blocks at once, one to change and one to read. Given the same block twice, it fails with `NotLive`. |
 | `offset(block)`, `is_live(block)` | Say where a block is, and whether it can be used now. |
@@ -41,6 +42,31 @@ demo/main.stet is a tiny photo editor to start from. Build it with `stet build d
 | `discard(ticket)` | Gives a group up, along with any older steps of its history, so that they become empty space. |
 
 Using or freeing a block that's already freed fails with `NotLive`. A heap refuses the handles and tickets of a heap with another id, as it would a lost one of its own: with `NotLive` or `Gone`, and `discard` does nothing.
+
+## Several blocks at once
+An edit needs all of its new tiles before it can start, and `allocate_all` gives you all of them or none. Each size is a request of its own, on the heap as the earlier ones left it, so the blocks go just where single requests in that order would put them, at the same cost. They're ordinary blocks, and needn't be freed together.
+
+If a size finds no room, the call fails with `NoRoom` for that size, and the heap is left as it was. You keep even the undos that the earlier sizes would have sacrificed.
+
+```stet
+import local/undelete { NoRoom, UndoHeap }
+
+fn main() {
+  var heap = UndoHeap(20, id: 1)
+  undo = heap.free(heap.allocate(20), value: 5)
+
+  // The tiles would fit, but their mask wouldn't.
+  _ = heap.allocate_all([8, 8, 6]) catch NoRoom { size } {
+    Console.print("no room for {size}")  // no room for 6
+  }
+
+  Console.print("{heap.can_restore(undo)}")  // true
+
+  blocks = heap.allocate_all([8, 8, 4])
+  Console.print("{blocks.map(block => heap.offset(block))}")  // [0, 8, 16]
+  Console.print("{heap.can_restore(undo)}")  // false
+}
+```
 
 ## Histories
 Undo goes back a step at a time, so once a step is lost, all older ones are useless. Name a history when you free a group, and the heap takes that into account:
@@ -99,7 +125,7 @@ fn main() {
 
 **Keeping undos spreads the live blocks out.** A request is judged on the heap as it stands. New blocks go around freed ones, and blocks never move, so a large request can be refused which would have fitted had the undos never been kept. Discarding them by then doesn't help, since it's the live blocks that are in the way. With a photo of 192 tiles in a heap of 1,024, after 400 edits of small patches, the longest stretch was typically 40 to 66 tiles, against 642 with no undo. So give large buffers a heap of their own, or allocate them before the editing starts and keep them live.
 
-**Each request stands alone.** An edit that makes several can sacrifice undos for the first ones and then be refused, and those undos stay lost.
+**Each request stands alone.** `allocate_all` doesn't reorder its sizes or look ahead, so it can be refused, or lose more, where another order wouldn't have. An edit that calls `allocate` several times can also sacrifice undos for the first ones and then be refused, and those undos stay lost.
 
 ## Speed
 bench/main.stet keeps a quarter of a 1 GiB heap live and the rest full of freed groups. These are rough times to free one block and allocate another, on a noisy machine.
@@ -133,6 +159,16 @@ While a heap has any steps, a request that fits no hole slides a window over all
 
 The larger requests spend most of that on dropping tens of thousands of steps. One call dropped a million steps of one history in 60 ms. Requests that fit a hole, and adding or restoring a step, don't slow down as a history grows: the three together take under 0.1 µs, on top of ten steps or a million.
 
+`allocate_all` takes as long as its single requests, plus the time to copy the heap's records, which it puts back if it's refused. It doesn't copy the blocks' bytes. bench/several.stet times that with a cold cache, on a 1 GiB heap of 65,536 freed tiles. A busy machine has added up to 5 ms more.
+
+| The tiles are | Extra time for a call | If the heap has also searched for 16 small sizes |
+|-|-:|-:|
+| Ordinary groups | 2 ms | 8 ms |
+| Steps of 3 histories | 5 ms | |
+| Steps of 65,536 histories | 9 ms | 13 ms |
+
+Each call pays that, even if its sizes all fit holes, unless the list is empty. The copy grows with the most blocks that the heap has ever had, and takes as much memory as the records do until the call returns. So use `allocate` for one block.
+
 The heap's own records are outside its capacity, and came to under 300 bytes a block with a million blocks. A step adds about 70 bytes, and a history that has steps about 250.
 
 ## What's proved and what's tested
@@ -151,6 +187,10 @@ These are proved of the code that ships, for a heap of any size and after any ca
 - A ticket is lost exactly if the new block takes one of its group's bytes, or one of a newer step's in its history.
 - No other address would have lost less total value, counting the older steps that would go, and each group once. Of those that lose the same, none would have lost fewer groups, or as many that were older on average.
 
+**Several blocks at once**
+- `allocate_all` returns a new live block of each size, in order, and takes no other. If it's refused, or the list is empty, nothing in the heap changes.
+- It returns the same blocks as single requests in that order would, and leaves the same heap. It's refused exactly when one of those would be, and names the same size.
+
 **Histories**
 - A history never has a gap: until a step is restored, no older one outlasts it.
 - A step never comes back before the newer ones. Presenting it fails with `NotNewest`, doesn't panic and changes nothing.
@@ -161,7 +201,7 @@ These are proved of the code that ships, for a heap of any size and after any ca
 - `free` and `free_group` succeed exactly when their blocks are live and none is listed twice. The new ticket stands for just those blocks, with that value and history.
 - `restore` succeeds exactly when `can_restore` says so, which is when the group is kept and has no newer step. It returns the blocks in the order that they were given. `discard` turns them, and those of the older steps, into empty space. Each spends those tickets.
 - None of those four frees, loses or brings back any other block or ticket. A refused free or restore changes nothing, and a refused request changes no block or ticket.
-- Those four end, as do `allocate` and making a heap.
+- Those four end, as do `allocate`, `allocate_all` and making a heap.
 
 **Wrong handles and tickets**
 - A handle that's freed, lost or from a heap with another id, a block that's given twice, or a ticket that's gone never causes a panic. The call changes nothing, and `edit_from` doesn't call `change`.
