@@ -185,32 +185,35 @@ These are proved of the code that ships, for a heap of any size and after any ca
 - `allocate` returns a new block of exactly the size that you asked for. It's refused exactly when live blocks leave no stretch that long.
 - Nothing is sacrificed while that many empty bytes lie together.
 - A ticket is lost exactly if the new block takes one of its group's bytes, or one of a newer step's in its history.
-- No other address would have lost less total value, counting the older steps that would go, and each group once. Of those that lose the same, none would have lost fewer groups, or as many that were older on average.
+- No other address would have lost less total value, counting the older steps that would go, and each group once. A tie goes to the address that loses the fewest groups, and then to the one whose groups are oldest on average.
 
 **Several blocks at once**
-- `allocate_all` returns a new live block of each size, in order, and takes no other. If it's refused, or the list is empty, nothing in the heap changes.
+- `allocate_all` returns a new live block of each size, in order, and allocates nothing else. If it's refused, or the list is empty, nothing in the heap changes.
 - It returns the same blocks as single requests in that order would, and leaves the same heap. It's refused exactly when one of those would be, and names the same size.
+- So the rules for placing a block hold for each size in turn, and not for the call as a whole. The call may lose more than it had to. It can even be refused when nothing is live, and succeed once the freed blocks are discarded.
 
 **Histories**
 - A history never has a gap: until a step is restored, no older one outlasts it.
 - A step never comes back before the newer ones. Presenting it fails with `NotNewest`, doesn't panic and changes nothing.
 - A new step is its history's newest, and stays in that history. `steps` lists just the remaining ones, oldest first.
-- An ordinary group can be restored as long as it's kept, is only sacrificed if it's in the way itself, and takes no other with it. A heap has only those until a call names a history.
+- A group that's freed with no history never has to wait for another. It's only sacrificed if it's in the way itself, and takes no other group with it.
 
 **The other calls**
 - `free` and `free_group` succeed exactly when their blocks are live and none is listed twice. The new ticket stands for just those blocks, with that value and history.
-- `restore` succeeds exactly when `can_restore` says so, which is when the group is kept and has no newer step. It returns the blocks in the order that they were given. `discard` turns them, and those of the older steps, into empty space. Each spends those tickets.
-- None of those four frees, loses or brings back any other block or ticket. A refused free or restore changes nothing, and a refused request changes no block or ticket.
-- Those four end, as do `allocate`, `allocate_all` and making a heap.
+- `restore` succeeds exactly when `can_restore` says so, which is when the group is kept and has no newer step. It returns the blocks in the order that they were given, and spends the ticket.
+- `discard` turns a group and its older steps into empty space, and spends their tickets.
+- Freeing, restoring and discarding affect no other block or ticket.
+- A refused free or restore changes nothing, and a refused `allocate` changes no block or ticket.
+- Making a heap, allocating, freeing, restoring and discarding never loop forever.
 
 **Wrong handles and tickets**
 - A handle that's freed, lost or from a heap with another id, a block that's given twice, or a ticket that's gone never causes a panic. The call changes nothing, and `edit_from` doesn't call `change`.
 
 **Where the proofs stop**
-- Apart from wrong handles and tickets, they're about calls that don't panic, and that none does is only tested, on up to a million blocks. Indexes and sums that aren't proved safe are checked at run time.
-- That a refused `free` or `free_group` never panics also rests on some unproved code in Stet's standard library.
+- The rules are about calls that don't panic. That a call doesn't panic is only proved where it's said above, and is otherwise tested, on up to a million blocks. Indexes and sums that aren't proved safe are checked at run time. A negative size or value does panic.
+- Nearly all of the proofs trust some unproved code in Stet's own libraries. They also assume that the machine's memory doesn't run out.
 - A handle or a ticket from a heap with the same id can't corrupt this one, but may act on one of its blocks or groups.
-- `edit_from` is proved for any `change` that has no effects and can't fail, and for one sample that fails partway.
+- `edit_from` is proved with a `change` that reads both blocks and writes any bytes to the target, and with one that writes and then fails. Other functions are only tested.
 
 **Only tested**
 - That one of the smallest holes is used, and that the id has no effect on where blocks go or on what's sacrificed.
