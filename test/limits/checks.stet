@@ -1,0 +1,22 @@
+// What the programs in this folder share.
+
+import unix { Process }
+
+pub fn check(is_true: Bool, rule: Str) {
+  if is_true { return }
+  Log.line("broken: {rule}")
+  panic("a check failed")
+}
+
+// Returns how long this program has run on a processor. Unlike a clock, that leaves out the turns
+// of the programs that run beside it.
+pub fn time_used() -> Duration {
+  :ok(user, system, _) = Process.resource_usage() else panic("a program can read its own usage")
+  1us * (user + system)
+}
+
+// Checks that the work since `start` was within a limit.
+pub fn check_time(start: Duration, limit: Duration, work: Str) {
+  taken = time_used() - start
+  check(taken < limit, "{work} takes under {limit}, and took {taken}")
+}

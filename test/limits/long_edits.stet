@@ -1,0 +1,73 @@
+// Asks for thousands of tiles in a heap that's full of undos, some of which are steps.
+
+import random
+import undelete { Ticket, UndoHeap }
+import ./checks { check, check_time, time_used }
+
+const capacity = 1 << 30
+
+// A freed tile.
+data Undo { ticket: Ticket, offset: Size, value: Int, age: Int }
+
+// Gets an edit's tiles, and returns where they went.
+fn timed_edit(edit heap: UndoHeap, count: Size, size: Size, is_one_call: Bool) -> List<Size> {
+  start = time_used()
+  tiles = if is_one_call {
+    heap.allocate_all(List.filled(count, size))
+  } else {
+    List.filled_by(count, _ => heap.allocate(size))
+  }
+
+  check_time(start, 1s, "an edit of {count} tiles")
+  tiles.map(tile => heap.offset(tile))
+}
+
+fn whole_photo(histories: Int, is_one_call: Bool) {
+  size = 16 << 10
+  var rng = random.new(1), heap = UndoHeap(capacity, id: 1)
+  var photo = List.filled_by(16_384, _ => heap.allocate(size))
+  var steps = List.filled(histories, Deque<Undo>())
+  for age in 0..49_152 {
+    replaced = replace(edit photo[rng.below(16_384)], heap.allocate(size))
+    offset = heap.offset(replaced)
+    value = rng.between(1, 100)
+    at = rng.below(histories)
+    ticket = heap.free(replaced, value, history: at + 1)
+    steps[at].push_back(Undo { ticket, offset, value, age })
+  }
+
+  for offset in timed_edit(edit heap, 16_384, size, is_one_call) {
+    oldest =
+      steps.map(left => if left.first() is some(undo) { (undo.value, undo.age) } else { (101, 0) })
+    cheapest = oldest.find_min_by(price => price) else panic("there's a history")
+    check(steps[cheapest].pop_front()?.offset == offset, "the cheapest oldest step goes")
+  }
+
+  for at, left in steps {
+    check(heap.steps(at + 1) == left.map(undo => undo.ticket), "the other steps remain")
+  }
+}
+
+fn one_dear_step() {
+  size = 4 << 10
+  var rng = random.new(1), heap = UndoHeap(capacity, id: 1), undos = List<Undo>()
+  tiles = List.filled_by(262_144, _ => heap.allocate(size))
+  step = heap.free(tiles[0], value: 1_000_000, history: 1)
+  for age, tile in tiles[1..] {
+    offset = heap.offset(tile)
+    value = rng.between(1, 100)
+    undos.push(Undo { ticket: heap.free(tile, value), offset, value, age })
+  }
+
+  cheapest = undos.sorted_by(undo => (undo.value, undo.age))[..12_000].map(undo => undo.offset)
+  check(timed_edit(edit heap, 12_000, size, is_one_call: true) == cheapest, "the cheapest tiles go")
+  check(heap.restore(step) == tiles[..1], "the step still restores")
+}
+
+fn main() {
+  for histories in [1, 100] {
+    for is_one_call in [true, false] { whole_photo(histories, is_one_call) }
+  }
+
+  one_dear_step()
+}
