@@ -64,7 +64,39 @@ fn one_dear_step() {
   check(heap.restore(step) == tiles[..1], "the step still restores")
 }
 
+// Draws the tiles' size, and how the undos are grouped, valued and shared among histories. Some
+// have no bytes. Then a long edit is made in parts, each of which frees its old tiles as an undo.
+fn any_edit(seed: Int) {
+  var rng = random.new(seed)
+  size = rng.between(8000, 20_000)
+  histories = [1, 2, 100][rng.below(3)]
+  percent_of_steps = [1, 50, 100][rng.below(3)]
+  most_tiles = [1, 4, 200][rng.below(3)]
+  (lowest, highest) = [(0, 0), (1, 100), (Int.max_value() - 1, Int.max_value())][rng.below(3)]
+  part = [1, 2000, 16_000][rng.below(3)]
+
+  var heap = UndoHeap(capacity, id: 1)
+  var tiles = List.filled_by(capacity / size, _ => heap.allocate(size))
+  rng.shuffle(edit tiles)
+  while tiles.size > 16_200 {
+    var group = tiles.split_off(tiles.size - rng.between(0, most_tiles))
+    if rng.below(10) == 0 { group.insert(0, heap.allocate(0)) }
+    history = if rng.below(100) < percent_of_steps { rng.below(histories) } else { none }
+    _ = heap.free_group(group, rng.between(lowest, highest), history)
+  }
+
+  _ = heap.free_group([], value: 0, history: -1)
+  start = time_used()
+  for old_tiles in tiles[..16_000].chunks(part) {
+    if part == 1 { _ = heap.allocate(size) } else { _ = heap.allocate_all(List.filled(part, size)) }
+    _ = heap.free_group(old_tiles, rng.between(lowest, highest), history: rng.below(histories))
+  }
+
+  check_time(start, 1s, "the edit with seed {seed}")
+}
+
 fn main() {
+  for seed in 0..40 { any_edit(seed) }
   for histories in [1, 100] {
     for is_one_call in [true, false] { whole_photo(histories, is_one_call) }
   }
