@@ -14,6 +14,7 @@ pub type HistoryId = index of Histories.slots
 // The history's name and the group's value are only kept for proofs.
 pub data Step {
   history: HistoryId,
+  has_bytes: Bool,
   serial: Int,
   running_total: Loss,
   name: ProofOnly<Int>,
@@ -21,14 +22,20 @@ pub data Step {
 }
 
 // Its steps are oldest first. `lost` is the running total of the last one that was lost.
-data History { name: Int, groups: Deque<GroupId> = Deque(), lost: Loss = Loss {} }
+// `place` is its position among the bottoms.
+data History { name: Int, place: Size, groups: Deque<GroupId> = Deque(), lost: Loss = Loss {} }
 
-// A history only has a slot while it has steps. `steps` is indexed by group, and stays empty until
-// a history is used.
+// A history's bottom is its oldest step that has bytes, if any has. A stretch that touches the
+// history loses that step, so it costs at least `loss`, which counts the older steps too.
+data Bottom { history: HistoryId, group: GroupId? = none, loss: Loss = Loss {} }
+
+// A history only has a slot and an entry in `bottoms` while it has steps. `steps` is indexed by
+// group, and stays empty until a history is used.
 pub type Histories {
   by_name: Map<Int, HistoryId> = Map(),
   slots: List<History> = [],
   vacant: List<HistoryId> = [],
+  bottoms: List<Bottom> = [],
   steps: List<Step?> = [],
 }
   claim are_named(@slots, @by_name, @vacant)
@@ -82,6 +89,17 @@ pub fn Histories.has_newer(self, group: GroupId) -> Bool {
   @step(group) is some(step) and step.history.groups.last() != group
 }
 
+// Of the steps that have bytes, returns the one that costs least to lose, and what it costs.
+pub fn Histories.cheapest_step(self) -> (GroupId, Loss)? {
+  var best: (GroupId, Loss)? = none
+  for bottom in @bottoms {
+    group = bottom.group else continue
+    if best is not some((_, least)) or bottom.loss < least { best = (group, bottom.loss) }
+  }
+
+  best
+}
+
 // Returns what it would cost to lose a step, on top of losing an older one, or none.
 internal inline fn Histories.between(
   self,
@@ -104,13 +122,21 @@ internal inline fn Histories.between(
 }
 
 // Makes a group the newest step of a history.
-internal fn Histories.add(edit self, group: GroupId, name: Int, serial: Int, value: Value) {
+internal fn Histories.add(
+  edit self,
+  group: GroupId,
+  name: Int,
+  serial: Int,
+  value: Value,
+  has_bytes: Bool,
+) {
   proved require serial > 0, @step(group) is none
   proved require every other: GroupId { @serial_of(other) < serial }
   claim @step(group) is some(step)
     and step.name == name
     and step.serial == serial
     and step.value == value
+    and step.has_bytes == has_bytes
   claim every other: GroupId { other == group or @step(other) == (old self).step(other) }
 
   history = @by_name.get(name) else @open(name)
@@ -120,10 +146,15 @@ internal fn Histories.add(edit self, group: GroupId, name: Int, serial: Int, val
   @steps.grow_to(Int(group) + 1, none)
   @steps[Int(group)] = Step {
     history,
+    has_bytes,
     serial,
     running_total,
     name: proof_only(name),
     value: proof_only(value),
+  }
+
+  if has_bytes and @bottoms[history.place].group is none {
+    @bottoms[history.place] = Bottom { history, group, loss: running_total.minus(history.lost) }
   }
 }
 
@@ -137,6 +168,8 @@ internal fn Histories.remove_newest(edit self, group: GroupId) {
   step = @step(group) else return
   @steps[Int(group)] = none
   step.history.groups.pop_back()
+  edit bottom = @bottoms[step.history.place]
+  if bottom.group == group { bottom.group = none }
   @close_if_empty(step.history)
 }
 
@@ -192,8 +225,25 @@ inline fn Histories.remove_oldest(edit self, history: HistoryId) -> GroupId {
   oldest = history.groups.pop_front() else panic("a history has a slot only while it has steps")
   step = @steps[Int(oldest)].take() else panic("a history only lists steps")
   history.lost = step.running_total
+
+  edit bottom = @bottoms[history.place]
+  if step.has_bytes { bottom.group = first_with_bytes(history.groups, @steps) }
+  if bottom.group is some(group) {
+    lowest = @steps[Int(group)] else panic("a bottom is a step")
+    bottom.loss = lowest.running_total.minus(history.lost)
+  }
+
   @close_if_empty(history)
   oldest
+}
+
+// No step is passed over twice, since those go before the one that's found does.
+inline fn first_with_bytes(groups: Deque<GroupId>, steps: [Step?]) -> GroupId? {
+  for at in 0..groups.size {
+    if steps[Int(groups[at])] is some(step) and step.has_bytes { return groups[at] }
+  }
+
+  none
 }
 
 // Returns the running total of one of a history's steps, or for none, of the steps that it has
@@ -207,15 +257,12 @@ fn Histories.open(edit self, name: Int) -> HistoryId {
   proved require not @by_name.has(name)
   claim @by_name.get(name) == result, @steps == old @steps
 
-  if @vacant.pop() is some(id) {
-    @slots[id] = History { name }
-    @by_name[name] = id
-    return id
-  }
-
-  @slots.push(History { name })
-  @by_name[name] = HistoryId(@slots.size - 1)
-  HistoryId(@slots.size - 1)
+  history = History { name, place: @bottoms.size }
+  id = @vacant.pop() else HistoryId(@slots.size)
+  if Int(id) < @slots.size { @slots[id] = history } else { @slots.push(history) }
+  @by_name[name] = id
+  @bottoms.push(Bottom { history: id })
+  id
 }
 
 fn Histories.close_if_empty(edit self, id: HistoryId) {
@@ -226,5 +273,8 @@ fn Histories.close_if_empty(edit self, id: HistoryId) {
   if not id.groups.is_empty() { return }
   id.groups = Deque()
   @by_name.swap_remove(id.name)
+  place = id.place
+  @bottoms.swap_remove(place)
+  if @bottoms.get(place)?.history is some(moved) { moved.place = place }
   @vacant.push(id)
 }

@@ -325,7 +325,10 @@ pub fn UndoHeap.free_group(edit self, blocks: [Block], value: Value, history: In
   @groups_freed += 1
   serial = @groups_freed
   group = @groups.add(Group { serial, blocks, value: proof_only(value) })
-  if history is some(name) { @histories.add(group, name, serial, value) }
+  if history is some(name) {
+    @histories.add(group, name, serial, value, has_bytes: blocks.any(block => block.span.size > 0))
+  }
+
   var previous_member_end: Size = 0
   for at, block in members {
     invariant @spans.is_valid(), @finder.tracks(@spans)
