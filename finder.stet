@@ -18,7 +18,8 @@ pub type Finder { entries: List<Entry> = [], zone_limit: Size = 0, searches: Int
 
 pub fn Finder.new() -> Finder { Finder {} }
 
-// Returns the cheapest stretch of this size in the whole heap, or none if each has a live block.
+// Returns the cheapest stretch of this size in the whole heap, of those that have no live block and
+// no step.
 internal fn Finder.cheapest(edit self, spans: Spans, size: Size) -> Stretch? {
   require size > 0
   proved require is_searchable(spans), @tracks(spans)

@@ -5,7 +5,15 @@ import ./window
 
 fn free_alone(edit spans: Spans, id: SpanId, serial: Int, value: Int) {
   next_member_start = spans.capacity()
-  freed = Freed { group: GroupId(0), serial, value, previous_member_end: 0, next_member_start }
+  freed = Freed {
+    group: GroupId(0),
+    is_step: false,
+    serial,
+    value,
+    previous_member_end: 0,
+    next_member_start,
+  }
+
   spans.relabel(id, :freed(freed))
 }
 

@@ -2,7 +2,8 @@
 //
 // A zone's floor is the loss of the cheapest stretch of some size that starts in it. A longer
 // stretch never loses less, so a search for that size or more can skip each zone whose floor is no
-// better than what it has already found.
+// better than what it has already found. Stretches that have a step are left out, since what a
+// step costs depends on blocks in other zones.
 
 part proofs/floors
 

@@ -47,12 +47,6 @@ pub fn Histories.new() -> Histories {
   Histories {}
 }
 
-pub fn Histories.is_empty(self) -> Bool {
-  claim every group: GroupId { not result or @step(group) is none }
-
-  @by_name.is_empty()
-}
-
 pub fn Histories.slot_count(self) -> Size {
   claim every group: GroupId {
     if @step(group) is some(step) { Int(step.history) < result }

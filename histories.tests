@@ -14,7 +14,7 @@ test "a history that has lost or restored its last step leaves no record" {
     }
   }
 
-  expect histories.is_empty() and histories.slots.size == 1 and histories.steps.size == 2
+  expect histories.by_name.is_empty() and histories.slots.size == 1 and histories.steps.size == 2
 }
 
 test "the cheapest step with bytes is known as steps come and go" (seed: u32) {

@@ -18,6 +18,7 @@ pub type State = hole | live(Int) | freed(Freed)
 // Where there's no such member, the field has the address of that end of the heap.
 pub data Freed {
   group: GroupId,
+  is_step: Bool,
   serial: Int,
   value: Value,
   previous_member_end: Size,

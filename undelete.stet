@@ -168,13 +168,7 @@ pub fn UndoHeap.allocate(edit self, size: Size) -> Block fails NoRoom {
     return block
   }
 
-  found = if @histories.is_empty() {
-    @finder.cheapest(@spans, size)
-  } else {
-    history_window.cheapest(@spans, @histories, size)
-  }
-
-  proof if @histories.is_empty() { is_cheapest_without_steps(before, found, size) }
+  found = @cheapest_stretch(size)
   proof beats_every_address(before, found, size)
   stretch = found else fail NoRoom { size }
   spec start = @spans.slots[stretch.first].start
@@ -186,6 +180,21 @@ pub fn UndoHeap.allocate(edit self, size: Size) -> Block fails NoRoom {
   block = Block { heap_id: @id, span, serial }
   proof loses_the_same(before, Extent { start, size }, @extent_of(block))
   block
+}
+
+// A stretch with a step costs at least what the cheapest step does. So if one of that step's blocks
+// is large enough, only a stretch with no step can beat it, and the floors find those.
+fn UndoHeap.cheapest_stretch(edit self, size: Size) -> Stretch? {
+  require size > 0
+  claim is_cheapest(result, @spans.slots, @histories, @spans.slots[0].start, size)
+
+  (step, loss) = @histories.cheapest_step() else return @finder.cheapest(@spans, size)
+  blocks = @groups.blocks_in(step) else panic("a step is a group")
+  block = blocks.first_where(each => each.span.size >= size)
+    else return history_window.cheapest(@spans, @histories, size)
+
+  if @finder.cheapest(@spans, size) is some(rival) and rival.loss < loss { return rival }
+  Stretch { first: block.span, loss }
 }
 
 // Returns a block for each size, just as calling `allocate` with each in turn would. If one of them
@@ -342,7 +351,8 @@ pub fn UndoHeap.free_group(edit self, blocks: [Block], value: Value, history: In
       @spans.capacity()
     }
 
-    freed = Freed { group, serial, value, previous_member_end, next_member_start }
+    is_step = history is not none
+    freed = Freed { group, is_step, serial, value, previous_member_end, next_member_start }
     spec before = @spans
     @spans.relabel(block.span, :freed(freed))
     proof finder.keeps_tracking(@finder, before, @spans)

@@ -14,9 +14,9 @@ Loss is Ordered
 
 pub data Stretch { first: SpanId, loss: Loss }
 
-// Returns the cheapest stretch of `size` bytes with no live block, of those that begin at the span
-// `from` or later, and before the address `until`. Only a span's start is tried, since moving a
-// stretch back to the start of its first span never makes it touch another.
+// Returns the cheapest stretch of `size` bytes with no live block and no step, of those that begin
+// at the span `from` or later, and before the address `until`. Only a span's start is tried, since
+// moving a stretch back to the start of its first span never makes it touch another.
 internal fn cheapest(spans: Spans, from: SpanId, until: Size, size: Size) -> Stretch? {
   require size > 0, until <= spans.capacity()
   spec slots = spans.slots
@@ -49,8 +49,10 @@ internal fn cheapest(spans: Spans, from: SpanId, until: Size, size: Size) -> Str
     proof if beyond != edge { beyond_enters(slots, Int(first), Int(beyond), size) }
     match beyond.state {
       :hole => {}
-      :freed(freed) => if freed.previous_member_end <= first.start { loss.add(freed) }
-      :live(_) => {
+      :freed(freed) if not freed.is_step => if freed.previous_member_end <= first.start {
+        loss.add(freed)
+      }
+      :freed(_) | :live(_) => {
         if beyond == edge { break }
         first = beyond.next
         loss = Loss {}

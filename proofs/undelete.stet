@@ -318,24 +318,6 @@ proof fn hole_is_free(heap: UndoHeap, hole: Extent) {
   agrees_with_spans(heap, hole)
 }
 
-// The floors know nothing of histories, so they're only used while there are none.
-proof fn is_cheapest_without_steps(heap: UndoHeap, found: Stretch?, size: Size) {
-  spec slots = heap.spans.slots
-
-  require every group: GroupId { heap.histories.step(group) is none }
-  require is_best_of(found, slots, 0, slots[0].start, size)
-  require if found is some(stretch) { stretch.is_true_of(slots, size) }
-
-  claim is_cheapest(found, slots, heap.histories, slots[0].start, size)
-
-  prove every span in slots {
-    full_cost(slots, heap.histories, span.start, span.start + size)
-      == cost(slots, span.start, span.start + size)
-  } by {
-    history_window.no_steps_add_nothing(slots, heap.histories, span.start, span.start + size)
-  }
-}
-
 // A search only tries where spans start, but moving a block back to there never costs more.
 proof fn beats_every_address(heap: UndoHeap, found: Stretch?, size: Size) {
   spec slots = heap.spans.slots

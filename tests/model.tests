@@ -421,6 +421,31 @@ test "scattered groups in a heap of many zones agree with the model" (seed: u32)
   expect model.sacrifices > 20
 }
 
+// Most requests here fit in the cheapest step, which then only has ordinary groups for rivals. A
+// few are larger, so the floors keep missing changes. Some steps have no bytes.
+test "tiles of one size, as steps and as ordinary groups, agree with the model" (seed: u32) {
+  set_time_limit(120s)
+  var rng = random.new(seed)
+  tile = rng.between(1, 4)
+  var model = Model(80 * tile + rng.below(tile), id: 1)
+  top_value = [0, 3, 1000][rng.below(3)]
+  histories = [1, 3, 12][rng.below(3)]
+  for _ in 0..400 {
+    live = model.live_blocks()
+    if live.size > 10 {
+      members = rng.sample(live, rng.between(0, 2))
+      model.free(members, rng.between(0, top_value), pick_history(edit rng, histories))
+    } else if rng.below(10) == 0 and model.groups.size > 0 {
+      model.restore(model.groups.size - 1 - rng.below(min(model.groups.size, 5)))
+    } else {
+      model.allocate(if rng.below(10) == 0 { rng.between(0, 2 * tile) } else { tile })
+    }
+  }
+
+  model.check()
+  expect model.sacrifices > 0
+}
+
 // A stretch here has many steps of each history, in no order. Every other round has no histories,
 // so the floors take over again after changes that they haven't seen.
 test "scattered steps, in a heap whose histories come and go, agree with the model" (seed: u32) {
