@@ -85,9 +85,9 @@ const redo = 2
 type Caption { heap: UndoHeap, block: Block }
 
 fn Caption.rewrite(edit self, text: Str) {
-  // A new edit ends what could be redone. Clearing that first makes room which costs no undo.
-  if @heap.steps(redo).last() is some(newest) { @heap.discard(newest) }
+  // This comes first, so that a refused edit costs nothing. One that's granted ends the redos.
   block = @heap.allocate(text.size)
+  if @heap.steps(redo).last() is some(newest) { @heap.discard(newest) }
   @heap.bytes(block).copy_from(text)
   _ = @heap.free(@block, value: 10, history: undo)
   @block = block
@@ -97,7 +97,9 @@ fn Caption.rewrite(edit self, text: Str) {
 fn Caption.go(edit self, from: Int, to: Int) {
   newest = @heap.steps(from).last() else return
   restored = @heap.restore(newest)[0]
-  _ = @heap.free(@block, value: 10, history: to)
+
+  // The next edit ends the redos anyway. They're worth 0, so it takes their space before an undo's.
+  _ = @heap.free(@block, value: if to == redo { 0 } else { 10 }, history: to)
   @block = restored
 }
 
@@ -115,6 +117,8 @@ fn main() {
   Console.print("{caption.heap.steps(redo).size}")  // 0
 }
 ```
+
+This is demo/caption.stet. If other blocks share its heap, their requests also take the redos before anything that's worth more than 0.
 
 `steps` makes a list of the whole history, so keep the tickets yourself if it's very long. A function that calls `restore` and lists its failures has to list or catch `NotNewest`, even if it uses no history.
 
@@ -218,6 +222,6 @@ These are proved of the code that ships, for a heap of any size and after any ca
 **Only tested**
 - That one of the smallest holes is used, and that the id has no effect on where blocks go or on what's sacrificed.
 - That the heap's records are reused, including an emptied history's, that a million blocks or steps take a reasonable time, and that slowly changing sizes seldom cost a pass over the heap. The times above are measured by hand.
-- The demo. This page's examples were only run by hand.
+- The demo, and the example of undo and redo. This page's other examples were only run by hand.
 
 tests/model.tests also tries the rules against a model that tracks each byte and tries every address, on heaps of up to about 2,000 bytes and 700 blocks.

@@ -8,9 +8,9 @@ const redo = 2
 type Caption { heap: UndoHeap, block: Block }
 
 fn Caption.rewrite(edit self, text: Str) {
-  // A new edit ends what could be redone. Clearing that first makes room which costs no undo.
-  if @heap.steps(redo).last() is some(newest) { @heap.discard(newest) }
+  // This comes first, so that a refused edit costs nothing. One that's granted ends the redos.
   block = @heap.allocate(text.size)
+  if @heap.steps(redo).last() is some(newest) { @heap.discard(newest) }
   @heap.bytes(block).copy_from(text)
   _ = @heap.free(@block, value: 10, history: undo)
   @block = block
@@ -20,7 +20,9 @@ fn Caption.rewrite(edit self, text: Str) {
 fn Caption.go(edit self, from: Int, to: Int) {
   newest = @heap.steps(from).last() else return
   restored = @heap.restore(newest)[0]
-  _ = @heap.free(@block, value: 10, history: to)
+
+  // The next edit ends the redos anyway. They're worth 0, so it takes their space before an undo's.
+  _ = @heap.free(@block, value: if to == redo { 0 } else { 10 }, history: to)
   @block = restored
 }
 
