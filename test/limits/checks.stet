@@ -20,3 +20,9 @@ pub fn check_time(start: Duration, limit: Duration, work: Str) {
   taken = time_used() - start
   check(taken < limit, "{work} takes under {limit}, and took {taken}")
 }
+
+// Checks the most memory that this program has had so far, in bytes.
+pub fn check_peak_memory(limit: Size, what: Str) {
+  :ok(_, _, peak) = Process.resource_usage() else panic("a program can read its own usage")
+  check(peak < limit, "{what} peaks at under {limit >> 20} MiB, and took {peak >> 20}")
+}
