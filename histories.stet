@@ -22,8 +22,15 @@ pub data Step {
 }
 
 // Its steps are oldest first. `lost` is the running total of the last one that was lost.
-// `place` is its position among the bottoms.
-data History { name: Int, place: Size, groups: Deque<GroupId> = Deque(), lost: Loss = Loss {} }
+// `place` is its position among the bottoms. `peak` is the most steps that it has had since
+// `groups` last gave memory back.
+data History {
+  name: Int,
+  place: Size,
+  groups: Deque<GroupId> = Deque(),
+  peak: Size = 0,
+  lost: Loss = Loss {},
+}
 
 // A history's bottom is its oldest step that has bytes, if any has. A stretch that touches the
 // history loses that step, so it costs at least `loss`, which counts the older steps too.
@@ -137,6 +144,7 @@ internal fn Histories.add(
   below = @running_total(history, history.groups.last())
   running_total = below.plus(Loss { value, groups: 1, serials: serial })
   history.groups.push_back(group)
+  history.peak = max(history.peak, history.groups.size)
   @steps.grow_to(Int(group) + 1, none)
   @steps[Int(group)] = Step {
     history,
@@ -164,7 +172,7 @@ internal fn Histories.remove_newest(edit self, group: GroupId) {
   step.history.groups.pop_back()
   edit bottom = @bottoms[step.history.place]
   if bottom.group == group { bottom.group = none }
-  @close_if_empty(step.history)
+  @shrink(step.history)
 }
 
 // Takes a group out of its history, if it's in one, along with the older steps. Those are added to
@@ -227,7 +235,7 @@ inline fn Histories.remove_oldest(edit self, history: HistoryId) -> GroupId {
     bottom.loss = lowest.running_total.minus(history.lost)
   }
 
-  @close_if_empty(history)
+  @shrink(history)
   oldest
 }
 
@@ -259,12 +267,21 @@ fn Histories.open(edit self, name: Int) -> HistoryId {
   id
 }
 
-fn Histories.close_if_empty(edit self, id: HistoryId) {
+// Gives back what a history no longer needs, which is everything once it has no steps.
+fn Histories.shrink(edit self, id: HistoryId) {
   proved require Int(id) < @slots.size, @by_name.get(@slots[id].name) == id
   claim @steps == old @steps
   claim @slots.size == old @slots.size, @slots[id].groups.size == (old self).slots[id].groups.size
 
-  if not id.groups.is_empty() { return }
+  if not id.groups.is_empty() {
+    if is_oversized(id.groups.size, id.peak) {
+      id.groups.shrink_to_fit()
+      id.peak = id.groups.size
+    }
+
+    return
+  }
+
   id.groups = Deque()
   @by_name.swap_remove(id.name)
   place = id.place
@@ -272,3 +289,7 @@ fn Histories.close_if_empty(edit self, id: HistoryId) {
   if @bottoms.get(place)?.history is some(moved) { moved.place = place }
   @vacant.push(id)
 }
+
+// A collection keeps the memory of its peak. Waiting until it's down to a quarter of that means
+// that the removals have paid for moving it.
+fn is_oversized(size: Size, peak: Size) -> Bool { peak > 16 and size <= peak / 4 }
