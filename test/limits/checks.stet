@@ -1,5 +1,6 @@
 // What the programs in this folder share.
 
+import undelete { NoRoom, NotLive }
 import unix { Process }
 
 pub fn check(is_true: Bool, rule: Str) {
@@ -25,4 +26,17 @@ pub fn check_time(start: Duration, limit: Duration, work: Str) {
 pub fn check_peak_memory(limit: Size, what: Str) {
   :ok(_, _, peak) = Process.resource_usage() else panic("a program can read its own usage")
   check(peak < limit, "{what} peaks at under {limit >> 20} MiB, and took {peak >> 20}")
+}
+
+// Checks a limit of a few milliseconds, which a busy machine can push any one run past. So `run`
+// gets three tries, and starts afresh in each.
+pub fn check_brief_time(limit: Duration, work: Str, run: fn() -> Duration fails NoRoom | NotLive) {
+  var times = List<Duration>()
+  for _ in 0..3 {
+    taken = run()
+    if taken < limit { return }
+    times.push(taken)
+  }
+
+  check(false, "{work} takes under {limit}, and took {times}")
 }
