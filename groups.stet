@@ -1,6 +1,7 @@
 // The groups of freed blocks that can still be restored.
 
 import ./undelete { Block, Value }
+import ./usage { Usage }
 
 pub type GroupId = index of Groups.slots
 
@@ -8,12 +9,9 @@ pub type GroupId = index of Groups.slots
 // A search reads the value from the group's spans, so here it's only kept for proofs.
 pub data Group { serial: Int, blocks: List<Block>, value: ProofOnly<Value> }
 
-pub type Groups { slots: List<Group?> = [], vacant: List<GroupId> = [] }
-  // Each vacant slot is empty, and is listed once.
-  claim every id in @vacant { Int(id) < @slots.size and @slots[id] is none }
-  claim every j in 0..@vacant.size {
-    every i in 0..j { @vacant[i] != @vacant[j] }
-  }
+pub type Groups { slots: List<Group?> = [], pub readonly usage: Usage = Usage() }
+  // Each vacant slot is empty.
+  claim every slot, group in @slots { @usage.has(slot) or group is none }
 
 pub fn Groups.new() -> Groups { Groups {} }
 
@@ -36,13 +34,9 @@ pub fn Groups.add(edit self, take group: Group) -> GroupId {
   claim (old self).get(result) is none, @get(result) == old group
   claim every other: GroupId { other == result or @get(other) == (old self).get(other) }
 
-  if @vacant.pop() is some(id) {
-    @slots[id] = group
-    return id
-  }
-
-  @slots.push(group)
-  GroupId(@slots.size - 1)
+  id = GroupId(@usage.occupy())
+  if Int(id) == @slots.size { @slots.push(group) } else { @slots[id] = group }
+  id
 }
 
 // Forgets a group, and returns its blocks.
@@ -53,6 +47,6 @@ internal fn Groups.remove(edit self, id: GroupId) -> List<Block> {
   claim every other: GroupId { other == id or @get(other) == (old self).get(other) }
 
   group = @slots[id].take() else panic("a group is only removed once")
-  @vacant.push(id)
+  @usage.vacate(Int(id))
   group.blocks
 }

@@ -5,6 +5,7 @@ part proofs/histories
 
 import ./groups { GroupId }
 import ./undelete { Value }
+import ./usage { Usage }
 import ./window { Loss, Part, all_groups }
 
 pub type HistoryId = index of Histories.slots
@@ -32,6 +33,9 @@ data History {
   lost: Loss = Loss {},
 }
 
+// What a vacant slot holds.
+fn no_history() -> History { History { name: 0, place: 0 } }
+
 // A history's bottom is its oldest step that has bytes, if any has. A stretch that touches the
 // history loses that step, so it costs at least `loss`, which counts the older steps too.
 data Bottom { history: HistoryId, group: GroupId? = none, loss: Loss = Loss {} }
@@ -41,11 +45,11 @@ data Bottom { history: HistoryId, group: GroupId? = none, loss: Loss = Loss {} }
 pub type Histories {
   by_name: Map<Int, HistoryId> = Map(),
   slots: List<History> = [],
-  vacant: List<HistoryId> = [],
+  usage: Usage = Usage(),
   bottoms: List<Bottom> = [],
   steps: List<Step?> = [],
 }
-  claim are_named(@slots, @by_name, @vacant)
+  claim are_named(@slots, @by_name, @usage)
   claim are_lined_up(@slots, @steps), are_added_up(@slots, @steps)
 
 pub fn Histories.new() -> Histories {
@@ -259,9 +263,10 @@ fn Histories.open(edit self, name: Int) -> HistoryId {
   proved require not @by_name.has(name)
   claim @by_name.get(name) == result, @steps == old @steps
 
-  history = History { name, place: @bottoms.size }
-  id = @vacant.pop() else HistoryId(@slots.size)
-  if Int(id) < @slots.size { @slots[id] = history } else { @slots.push(history) }
+  id = HistoryId(@usage.occupy())
+  if Int(id) == @slots.size { @slots.push(no_history()) }
+  id.name = name
+  id.place = @bottoms.size
   @by_name[name] = id
   @bottoms.push(Bottom { history: id })
   id
@@ -282,12 +287,12 @@ fn Histories.shrink(edit self, id: HistoryId) {
     return
   }
 
-  id.groups = Deque()
   @by_name.swap_remove(id.name)
   place = id.place
   @bottoms.swap_remove(place)
   if @bottoms.get(place)?.history is some(moved) { moved.place = place }
-  @vacant.push(id)
+  @slots[id] = no_history()
+  @usage.vacate(Int(id))
 }
 
 // A collection keeps the memory of its peak. Waiting until it's down to a quarter of that means

@@ -6,6 +6,7 @@ part proofs/spans
 import ./groups { GroupId }
 import ./holes { Holes }
 import ./undelete { Value }
+import ./usage { Usage }
 import ./zones { Zones, zones_are_in_order }
 
 pub type SpanId = index of Spans.slots
@@ -28,11 +29,10 @@ pub data Freed {
 pub data Span { start: Size, size: Size, previous: SpanId, next: SpanId, state: State }
 
 // The spans cover the heap in a ring, in order of address, and no two holes are neighbors.
-// A block of no bytes has a span outside the ring, so that it never keeps two holes apart. A vacant
-// slot has a hole of no bytes.
+// A block of no bytes has a span outside the ring, so that it never keeps two holes apart.
 pub type Spans {
   pub readonly slots: List<Span>,
-  vacant: List<SpanId> = [],
+  pub readonly usage: Usage = Usage(),
   holes: Holes,
   pub readonly zones: Zones,
 }
@@ -40,6 +40,9 @@ pub type Spans {
 // This span closes the ring. It starts where the heap ends, and counts as live, so that nothing
 // merges with it. Blocks' serial numbers start at 1, so no handle matches it.
 pub const edge = SpanId(0)
+
+// What a vacant slot holds.
+const no_span = Span { start: 0, size: 0, previous: edge, next: edge, state: :hole }
 
 // The zones are cut finer as spans multiply, so that on average each has between this many and a
 // few times more.
@@ -49,12 +52,8 @@ pub fn Spans.new(capacity: Size) -> Spans {
   claim result.is_valid(), result.capacity() == capacity
   claim every span in result.slots[1..] { span.state is :hole }
 
-  var spans = Spans {
-    slots: [Span { start: capacity, size: 0, previous: edge, next: edge, state: :live(0) }],
-    holes: Holes(capacity),
-    zones: Zones(capacity, 1),
-  }
-
+  var spans = Spans { slots: [], holes: Holes(capacity), zones: Zones(capacity, 1) }
+  _ = spans.store(Span { start: capacity, size: 0, previous: edge, next: edge, state: :live(0) })
   if capacity > 0 { spans.add_hole(edge, 0, capacity) }
   spans
 }
@@ -115,12 +114,12 @@ internal fn Spans.release(edit self, id: SpanId) {
   claim @is_valid(), @follows(old self)
   claim not is_block(@slots, id), keeps_other_blocks(old @slots, @slots, Int(id))
 
-  id.state = :hole
   if id.size == 0 {
-    @vacant.push(id)
+    @vacate(id)
     return
   }
 
+  id.state = :hole
   @zones.note_change(id.start)
   prove @follows(old self)
   if id.next.state is :hole {
@@ -144,7 +143,7 @@ internal fn Spans.release(edit self, id: SpanId) {
 
 fn Spans.add_hole(edit self, previous: SpanId, start: Size, size: Size) {
   proved require size > 0, is_ring_with_gap(@slots, Int(previous), start, size)
-  proved require are_apart(@slots), are_merged(@slots), are_vacant(@slots, @vacant)
+  proved require are_apart(@slots), are_merged(@slots), are_vacant(@slots, @usage)
   proved require are_binned(@slots, @holes.sizes), @zones.knows(@slots, @slots[0].start)
   claim @is_valid(), @follows(old self)
   claim keeps_other_blocks(old @slots, @slots, -1)
@@ -187,21 +186,21 @@ fn Spans.absorb_next(edit self, id: SpanId) {
   proof zones_are_in_order(@zones.shift)
   next = absorbed.next
   id.size += absorbed.size
-  absorbed.size = 0
   id.next = next
   next.previous = id
   @zones.remove(absorbed, absorbed.start, next, next.start)
-  @vacant.push(absorbed)
+  @vacate(absorbed)
 }
 
 fn Spans.store(edit self, span: Span) -> SpanId {
-  if @vacant.pop() is some(id) {
-    @slots[id] = span
-    return id
-  }
+  id = SpanId(@usage.occupy())
+  if Int(id) == @slots.size { @slots.push(span) } else { @slots[id] = span }
+  id
+}
 
-  @slots.push(span)
-  SpanId(@slots.size - 1)
+fn Spans.vacate(edit self, id: SpanId) {
+  @slots[id] = no_span
+  @usage.vacate(Int(id))
 }
 
 // Says whether a slot has a block, live or freed. The edge counts as one.

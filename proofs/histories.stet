@@ -14,17 +14,14 @@ pub spec fn Histories.is_older(self, group: GroupId, other: GroupId) -> Bool {
 pub spec fn Histories.serial_of(self, group: GroupId) -> Int { @step(group)?.serial else 0 }
 
 // Each history that has steps is found by its name, and no name leads to a vacant slot.
-spec fn are_named(slots: [History], by_name: Map<Int, HistoryId>, vacant: [HistoryId]) -> Bool {
-  (every name, id in by_name { slots.get(Int(id)) is some(history) and history.name == name })
+spec fn are_named(slots: [History], by_name: Map<Int, HistoryId>, usage: Usage) -> Bool {
+  (every name, id in by_name {
+    usage.has(Int(id)) and slots.get(Int(id)) is some(history) and history.name == name
+  })
     and (every id, history in slots {
       history.groups.size == 0 or (by_name.get(history.name) is some(found) and Int(found) == id)
     })
-    and (every id in vacant {
-      slots.get(Int(id)) is some(history) and by_name.get(history.name) != id
-    })
-    and every j in 0..vacant.size {
-      every i in 0..j { vacant[i] != vacant[j] }
-    }
+    and every id, history in slots { usage.has(id) or identical(history, no_history()) }
 }
 
 // How many steps of its history are older.

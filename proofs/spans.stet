@@ -10,7 +10,7 @@ pub spec fn Spans.is_valid(self) -> Bool {
 spec fn Spans.is_sound(self) -> Bool {
   is_ring(@slots)
     and are_apart(@slots)
-    and are_vacant(@slots, @vacant)
+    and are_vacant(@slots, @usage)
     and @zones.knows(@slots, @slots[0].start)
 }
 
@@ -93,13 +93,8 @@ spec fn are_merged(slots: [Span]) -> Bool {
   }
 }
 
-spec fn are_vacant(slots: [Span], vacant: [SpanId]) -> Bool {
-  (every id in vacant {
-    slots.get(Int(id)) is some(span) and span.state is :hole and span.size == 0
-  })
-    and every j in 0..vacant.size {
-      every i in 0..j { vacant[i] != vacant[j] }
-    }
+spec fn are_vacant(slots: [Span], usage: Usage) -> Bool {
+  every slot, span in slots { usage.has(slot) or span == no_span }
 }
 
 spec fn are_binned(slots: [Span], sizes: SpecMap<SpanId, Size>) -> Bool {
@@ -165,7 +160,7 @@ spec fn has_absorbed(before: [Span], after: [Span], slot: Int) -> Bool {
     and after[slot].previous == grown.previous
     and every i, now in after {
       was = before[i]
-      now.start == was.start
+      (now.start == was.start or i == Int(grown.next))
         and now.state == was.state
         and now.size
           == if i == slot {
