@@ -1,5 +1,6 @@
 // The groups of freed blocks that can still be restored.
 
+import ./excerpts { Excerpt }
 import ./undelete { Block, Value }
 import ./usage { Usage }
 
@@ -49,4 +50,16 @@ internal fn Groups.remove(edit self, id: GroupId) -> List<Block> {
   group = @slots[id].take() else panic("a group is only removed once")
   @usage.vacate(Int(id))
   group.blocks
+}
+
+pub type SavedGroups { slots: Excerpt<Group?>, usage: Usage }
+
+// `used` has the slots that are in use, here and below.
+internal fn Groups.save(self, used: [Size]) -> SavedGroups {
+  SavedGroups { slots: Excerpt(@slots, used), usage: @usage }
+}
+
+internal fn Groups.put_back(edit self, take saved: SavedGroups, used: [Size]) {
+  saved.slots.put_back(edit @slots, used, none)
+  @usage = take saved.usage
 }

@@ -3,6 +3,7 @@
 
 part proofs/histories
 
+import ./excerpts { Excerpt }
 import ./groups { GroupId }
 import ./undelete { Value }
 import ./usage { Usage }
@@ -298,3 +299,30 @@ fn Histories.shrink(edit self, id: HistoryId) {
 // A collection keeps the memory of its peak. Waiting until it's down to a quarter of that means
 // that the removals have paid for moving it.
 fn is_oversized(size: Size, peak: Size) -> Bool { peak > 16 and size <= peak / 4 }
+
+pub type SavedHistories {
+  by_name: Map<Int, HistoryId>,
+  slots: Excerpt<History>,
+  usage: Usage,
+  bottoms: List<Bottom>,
+  steps: Excerpt<Step?>,
+}
+
+// `groups` has the groups' slots that are in use, here and below.
+internal fn Histories.save(self, groups: [Size]) -> SavedHistories {
+  SavedHistories {
+    by_name: @by_name,
+    slots: Excerpt(@slots, @usage.list()),
+    usage: @usage,
+    bottoms: @bottoms,
+    steps: Excerpt(@steps, groups),
+  }
+}
+
+internal fn Histories.put_back(edit self, take saved: SavedHistories, groups: [Size]) {
+  saved.slots.put_back(edit @slots, @usage.list(), no_history())
+  saved.steps.put_back(edit @steps, groups, none)
+  @by_name = take saved.by_name
+  @usage = take saved.usage
+  @bottoms = take saved.bottoms
+}

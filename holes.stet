@@ -7,11 +7,12 @@
 part proofs/holes
 
 import bitset { BitSet }
+import ./excerpts { Excerpt }
 import ./spans { SpanId }
 
 data Hole { size: Size, id: SpanId }
 
-// `positions` has each hole's place in its bin.
+// `positions` has each hole's place in its bin, and 0 for any other span.
 pub type Holes {
   bins: List<List<Hole>>,
   bins_in_use: BitSet = BitSet(),
@@ -98,6 +99,7 @@ internal fn Holes.remove(edit self, id: SpanId, size: Size) {
   bin = bin_of(size)
   at = Int(@positions[id])
   @sizes = proof_only(@sizes.without(id))
+  @positions[id] = 0
   last = @bins[bin].pop() else panic("only a hole that was added is removed")
   if at < @bins[bin].size { settle(edit @bins[bin], edit @positions, at, last) }
   if @bins[bin].is_empty() { @bins_in_use.remove(bin) }
@@ -144,4 +146,28 @@ fn settle(edit bin: [Hole], edit positions: SideTable<SpanId, u32>, gap: Size, h
 fn place(edit bin: [Hole], edit positions: SideTable<SpanId, u32>, at: Size, hole: Hole) {
   bin[at] = hole
   positions[hole.id] = u32(at)
+}
+
+pub type SavedHoles {
+  bins: List<List<Hole>>,
+  bins_in_use: BitSet,
+  positions: Excerpt<u32>,
+  sizes: ProofOnly<SpecMap<SpanId, Size>>,
+}
+
+// `spans` has the spans' slots that are in use, here and below.
+internal fn Holes.save(self, spans: [Size]) -> SavedHoles {
+  SavedHoles {
+    bins: @bins,
+    bins_in_use: @bins_in_use,
+    positions: Excerpt(@positions.items, spans),
+    sizes: @sizes,
+  }
+}
+
+internal fn Holes.put_back(edit self, take saved: SavedHoles, spans: [Size]) {
+  saved.positions.put_back(edit @positions.items, spans, 0)
+  @bins = take saved.bins
+  @bins_in_use = take saved.bins_in_use
+  @sizes = saved.sizes
 }

@@ -3,8 +3,9 @@
 
 part proofs/spans
 
+import ./excerpts { Excerpt }
 import ./groups { GroupId }
-import ./holes { Holes }
+import ./holes { Holes, SavedHoles }
 import ./undelete { Value }
 import ./usage { Usage }
 import ./zones { Zones, zones_are_in_order }
@@ -201,6 +202,26 @@ fn Spans.store(edit self, span: Span) -> SpanId {
 fn Spans.vacate(edit self, id: SpanId) {
   @slots[id] = no_span
   @usage.vacate(Int(id))
+}
+
+pub type SavedSpans { slots: Excerpt<Span>, usage: Usage, holes: SavedHoles, zones: Zones }
+
+internal fn Spans.save(self) -> SavedSpans {
+  used = @usage.list()
+  SavedSpans {
+    slots: Excerpt(@slots, used),
+    usage: @usage,
+    holes: @holes.save(used),
+    zones: @zones,
+  }
+}
+
+internal fn Spans.put_back(edit self, take saved: SavedSpans) {
+  used = @usage.list()
+  saved.slots.put_back(edit @slots, used, no_span)
+  @holes.put_back(take saved.holes, used)
+  @usage = take saved.usage
+  @zones = take saved.zones
 }
 
 // Says whether a slot has a block, live or freed. The edge counts as one.

@@ -214,9 +214,10 @@ pub fn UndoHeap.allocate_all(edit self, sizes: [Size]) -> List<Block> fails NoRo
 
   // A request never writes a byte, so the records are all that has to be put back. That includes
   // the finder, whose floors decide between stretches that tie.
-  spans = copy @spans
-  groups = copy @groups
-  histories = copy @histories
+  group_slots = @groups.usage.list()
+  spans = @spans.save()
+  groups = @groups.save(group_slots)
+  histories = @histories.save(group_slots)
   finder = copy @finder
   requests_made = @requests_made
 
@@ -228,9 +229,10 @@ pub fn UndoHeap.allocate_all(edit self, sizes: [Size]) -> List<Block> fails NoRo
     invariant @has_allocated(before, sizes[..at], blocks)
 
     blocks.push(@allocate(size) catch refusal {
-      @spans = spans
-      @groups = groups
-      @histories = histories
+      slots_left = @groups.usage.list()
+      @spans.put_back(spans)
+      @groups.put_back(groups, slots_left)
+      @histories.put_back(histories, slots_left)
       @finder = finder
       @requests_made = requests_made
       fail refusal
