@@ -338,8 +338,8 @@ fn run_crowded(seed: u32, id: Int, histories: Int = 0) -> Model {
   for step in 0..600 {
     live = model.live_blocks()
     roll = rng.below(20)
-    if live.size > 10 {
-      members = rng.sample(live, rng.between(if histories > 0 { 0 } else { 1 }, 3))
+    if live.size > 10 or model.owners.all(owner => owner is :live) {
+      members = rng.sample(live, min(rng.between(if histories > 0 { 0 } else { 1 }, 3), live.size))
       model.free(members, rng.between(0, top_value), pick_history(edit rng, histories))
     } else if roll == 0 and model.groups.size > 0 {
       model.restore(model.groups.size - 1 - rng.below(min(model.groups.size, 20)))
@@ -373,6 +373,10 @@ test "a long, crowded run with one history or many agrees with the model" (seed:
   var model = run_crowded(seed, id, histories)
   expect model.sacrifices > 0
   model.check_twin(run_crowded(seed, ~id, histories))
+}
+
+test "a crowded run goes on after its first ten blocks have filled the heap" {
+  expect run_crowded(786_449, id: 0, histories: 2).sacrifices > 0
 }
 
 // Frees all but a few live blocks, in groups of up to six. The members of a group are at most
