@@ -10,11 +10,12 @@ import ./window { Stretch, is_best_of }
 // that was used longest ago is dropped.
 const max_entries = 16
 
-// `waste` counts the zones that were swept because the floors were for a smaller size.
-data Entry { floors: Floors, waste: Int = 0, last_used: Int }
+// `waste` counts the zones that were swept because the floors were for a smaller size. A copy of
+// the finder shares each set of floors until that's used.
+data Entry { floors: Frozen<Floors>, waste: Int = 0, last_used: Int }
 
-// The entries are in order of size, and were made when the heap's zones had this limit.
-pub type Finder { entries: List<Entry> = [], zone_limit: Size = 0, searches: Int = 0 }
+// The entries are in order of size, and were made for this edition of the heap's zones.
+pub type Finder { entries: List<Entry> = [], zone_edition: Int = 0, searches: Int = 0 }
 
 pub fn Finder.new() -> Finder { Finder {} }
 
@@ -28,9 +29,9 @@ internal fn Finder.cheapest(edit self, spans: Spans, size: Size) -> Stretch? {
   claim is_best_of(result, spans.slots, 0, spans.slots[0].start, size)
 
   if size > spans.capacity() { return none }
-  if @zone_limit != spans.zones.limit {
+  if @zone_edition != spans.zones.edition {
     @entries.clear()
-    @zone_limit = spans.zones.limit
+    @zone_edition = spans.zones.edition
   }
 
   @searches += 1
@@ -42,7 +43,7 @@ internal fn Finder.cheapest(edit self, spans: Spans, size: Size) -> Stretch? {
   at = if can_borrow { nearest } else { @add_floors(spans, size, too_small: size / 2) }
 
   edit lender = @entries[at]
-  search = lender.floors.search(spans, size)
+  search = lender.floors.edit_value(floors => floors.search(spans, size))
   lender.last_used = @searches
   lender.waste += max(search.zones_swept - 1, 0)
 
@@ -73,14 +74,15 @@ fn Finder.add_floors(edit self, spans: Spans, size: Size, too_small: Size) -> Si
   }
 
   at = @entries.partition_point(entry => entry.floors.size < new_size)
-  @entries.insert(at, Entry { floors: Floors(spans, new_size), last_used: @searches })
+  @entries.insert(at, Entry { floors: Frozen.of(Floors(spans, new_size)), last_used: @searches })
   at
 }
 
 // All of the floors can catch up with the heap, unless they're about to be dropped.
 pub spec fn Finder.tracks(self, spans: Spans) -> Bool {
-  @zone_limit < spans.zones.limit
-    or (@zone_limit == spans.zones.limit and every entry in @entries { entry.floors.tracks(spans) })
+  @zone_edition < spans.zones.edition
+    or (@zone_edition == spans.zones.edition
+      and every entry in @entries { entry.floors.tracks(spans) })
 }
 
 // So the heap can change without telling its finder.
@@ -88,7 +90,7 @@ pub proof fn keeps_tracking(finder: Finder, before: Spans, after: Spans) {
   require finder.tracks(before), before.is_valid(), after.is_valid(), after.follows(before)
   claim finder.tracks(after)
 
-  if finder.zone_limit == after.zones.limit {
+  if finder.zone_edition == after.zones.edition {
     prove every entry in finder.entries { entry.floors.tracks(after) } by {
       floors.keeps_tracking(entry.floors, before, after)
     }

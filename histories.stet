@@ -45,6 +45,8 @@ data Bottom { history: HistoryId, group: GroupId? = none, loss: Loss = Loss {} }
 // group, and stays empty until a history is used.
 pub type Histories {
   by_name: Map<Int, HistoryId> = Map(),
+  // The most names that `by_name` has had since it last gave memory back. A copy is as large.
+  peak: Size = 0,
   slots: List<History> = [],
   usage: Usage = Usage(),
   bottoms: List<Bottom> = [],
@@ -269,6 +271,7 @@ fn Histories.open(edit self, name: Int) -> HistoryId {
   id.name = name
   id.place = @bottoms.size
   @by_name[name] = id
+  @peak = max(@peak, @by_name.size)
   @bottoms.push(Bottom { history: id })
   id
 }
@@ -289,6 +292,11 @@ fn Histories.shrink(edit self, id: HistoryId) {
   }
 
   @by_name.swap_remove(id.name)
+  if is_oversized(@by_name.size, @peak) {
+    @by_name.shrink_to_fit()
+    @peak = @by_name.size
+  }
+
   place = id.place
   @bottoms.swap_remove(place)
   if @bottoms.get(place)?.history is some(moved) { moved.place = place }
@@ -302,6 +310,7 @@ fn is_oversized(size: Size, peak: Size) -> Bool { peak > 16 and size <= peak / 4
 
 pub type SavedHistories {
   by_name: Map<Int, HistoryId>,
+  peak: Size,
   slots: Excerpt<History>,
   usage: Usage,
   bottoms: List<Bottom>,
@@ -312,6 +321,7 @@ pub type SavedHistories {
 internal fn Histories.save(self, groups: [Size]) -> SavedHistories {
   SavedHistories {
     by_name: @by_name,
+    peak: @peak,
     slots: Excerpt(@slots, @usage.list()),
     usage: @usage,
     bottoms: @bottoms,
@@ -323,6 +333,7 @@ internal fn Histories.put_back(edit self, take saved: SavedHistories, groups: [S
   saved.slots.put_back(edit @slots, @usage.list(), no_history())
   saved.steps.put_back(edit @steps, groups, none)
   @by_name = take saved.by_name
+  @peak = saved.peak
   @usage = take saved.usage
   @bottoms = take saved.bottoms
 }

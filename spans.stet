@@ -49,11 +49,20 @@ const no_span = Span { start: 0, size: 0, previous: edge, next: edge, state: :ho
 // few times more.
 const spans_per_zone = 4
 
+// They're cut coarser again once they outnumber the spans, unless there are at most this many. So
+// few cost little to copy or to sweep, and a heap that fills and empties isn't cut each time.
+const few_zones = 1 << 16
+
 pub fn Spans.new(capacity: Size) -> Spans {
   claim result.is_valid(), result.capacity() == capacity
   claim every span in result.slots[1..] { span.state is :hole }
 
-  var spans = Spans { slots: [], holes: Holes(capacity), zones: Zones(capacity, 1) }
+  var spans = Spans {
+    slots: [],
+    holes: Holes(capacity),
+    zones: Zones(capacity, limit: 1, edition: 1),
+  }
+
   _ = spans.store(Span { start: capacity, size: 0, previous: edge, next: edge, state: :live(0) })
   if capacity > 0 { spans.add_hole(edge, 0, capacity) }
   spans
@@ -159,19 +168,30 @@ fn Spans.add_hole(edit self, previous: SpanId, start: Size, size: Size) {
   prove is_ring(@slots), are_apart(@slots)
   prove @zones.knows(@slots, @slots[0].start)
   prove @follows(old self)
-  if @slots.size >= 2 * spans_per_zone * @zones.limit { @rezone() }
+  if @usage.count >= 2 * spans_per_zone * @zones.limit { @rezone() }
+}
+
+// Cuts the zones coarser, if most of the spans that they were cut for have gone. Says whether it
+// did.
+internal fn Spans.shrink_zones(edit self) -> Bool {
+  proved require @is_valid()
+  claim @is_valid(), @follows(old self), @slots == old @slots
+
+  if @zones.limit <= max(@usage.count, few_zones) { return false }
+  @rezone()
+  true
 }
 
 fn Spans.rezone(edit self) {
   proved require is_ring(@slots), are_apart(@slots)
-  claim @zones.knows(@slots, @slots[0].start), @zones.limit == @slots.size / spans_per_zone
+  claim @zones.knows(@slots, @slots[0].start), @zones.edition > old @zones.edition
 
-  @zones = Zones(@capacity(), @slots.size / spans_per_zone)
+  @zones = Zones(@capacity(), max(@usage.count / spans_per_zone, 1), @zones.edition + 1)
   var id = @first()
   while id != edge {
     decreases @slots[0].start - @slots[id].start
     invariant @slots.get(Int(id)) is some(span) and (id == edge or span.size > 0)
-    invariant @zones.knows(@slots, @slots[id].start), @zones.limit == @slots.size / spans_per_zone
+    invariant @zones.knows(@slots, @slots[id].start), @zones.edition > old @zones.edition
 
     @zones.add(id, id.start, id.previous.start)
     id = id.next

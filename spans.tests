@@ -92,7 +92,7 @@ test "the zones know their first spans, and the journal has every change" (seed:
       expect spans.zones.first_in(from, until).map(id => spans.slots[id].start) == expected?.start
     }
 
-    if spans.zones.limit != before.zones.limit { continue }
+    if spans.zones.edition != before.zones.edition { continue }
     count = spans.zones.changes - before.zones.changes
     noted = List.filled_by(count, n => spans.zones.address_of(before.zones.changes + n))
     old_states = Set.of(before.in_order().map(span => (span.start, span.state is :hole)))

@@ -442,6 +442,7 @@ pub fn UndoHeap.discard(edit self, ticket: Ticket) {
   @histories.cut(ticket.group, edit older)
   @destroy_all(older)
   @destroy(ticket.group)
+  @shrink_zones()
 }
 
 // Destroys each group that a stretch touches, and the older steps that go with them.
@@ -493,6 +494,12 @@ fn UndoHeap.sacrifice(edit self, first: SpanId, size: Size) {
   }
 
   proof empty_space_is_one_hole(self, start, size)
+  @shrink_zones()
+}
+
+// The old zones' floors go now, so that no later request has to wait while they're given back.
+fn UndoHeap.shrink_zones(edit self) {
+  if @spans.shrink_zones() { @finder = Finder() }
 }
 
 // A group may be listed more than once.

@@ -7,6 +7,8 @@ part proofs/zones
 import ./spans { Span, SpanId, edge }
 
 pub type Zones {
+  // This rises each time that a heap's zones are cut again.
+  pub readonly edition: Int,
   pub readonly limit: Size,
   // A zone is 2^shift bytes wide.
   pub readonly shift: Size,
@@ -24,15 +26,16 @@ pub type Zones {
   }
 
 // Makes at most `limit` zones, with no spans in them.
-pub fn Zones.new(capacity: Size, limit: Size) -> Zones {
+pub fn Zones.new(capacity: Size, limit: Size, edition: Int) -> Zones {
   require limit > 0
-  claim result.limit == limit, result.knows([], 0)
+  claim result.edition == edition, result.knows([], 0)
 
   shift = (capacity / limit).bit_width()
   count = (capacity >> shift) + 1
 
   // A reader that's further behind than this would find that most zones had changed anyway.
   Zones {
+    edition,
     limit,
     shift,
     firsts: List.filled(count, edge),

@@ -78,7 +78,7 @@ pub proof fn keeps_tracking(floors: Floors, before: Spans, after: Spans) {
     before.is_valid(),
     after.is_valid(),
     after.follows(before),
-    after.zones.limit == before.zones.limit
+    after.zones.edition == before.zones.edition
   claim floors.tracks(after)
 
   prove every slot, span in after.slots {

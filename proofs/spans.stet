@@ -123,8 +123,8 @@ pub spec fn span_at(slots: [Span], address: Int) -> Int {
 // Either the zones have been cut again, or their history has each span that has come, gone or
 // changed its state. A hole may also have grown or shrunk.
 pub spec fn Spans.follows(self, before: Spans) -> Bool {
-  before.zones.limit < @zones.limit
-    or (before.zones.limit == @zones.limit
+  before.zones.edition < @zones.edition
+    or (before.zones.edition == @zones.edition
       and before.zones.history.is_prefix_of(@zones.history)
       and 0 < before.slots.size <= @slots.size
       and before.slots[0].start == @slots[0].start
