@@ -10,7 +10,7 @@ pub type GroupId = index of Groups.slots
 // A search reads the value from the group's spans, so here it's only kept for proofs.
 pub data Group { serial: Int, blocks: List<Block>, value: ProofOnly<Value> }
 
-pub type Groups { slots: List<Group?> = [], pub readonly usage: Usage = Usage() }
+pub type Groups { slots: List<Group?> = [], usage: Usage = Usage() }
   // Each vacant slot is empty.
   claim every slot, group in @slots { @usage.has(slot) or group is none }
 
@@ -54,12 +54,16 @@ internal fn Groups.remove(edit self, id: GroupId) -> List<Block> {
 
 pub type SavedGroups { slots: Excerpt<Group?>, usage: Usage }
 
-// `used` has the slots that are in use, here and below.
-internal fn Groups.save(self, used: [Size]) -> SavedGroups {
-  SavedGroups { slots: Excerpt(@slots, used), usage: @usage }
+// Each group has to be added to this, by `save_group`, before it's removed.
+internal fn Groups.save(self) -> SavedGroups {
+  SavedGroups { slots: Excerpt(@slots), usage: @usage }
 }
 
-internal fn Groups.put_back(edit self, take saved: SavedGroups, used: [Size]) {
-  saved.slots.put_back(edit @slots, used, none)
+internal fn Groups.save_group(self, id: GroupId, edit saved: SavedGroups) {
+  saved.slots.add(@slots, Int(id))
+}
+
+internal fn Groups.put_back(edit self, take saved: SavedGroups) {
+  saved.slots.put_back(edit @slots)
   @usage = take saved.usage
 }

@@ -24,18 +24,11 @@ pub data Step {
 }
 
 // Its steps are oldest first. `lost` is the running total of the last one that was lost.
-// `place` is its position among the bottoms. `peak` is the most steps that it has had since
-// `groups` last gave memory back.
-data History {
-  name: Int,
-  place: Size,
-  groups: Deque<GroupId> = Deque(),
-  peak: Size = 0,
-  lost: Loss = Loss {},
-}
+// `peak` is the most steps that it has had since `groups` last gave memory back.
+data History { name: Int, groups: Deque<GroupId> = Deque(), peak: Size = 0, lost: Loss = Loss {} }
 
 // What a vacant slot holds.
-fn no_history() -> History { History { name: 0, place: 0 } }
+fn no_history() -> History { History { name: 0 } }
 
 // A history's bottom is its oldest step that has bytes, if any has. A stretch that touches the
 // history loses that step, so it costs at least `loss`, which counts the older steps too.
@@ -50,6 +43,8 @@ pub type Histories {
   slots: List<History> = [],
   usage: Usage = Usage(),
   bottoms: List<Bottom> = [],
+  // Each history's position in `bottoms`, and 0 for a vacant slot.
+  places: List<u32> = [],
   steps: List<Step?> = [],
 }
   claim are_named(@slots, @by_name, @usage)
@@ -68,6 +63,8 @@ pub fn Histories.slot_count(self) -> Size {
 
   @slots.size
 }
+
+fn Histories.place_of(self, history: HistoryId) -> Size { @places[Int(history)] }
 
 // Returns none for an ordinary group.
 pub fn Histories.step(self, group: GroupId) -> Step? { try @steps.get(Int(group)) }
@@ -162,8 +159,12 @@ internal fn Histories.add(
     value: proof_only(value),
   }
 
-  if has_bytes and @bottoms[history.place].group is none {
-    @bottoms[history.place] = Bottom { history, group, loss: running_total.minus(history.lost) }
+  if has_bytes and @bottoms[@place_of(history)].group is none {
+    @bottoms[@place_of(history)] = Bottom {
+      history,
+      group,
+      loss: running_total.minus(history.lost),
+    }
   }
 }
 
@@ -177,7 +178,7 @@ internal fn Histories.remove_newest(edit self, group: GroupId) {
   step = @step(group) else return
   @steps[Int(group)] = none
   step.history.groups.pop_back()
-  edit bottom = @bottoms[step.history.place]
+  edit bottom = @bottoms[@place_of(step.history)]
   if bottom.group == group { bottom.group = none }
   @shrink(step.history)
 }
@@ -235,7 +236,7 @@ inline fn Histories.remove_oldest(edit self, history: HistoryId) -> GroupId {
   step = @steps[Int(oldest)].take() else panic("a history only lists steps")
   history.lost = step.running_total
 
-  edit bottom = @bottoms[history.place]
+  edit bottom = @bottoms[@place_of(history)]
   if step.has_bytes { bottom.group = first_with_bytes(history.groups, @steps) }
   if bottom.group is some(group) {
     lowest = @steps[Int(group)] else panic("a bottom is a step")
@@ -267,9 +268,13 @@ fn Histories.open(edit self, name: Int) -> HistoryId {
   claim @by_name.get(name) == result, @steps == old @steps
 
   id = HistoryId(@usage.occupy())
-  if Int(id) == @slots.size { @slots.push(no_history()) }
+  if Int(id) == @slots.size {
+    @slots.push(no_history())
+    @places.push(0)
+  }
+
   id.name = name
-  id.place = @bottoms.size
+  @places[Int(id)] = u32(@bottoms.size)
   @by_name[name] = id
   @peak = max(@peak, @by_name.size)
   @bottoms.push(Bottom { history: id })
@@ -297,9 +302,10 @@ fn Histories.shrink(edit self, id: HistoryId) {
     @peak = @by_name.size
   }
 
-  place = id.place
+  place = @place_of(id)
   @bottoms.swap_remove(place)
-  if @bottoms.get(place)?.history is some(moved) { moved.place = place }
+  if @bottoms.get(place)?.history is some(moved) { @places[Int(moved)] = u32(place) }
+  @places[Int(id)] = 0
   @slots[id] = no_history()
   @usage.vacate(Int(id))
 }
@@ -314,24 +320,44 @@ pub type SavedHistories {
   slots: Excerpt<History>,
   usage: Usage,
   bottoms: List<Bottom>,
+  places: Excerpt<u32>,
   steps: Excerpt<Step?>,
 }
 
-// `groups` has the groups' slots that are in use, here and below.
-internal fn Histories.save(self, groups: [Size]) -> SavedHistories {
+// Each cut has to be added to this, by `save_cut`, before it's made.
+internal fn Histories.save(self) -> SavedHistories {
   SavedHistories {
     by_name: @by_name,
     peak: @peak,
-    slots: Excerpt(@slots, @usage.list()),
+    slots: Excerpt(@slots),
     usage: @usage,
     bottoms: @bottoms,
-    steps: Excerpt(@steps, groups),
+    places: Excerpt.of_used(@places, @usage.list()),
+    steps: Excerpt(@steps),
   }
 }
 
-internal fn Histories.put_back(edit self, take saved: SavedHistories, groups: [Size]) {
-  saved.slots.put_back(edit @slots, @usage.list(), no_history())
-  saved.steps.put_back(edit @steps, groups, none)
+// Saves what `cut` would change. The steps that weren't saved yet are added to `steps`.
+internal fn Histories.save_cut(
+  self,
+  group: GroupId,
+  edit saved: SavedHistories,
+  edit steps: List<GroupId>,
+) {
+  step = @step(group) else return
+  saved.slots.add(@slots, Int(step.history))
+  history = @slots[step.history]
+  for at in reverse 0..step.running_total.groups - history.lost.groups {
+    // If this one has been saved, so have the older ones.
+    if not saved.steps.add(@steps, Int(history.groups[at])) { break }
+    steps.push(history.groups[at])
+  }
+}
+
+internal fn Histories.put_back(edit self, take saved: SavedHistories) {
+  saved.slots.put_back(edit @slots)
+  saved.places.put_back_used(edit @places, @usage.list(), 0)
+  saved.steps.put_back(edit @steps)
   @by_name = take saved.by_name
   @peak = saved.peak
   @usage = take saved.usage

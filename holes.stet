@@ -160,13 +160,13 @@ internal fn Holes.save(self, spans: [Size]) -> SavedHoles {
   SavedHoles {
     bins: @bins,
     bins_in_use: @bins_in_use,
-    positions: Excerpt(@positions.items, spans),
+    positions: Excerpt.of_used(@positions.items, spans),
     sizes: @sizes,
   }
 }
 
 internal fn Holes.put_back(edit self, take saved: SavedHoles, spans: [Size]) {
-  saved.positions.put_back(edit @positions.items, spans, 0)
+  saved.positions.put_back_used(edit @positions.items, spans, 0)
   @bins = take saved.bins
   @bins_in_use = take saved.bins_in_use
   @sizes = saved.sizes

@@ -229,7 +229,7 @@ pub type SavedSpans { slots: Excerpt<Span>, usage: Usage, holes: SavedHoles, zon
 internal fn Spans.save(self) -> SavedSpans {
   used = @usage.list()
   SavedSpans {
-    slots: Excerpt(@slots, used),
+    slots: Excerpt.of_used(@slots, used),
     usage: @usage,
     holes: @holes.save(used),
     zones: @zones,
@@ -238,7 +238,7 @@ internal fn Spans.save(self) -> SavedSpans {
 
 internal fn Spans.put_back(edit self, take saved: SavedSpans) {
   used = @usage.list()
-  saved.slots.put_back(edit @slots, used, no_span)
+  saved.slots.put_back_used(edit @slots, used, no_span)
   @holes.put_back(take saved.holes, used)
   @usage = take saved.usage
   @zones = take saved.zones

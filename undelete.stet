@@ -10,13 +10,13 @@
 
 pub module
 
-part terms, proofs/undelete
+part checkpoint, terms, proofs/undelete
 
 import ./finder { Finder }
-import ./groups { Group, GroupId, Groups }
-import ./histories { Histories }
+import ./groups { Group, GroupId, Groups, SavedGroups }
+import ./histories { Histories, SavedHistories }
 import ./history_window { dooms, full_cost, full_share, full_total, is_cheapest }
-import ./spans { Freed, Span, SpanId, Spans, are_apart, has_hole, is_ring, span_at }
+import ./spans { Freed, SavedSpans, Span, SpanId, Spans, are_apart, has_hole, is_ring, span_at }
 import ./window {
   Stretch, all_groups, are_linked, cost, is_best_of, is_clear, share, total, touches,
 }
@@ -158,12 +158,7 @@ pub fn UndoHeap.allocate(edit self, size: Size) -> Block fails NoRoom {
   }
 
   proof holes_are_not_missed(before, size)
-  @requests_made += 1
-  serial = @requests_made
-  if @spans.occupy(size, serial) is some(span) {
-    proof window.stay_linked(old @spans.slots, @spans.slots)
-    proof finder.keeps_tracking(@finder, old @spans, @spans)
-    block = Block { heap_id: @id, span, serial }
+  if @occupy(size) is some(block) {
     proof hole_is_free(before, @extent_of(block))
     return block
   }
@@ -173,13 +168,19 @@ pub fn UndoHeap.allocate(edit self, size: Size) -> Block fails NoRoom {
   stretch = found else fail NoRoom { size }
   spec start = @spans.slots[stretch.first].start
   @sacrifice(stretch.first, size)
-
-  spec cleared = self
-  span = @spans.occupy(size, serial) else panic("clearing a stretch leaves a hole that fits")
-  proof window.stay_linked(cleared.spans.slots, @spans.slots)
-  block = Block { heap_id: @id, span, serial }
+  block = @occupy(size) else panic("clearing a stretch leaves a hole that fits")
   proof loses_the_same(before, Extent { start, size }, @extent_of(block))
   block
+}
+
+// Makes a block in a hole, if one fits.
+inline fn UndoHeap.occupy(edit self, size: Size) -> Block? {
+  serial = @requests_made + 1
+  span = try @spans.occupy(size, serial)
+  @requests_made = serial
+  proof window.stay_linked(old @spans.slots, @spans.slots)
+  proof finder.keeps_tracking(@finder, old @spans, @spans)
+  Block { heap_id: @id, span, serial }
 }
 
 // A stretch with a step costs at least what the cheapest step does. So if one of that step's blocks
@@ -212,31 +213,26 @@ pub fn UndoHeap.allocate_all(edit self, sizes: [Size]) -> List<Block> fails NoRo
 
   if sizes.is_empty() { return [] }
 
-  // A request never writes a byte, so the records are all that has to be put back. That includes
-  // the finder, whose floors decide between stretches that tie.
-  group_slots = @groups.usage.list()
-  spans = @spans.save()
-  groups = @groups.save(group_slots)
-  histories = @histories.save(group_slots)
-  finder = copy @finder
-  requests_made = @requests_made
-
-  var blocks = List<Block>()
+  var checkpoint = @checkpoint(), blocks = List<Block>()
   for at, size in sizes {
     invariant identical(self, UndoHeap.allocate_singly.after(at).trial)
     invariant blocks == UndoHeap.allocate_singly.after(at).blocks
     invariant @moves_nothing(before), @revives_nothing(before), @leaves_no_gap(before)
     invariant @has_allocated(before, sizes[..at], blocks)
 
-    blocks.push(@allocate(size) catch refusal {
-      slots_left = @groups.usage.list()
-      @spans.put_back(spans)
-      @groups.put_back(groups, slots_left)
-      @histories.put_back(histories, slots_left)
-      @finder = finder
-      @requests_made = requests_made
-      fail refusal
-    })
+    if @occupy(size) is some(block) {
+      blocks.push(block)
+      continue
+    }
+
+    stretch = @cheapest_stretch(size) else {
+      @roll_back(checkpoint)
+      fail NoRoom { size }
+    }
+
+    @save_victims(stretch.first, size, edit checkpoint)
+    @sacrifice(stretch.first, size)
+    blocks.push(@occupy(size) else panic("clearing a stretch leaves a hole that fits"))
   }
 
   blocks
