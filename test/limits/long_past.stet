@@ -65,6 +65,37 @@ fn ask_for_too_many(freeing: Freeing) {
   }
 }
 
+// Fills an empty heap with steps of one history, in no order.
+fn fill_with_steps(edit heap: UndoHeap, size: Size, edit rng: random.Rng) -> List<Ticket> {
+  var tiles = fill(edit heap, capacity / size, size)
+  rng.shuffle(edit tiles)
+  tiles.map(tile => heap.free(tile, rng.between(1, 100), history: 1))
+}
+
+// Makes 21 requests for a tile, and returns their times, least first.
+fn ask_among_steps(size: Size) -> List<Duration> {
+  var rng = random.new(1), heap = emptied(1 << 21, :history_each)
+  var steps = fill_with_steps(edit heap, size, edit rng), times = List<Duration>()
+  for at in 0..21 {
+    start = time_used()
+    tile = heap.allocate(size)
+    times.push(time_used() - start)
+    check(heap.steps(1) == steps[at + 1..], "a request loses just the oldest step")
+    steps.push(heap.free(tile, rng.between(1, 100), history: 1))
+  }
+
+  times.sorted()
+}
+
+// This request fits in no step, so the window has to slide over the whole heap.
+fn ask_across_steps(size: Size) -> Duration {
+  var rng = random.new(1), heap = emptied(1 << 21, :history_each)
+  _ = fill_with_steps(edit heap, size, edit rng)
+  start = time_used()
+  _ = heap.allocate(2 * size)
+  time_used() - start
+}
+
 // Returns a heap of 65,536 freed tiles, which once had a crowd of 7 to 31 other blocks for each.
 // The crowd has no bytes, so the tiles can stay through it all, with their records scattered among
 // its own. Or else they come after it has gone. The heap may have searched for many sizes by then.
@@ -126,6 +157,9 @@ fn extra_for_one_call(edit heap: UndoHeap) -> Duration {
 }
 
 fn main() {
+  check_brief_time(10ms, "the slowest request among 65,536", () => ask_among_steps(tile_size)[20])
+  check_brief_time(100us, "a typical request among 64", () => ask_among_steps(16 << 20)[10])
+  check_brief_time(10ms, "a request for two tiles' width", () => ask_across_steps(tile_size))
   for seed in 0..12 {
     check_brief_time(20ms, "the extra for one call, with seed {seed}", () => {
       var heap = any_past(seed)
