@@ -1,26 +1,9 @@
-// Times calls in a heap that once held far more blocks and histories than it does now.
+// Times calls in a heap that held millions of small tiles, and was then emptied.
 
 import random
-import undelete { Block, NoRoom, Ticket, UndoHeap }
+import undelete { NoRoom, Ticket, UndoHeap }
 import ./checks { check, check_brief_time, time_used }
-
-const capacity = 1 << 30
-const tile_size = 16 << 10
-
-// How tiles are freed.
-type Freeing = ordinary | one_history | history_each
-
-fn Freeing.history(self, tile: Int) -> Int? {
-  match self {
-    :ordinary => none
-    :one_history => 1
-    :history_each => tile
-  }
-}
-
-fn fill(edit heap: UndoHeap, count: Size, size: Size) -> List<Block> {
-  List.filled_by(count, _ => heap.allocate(size))
-}
+import ./tiles { Freeing, capacity, fill, tile_size }
 
 // Returns an empty heap that was once full of freed tiles.
 fn emptied(count: Size, freeing: Freeing) -> UndoHeap {
@@ -96,76 +79,10 @@ fn ask_across_steps(size: Size) -> Duration {
   time_used() - start
 }
 
-// Returns a heap of 65,536 freed tiles, which once had a crowd of 7 to 31 other blocks for each.
-// The crowd has no bytes, so the tiles can stay through it all, with their records scattered among
-// its own. Or else they come after it has gone. The heap may have searched for many sizes by then.
-fn any_past(seed: Int) -> UndoHeap {
-  var rng = random.new(seed), heap = UndoHeap(capacity, id: 1)
-  crowd_freeing = Freeing.all[seed % 3]
-  tile_histories = [0, 1, 100, 20_000][seed % 4]
-  do_tiles_stay = rng.below(3) > 0
-  crowd = rng.between(7, 31)
-  earlier_sizes = [0, 16][rng.below(2)]
-
-  var blocks = List.filled_by(65_536 * (crowd + 1), at => {
-    heap.allocate(if do_tiles_stay and at % (crowd + 1) == 0 { tile_size } else { 0 })
-  })
-
-  if not do_tiles_stay { blocks.push(heap.allocate(capacity)) }
-  for shift in reverse 0..earlier_sizes {
-    _ = heap.allocate(1 << shift) catch NoRoom { .. } {}
-  }
-
-  var leaving = List<Ticket>()
-  rng.shuffle(edit blocks)
-  for at, block in blocks {
-    if heap.bytes(block).size == tile_size {
-      free_tile(edit heap, block, tile_histories, edit rng)
-    } else {
-      leaving.push(heap.free(block, value: 0, crowd_freeing.history(at + 1)))
-    }
-  }
-
-  rng.shuffle(edit leaving)
-  for ticket in leaving { heap.discard(ticket) }
-  if not do_tiles_stay {
-    var tiles = fill(edit heap, 65_536, tile_size)
-    rng.shuffle(edit tiles)
-    for tile in tiles { free_tile(edit heap, tile, tile_histories, edit rng) }
-  }
-
-  heap
-}
-
-fn free_tile(edit heap: UndoHeap, tile: Block, histories: Int, edit rng: random.Rng) {
-  history = if histories > 0 { -rng.below(histories) } else { none }
-  _ = heap.free(tile, rng.between(1, 100), history)
-}
-
-// Returns how much longer a call takes than its single requests. It's refused after a sacrifice, so
-// it has to put everything back, and then the single requests find the same heap.
-fn extra_for_one_call(edit heap: UndoHeap) -> Duration {
-  sizes: List<Size> = [tile_size, tile_size, capacity]
-  start = time_used()
-  _ = heap.allocate_all(sizes) catch NoRoom { .. } {}
-  between = time_used()
-  for size in sizes {
-    _ = heap.allocate(size) catch NoRoom { .. } {}
-  }
-
-  (between - start) - (time_used() - between)
-}
-
 fn main() {
   check_brief_time(10ms, "the slowest request among 65,536", () => ask_among_steps(tile_size)[20])
   check_brief_time(100us, "a typical request among 64", () => ask_among_steps(16 << 20)[10])
   check_brief_time(10ms, "a request for two tiles' width", () => ask_across_steps(tile_size))
-  for seed in 0..12 {
-    check_brief_time(20ms, "the extra for one call, with seed {seed}", () => {
-      var heap = any_past(seed)
-      extra_for_one_call(edit heap)
-    })
-  }
 
   for freeing in Freeing.all {
     check_brief_time(20ms, "asking for two tiles, after {freeing}", () => ask_for_pairs(freeing))

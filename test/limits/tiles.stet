@@ -1,0 +1,21 @@
+// How the programs that give a heap a past fill it.
+
+import undelete { Block, UndoHeap }
+
+pub const capacity = 1 << 30
+pub const tile_size = 16 << 10
+
+// How tiles are freed.
+pub type Freeing = ordinary | one_history | history_each
+
+pub fn Freeing.history(self, tile: Int) -> Int? {
+  match self {
+    :ordinary => none
+    :one_history => 1
+    :history_each => tile
+  }
+}
+
+pub fn fill(edit heap: UndoHeap, count: Size, size: Size) -> List<Block> {
+  List.filled_by(count, _ => heap.allocate(size))
+}
