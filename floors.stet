@@ -132,7 +132,11 @@ fn Floors.refresh_all(edit self, spans: Spans) {
   proved require is_searchable(spans), @is_shaped(spans)
   claim @tracks(spans), @is_current(spans.slots)
 
-  for zone in 0..@zone_count() { @refresh(spans, zone) }
+  var fetched = 0
+  for zone in 0..@zone_count() {
+    if zone << @shift >= fetched { fetched = spans.prefetch_from(zone << @shift) }
+    @refresh(spans, zone)
+  }
 
   proof is_right_between(self, spans.slots, 0, spans.slots[0].start - 1)
   @changes_seen = spans.zones.changes

@@ -56,15 +56,11 @@ pub fn Histories.new() -> Histories {
   Histories {}
 }
 
-pub fn Histories.slot_count(self) -> Size {
-  claim every group: GroupId {
-    if @step(group) is some(step) { Int(step.history) < result }
-  }
+// Returns how many histories have steps.
+pub fn Histories.count(self) -> Size { @bottoms.size }
 
-  @slots.size
-}
-
-fn Histories.place_of(self, history: HistoryId) -> Size { @places[Int(history)] }
+// Each history that has steps has a place of its own, which is less than `count`.
+pub fn Histories.place_of(self, history: HistoryId) -> Size { @places[Int(history)] }
 
 // Returns none for an ordinary group.
 pub fn Histories.step(self, group: GroupId) -> Step? { try @steps.get(Int(group)) }

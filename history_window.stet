@@ -17,7 +17,7 @@ data Contender { span: SpanId, group: GroupId, serial: Int }
 
 // What the window would lose. Each history's queue has those of its blocks in the window that are
 // newer than all those after them, in order of address. So the first is the newest, and the next
-// takes over when that one leaves.
+// takes over when that one leaves. The queues are in order of the histories' places.
 type Tally { loss: Loss = Loss {}, queues: List<Deque<Contender>> }
 
 // Returns the cheapest stretch of `size` bytes with no live block.
@@ -27,7 +27,7 @@ internal fn cheapest(spans: Spans, histories: Histories, size: Size) -> Stretch?
   proved require can_be_searched(slots)
   claim is_cheapest(result, slots, histories, slots[0].start, size)
 
-  var tally = Tally { queues: List.filled(histories.slot_count(), Deque()) }
+  var tally = Tally { queues: List.filled(histories.count(), Deque()) }
   var ahead = Lookahead(spans)
 
   // The window runs from `first` up to `beyond`, which isn't in it.
@@ -55,6 +55,7 @@ internal fn cheapest(spans: Spans, histories: Histories, size: Size) -> Stretch?
       best = Stretch { first, loss: tally.loss }
     }
 
+    if beyond == edge and not is_long_enough { break }
     if is_long_enough or (beyond.state is :live(_) and first != beyond) {
       tally.leave(spans, histories, first, beyond)
       first = first.next
@@ -109,7 +110,7 @@ inline fn Tally.enter(
     return
   }
 
-  edit queue = @queues[Int(step.history)]
+  edit queue = @queues[histories.place_of(step.history)]
   spec before = queue.items()
   proof first_is_newest(before, slots, histories, step.history, from, to)
   newest = queue.first()?.group
@@ -172,7 +173,7 @@ inline fn Tally.leave(
     return
   }
 
-  edit queue = @queues[Int(step.history)]
+  edit queue = @queues[histories.place_of(step.history)]
   proof first_is_newest(queue.items(), slots, histories, step.history, start, to)
   if queue[0].span != first { return }
 
@@ -184,12 +185,12 @@ inline fn Tally.leave(
 }
 
 // Fetches records before the window reaches them, since they're scattered in memory, and waiting
-// for each in turn would take most of the time. A span leads to its step, which is fetched at
-// `far`, and a step leads to its history, which is fetched at `near`.
-type Lookahead { far: SpanId = edge, near: SpanId = edge }
+// for each in turn would take most of the time. The spans are fetched up to the address `fetched`.
+// A span leads to its step, which is fetched at `far`, and a step leads to its history, which is
+// fetched at `near`.
+type Lookahead { fetched: Int = 0, far: SpanId = edge, near: SpanId = edge }
 
 fn Lookahead.new(spans: Spans) -> Lookahead {
-  for slot in 0..spans.slots.size { spans.slots.prefetch(slot) }
   var ahead = Lookahead {}
   for _ in 0..16 { ahead.far = ahead.far.next }
   for _ in 0..8 { ahead.near = ahead.near.next }
@@ -197,10 +198,11 @@ fn Lookahead.new(spans: Spans) -> Lookahead {
 }
 
 inline fn Lookahead.advance(edit self, spans: Spans, histories: Histories, tally: Tally) {
+  if @far.start >= @fetched { @fetched = spans.prefetch_from(@far.start) }
   if @far.state is :freed(freed) { histories.prefetch_step(freed.group) }
   if @near.state is :freed(freed) and histories.step(freed.group) is some(step) {
     histories.prefetch(step.history)
-    tally.queues.prefetch(Int(step.history))
+    tally.queues.prefetch(histories.place_of(step.history))
   }
 
   @far = @far.next

@@ -78,6 +78,27 @@ pub fn Spans.is_live(self, id: SpanId, serial: Int) -> Bool {
   @slots.get(Int(id)) is some(span) and span.state is :live(found) and found == serial
 }
 
+// Starts to fetch the spans of some zones, from this address on, and returns where those end. Each
+// span only leads to the next, so the zones are walked side by side, to wait for many at once.
+pub fn Spans.prefetch_from(self, address: Size) -> Int {
+  zone = address >> @zones.shift
+  var cursors = [edge; 32]
+  for at, edit id in cursors {
+    id = @zones.first_of(zone + at)
+    @slots.prefetch(Int(id))
+  }
+
+  for _ in 0..2 * spans_per_zone {
+    for at, edit id in cursors {
+      if @end_of(id) >> @zones.shift != zone + at { continue }
+      id = id.next
+      @slots.prefetch(Int(id))
+    }
+  }
+
+  (zone + cursors.size) << @zones.shift
+}
+
 // Makes a live block at the start of a hole. Returns none if no hole fits.
 internal fn Spans.occupy(edit self, size: Size, serial: Int) -> SpanId? {
   proved require @is_valid()

@@ -50,6 +50,9 @@ pub fn Zones.first_in(self, from: Size, until: Size) -> SpanId? {
   @firsts[from >> @shift..=(until - 1) >> @shift].first_where(first => first != edge)
 }
 
+// Returns the edge if the zone has no span, or is past the heap's end.
+pub fn Zones.first_of(self, zone: Int) -> SpanId { @firsts.get(zone) else edge }
+
 // `previous_start` is where the span before it starts, which is the heap's end for the first span.
 pub fn Zones.add(edit self, id: SpanId, start: Size, previous_start: Size) {
   zone = start >> @shift

@@ -332,7 +332,7 @@ spec fn misses_none(
 
 spec fn Tally.is_true_of(self, slots: [Span], histories: Histories, from: Int, to: Int) -> Bool {
   @loss.parts() == full_cost(slots, histories, from, to)
-    and @queues.size == histories.slot_count()
+    and @queues.size == histories.count()
     and every history, queue in @queues {
       is_queue(queue.items(), slots, histories, history, from, to)
         and misses_none(queue.items(), slots, histories, history, from, to)

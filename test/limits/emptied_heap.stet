@@ -75,8 +75,10 @@ fn ask_across_steps(size: Size) -> Duration {
   var rng = random.new(1), heap = emptied(1 << 21, :history_each)
   _ = fill_with_steps(edit heap, size, edit rng)
   start = time_used()
-  _ = heap.allocate(2 * size)
-  time_used() - start
+  block = heap.allocate(2 * size)
+  taken = time_used() - start
+  check(heap.is_live(block), "the request is granted")
+  taken
 }
 
 fn main() {
