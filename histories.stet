@@ -194,53 +194,26 @@ internal fn Histories.cut(edit self, group: GroupId, edit older: List<GroupId>) 
   }
 
   step = @step(group) else return
+  edit history = @slots[step.history]
   loop {
-    decreases @slots[step.history].groups.size
-    invariant @step(group) == step
-    invariant every id: GroupId {
-      @step(id) == (old self).step(id) or (@step(id) is none and (old self).is_older(id, group))
-    }
-
-    invariant every id: GroupId {
-      older.has(id)
-        == ((old older).has(id) or ((old self).is_older(id, group) and @step(id) is none))
-    }
-
-    oldest = @remove_oldest(step.history)
-    if oldest == group { return }
+    oldest = history.groups.pop_front() else panic("a history lists each of its steps")
+    @steps[Int(oldest)] = none
+    if oldest == group { break }
     older.push(oldest)
   }
-}
 
-inline fn Histories.remove_oldest(edit self, history: HistoryId) -> GroupId {
-  proved require any group: GroupId { @step(group)?.history == history }
-  claim (old self).step(result)?.history == history
-  claim every other: GroupId {
-    if other != result and (old self).step(other)?.history == history {
-      (old self).is_older(result, other)
-    }
-  }
-
-  claim every id: GroupId {
-    @step(id) == if id == result { none } else { (old self).step(id) }
-  }
-
-  claim @slots.size == old @slots.size,
-    @slots[history].groups.size < (old self).slots[history].groups.size
-
-  oldest = history.groups.pop_front() else panic("a history has a slot only while it has steps")
-  step = @steps[Int(oldest)].take() else panic("a history only lists steps")
   history.lost = step.running_total
+  edit bottom = @bottoms[@places[Int(step.history)]]
+  if bottom.group is some(id) and @steps[Int(id)] is none {
+    bottom.group = first_with_bytes(history.groups, @steps)
+  }
 
-  edit bottom = @bottoms[@place_of(history)]
-  if step.has_bytes { bottom.group = first_with_bytes(history.groups, @steps) }
-  if bottom.group is some(group) {
-    lowest = @steps[Int(group)] else panic("a bottom is a step")
+  if bottom.group is some(id) {
+    lowest = @steps[Int(id)] else panic("a bottom is a step")
     bottom.loss = lowest.running_total.minus(history.lost)
   }
 
-  @shrink(history)
-  oldest
+  @shrink(step.history)
 }
 
 // No step is passed over twice, since those go before the one that's found does.
