@@ -26,11 +26,18 @@ fn UndoHeap.checkpoint(self) -> Checkpoint {
 // Saves what sacrificing a stretch would lose.
 fn UndoHeap.save_victims(self, first: SpanId, size: Size, edit checkpoint: Checkpoint) {
   var victims = window.groups_in(@spans, first, size)
+
+  // Their records are scattered, and are much quicker to read in order.
+  victims.sort_by_int(group => Int(group))
   for at in 0..victims.size {
+    @histories.prefetch_cuts(victims[at..])
     @histories.save_cut(victims[at], edit checkpoint.histories, edit victims)
   }
 
-  for group in victims { @groups.save_group(group, edit checkpoint.groups) }
+  for at, group in victims {
+    @groups.prefetch_blocks(victims[at..])
+    @groups.save_group(group, edit checkpoint.groups)
+  }
 }
 
 fn UndoHeap.roll_back(edit self, take checkpoint: Checkpoint) {

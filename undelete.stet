@@ -475,6 +475,7 @@ fn UndoHeap.sacrifice(edit self, first: SpanId, size: Size) {
         }
     }
 
+    @histories.prefetch_cuts(lost[at..])
     @histories.cut(lost[at], edit lost)
   }
 
@@ -516,8 +517,7 @@ fn UndoHeap.destroy_all(edit self, groups: [GroupId]) {
 // fetched a few groups later than the one before.
 inline fn UndoHeap.prefetch(self, groups: [GroupId]) {
   if groups.size <= 16 { return }
-  @groups.prefetch(groups[16])
-  if @groups.blocks_in(groups[12]) is some(blocks) { blocks.prefetch(0) }
+  @groups.prefetch_blocks(groups)
   if @groups.blocks_in(groups[8])?.first() is some(block) { @spans.slots.prefetch(Int(block.span)) }
   if @groups.blocks_in(groups[4])?.first() is some(block) {
     @spans.slots.prefetch(Int(block.span.previous))
