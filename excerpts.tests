@@ -4,13 +4,8 @@ test "the slots that were added before they changed are put back" (
 ) {
   var excerpt = Excerpt(before), table = copy before
   for (pick, value) in changes {
-    slot = Int(pick) % (before.size + 1)
-    if slot == before.size {
-      table.push(value)
-    } else {
-      excerpt.add(table, slot)
-      table[slot] = value
-    }
+    excerpt.add(table, pick % 8)
+    if pick % 8 < table.size { table[pick % 8] = value }
   }
 
   excerpt.put_back(edit table)

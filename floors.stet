@@ -8,7 +8,7 @@
 part proofs/floors
 
 import ./spans { Span, Spans }
-import ./window { Loss, Stretch, are_linked, cost, is_best_of, starts_stretch }
+import ./window { Loss, Stretch, are_linked, cost, is_best_of, starts_plain_stretch }
 import ./zones
 
 // The floor of a zone in which no stretch starts. Any real loss is less.
@@ -74,7 +74,7 @@ fn Floors.descend(self, spans: Spans, node: Size, edit search: Search) {
     search.is_true_of(slots),
     search.to_beat() <= (old search).to_beat()
   claim every slot, span in slots {
-    if starts_stretch(slots, slot, search.size) and is_under(@leaf_of(span), node) {
+    if starts_plain_stretch(slots, slot, search.size) and is_under(@leaf_of(span), node) {
       search.to_beat() <= cost(slots, span.start, span.start + search.size)
     }
   }
@@ -178,7 +178,7 @@ fn Floors.sweep(self, spans: Spans, zone: Size, size: Size) -> Stretch? {
   proved require is_searchable(spans), @shift < 64
   claim if result is some(stretch) { stretch.is_true_of(slots, size) }
   claim every slot, span in slots {
-    if starts_stretch(slots, slot, size) and span.start >> @shift == zone {
+    if starts_plain_stretch(slots, slot, size) and span.start >> @shift == zone {
       result is some(stretch) and stretch.loss.parts() <= cost(slots, span.start, span.start + size)
     }
   }

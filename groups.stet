@@ -13,6 +13,7 @@ pub data Group { serial: Int, blocks: List<Block>, value: ProofOnly<Value> }
 pub type Groups { slots: List<Group?> = [], usage: Usage = Usage() }
   // Each vacant slot is empty.
   claim every slot, group in @slots { @usage.has(slot) or group is none }
+  claim @slots.size <= 1 << 32
 
 pub fn Groups.new() -> Groups { Groups {} }
 
@@ -49,7 +50,7 @@ pub fn Groups.add(edit self, take group: Group) -> GroupId {
 internal fn Groups.remove(edit self, id: GroupId) -> List<Block> {
   proved require @get(id) is not none
   claim (old self).get(id) is some(removed) and result == removed.blocks
-  claim @get(id) is none
+  claim @get(id) is none, @slot_count() == (old self).slot_count()
   claim every other: GroupId { other == id or @get(other) == (old self).get(other) }
 
   group = @slots[id].take() else panic("a group is only removed once")
@@ -57,18 +58,53 @@ internal fn Groups.remove(edit self, id: GroupId) -> List<Block> {
   group.blocks
 }
 
-pub type SavedGroups { slots: Excerpt<Group?>, usage: Usage }
+pub type SavedGroups {
+  slots: Excerpt<Group?>,
+  usage: Usage,
+  pub readonly original: ProofOnly<Groups>,
+}
+  claim identical(@slots.original, @original.slots), identical(@usage, @original.usage)
+
+pub spec fn SavedGroups.has(self, id: GroupId) -> Bool { @slots.has(Int(id)) }
+
+// Putting it back would make these groups the original ones.
+pub spec fn SavedGroups.undoes(self, groups: Groups) -> Bool { @slots.undoes(groups.slots) }
+
+pub spec fn Groups.slot_count(self) -> Int { @slots.size }
+
+// So the groups that have been saved can be removed.
+pub proof fn keeps_undoing(saved: SavedGroups, before: Groups, after: Groups) {
+  require saved.undoes(before), after.slot_count() == before.slot_count()
+  require every id: GroupId { saved.has(id) or after.get(id) == before.get(id) }
+  claim saved.undoes(after)
+
+  prove every slot, _ in after.slots {
+    saved.has(GroupId(slot)) or after.get(GroupId(slot)) == before.get(GroupId(slot))
+  }
+}
 
 // Each group has to be added to this, by `save_group`, before it's removed.
 internal fn Groups.save(self) -> SavedGroups {
-  SavedGroups { slots: Excerpt(@slots), usage: @usage }
+  claim identical(result.original, self), result.undoes(self)
+
+  SavedGroups { slots: Excerpt(@slots), usage: @usage, original: proof_only(self) }
 }
 
 internal fn Groups.save_group(self, id: GroupId, edit saved: SavedGroups) {
+  proved require saved.undoes(self)
+  claim identical(saved.original, old saved.original), saved.undoes(self)
+  claim @get(id) is none or saved.has(id)
+  claim every other: GroupId {
+    if (old saved).has(other) { saved.has(other) }
+  }
+
   saved.slots.add(@slots, Int(id))
 }
 
 internal fn Groups.put_back(edit self, take saved: SavedGroups) {
+  proved require saved.undoes(self)
+  claim identical(self, old saved.original)
+
   saved.slots.put_back(edit @slots)
   @usage = take saved.usage
 }

@@ -49,6 +49,8 @@ pub type Histories {
 }
   claim are_named(@slots, @by_name, @usage)
   claim are_lined_up(@slots, @steps), are_added_up(@slots, @steps)
+  claim are_placed(@slots, @by_name, @usage, @bottoms, @places)
+  claim are_bottoms(@slots, @steps, @bottoms, @places)
 
 pub fn Histories.new() -> Histories {
   claim every group: GroupId { result.step(group) is none }
@@ -99,8 +101,27 @@ pub fn Histories.has_newer(self, group: GroupId) -> Bool {
 
 // Of the steps that have bytes, returns the one that costs least to lose, and what it costs.
 pub fn Histories.cheapest_step(self) -> (GroupId, Loss)? {
+  claim if result is some((group, loss)) {
+    @step(group) is not none and loss.parts() == @cost_of(group)
+  }
+
+  claim every group: GroupId {
+    if @step(group) is some(step) and step.has_bytes {
+      result is some((_, loss)) and loss.parts() <= @cost_of(group)
+    }
+  }
+
+  proof bottoms_are_cheapest(self)
   var best: (GroupId, Loss)? = none
-  for bottom in @bottoms {
+  for at, bottom in @bottoms {
+    invariant if best is some((group, loss)) {
+      @step(group) is not none and loss.parts() == @cost_of(group)
+    }
+
+    invariant every seen in @bottoms[..at] {
+      seen.group is none or (best is some((_, loss)) and loss.parts() <= seen.loss.parts())
+    }
+
     group = bottom.group else continue
     if best is not some((_, least)) or bottom.loss < least { best = (group, bottom.loss) }
   }
@@ -162,8 +183,8 @@ internal fn Histories.add(
     value: proof_only(value),
   }
 
-  if has_bytes and @bottoms[@place_of(history)].group is none {
-    @bottoms[@place_of(history)] = Bottom {
+  if has_bytes and @bottoms[@places[Int(history)]].group is none {
+    @bottoms[@places[Int(history)]] = Bottom {
       history,
       group,
       loss: running_total.minus(history.lost),
@@ -181,7 +202,7 @@ internal fn Histories.remove_newest(edit self, group: GroupId) {
   step = @step(group) else return
   @steps[Int(group)] = none
   step.history.groups.pop_back()
-  edit bottom = @bottoms[@place_of(step.history)]
+  edit bottom = @bottoms[@places[Int(step.history)]]
   if bottom.group == group { bottom.group = none }
   @shrink(step.history)
 }
@@ -195,6 +216,7 @@ internal fn Histories.cut(edit self, group: GroupId, edit older: List<GroupId>) 
       == if id == group or (old self).is_older(id, group) { none } else { (old self).step(id) }
   }
 
+  claim @has_only_cut(old self)
   claim (old older).is_prefix_of(older)
   claim every id: GroupId {
     older.has(id) == ((old older).has(id) or (old self).is_older(id, group))
@@ -202,7 +224,26 @@ internal fn Histories.cut(edit self, group: GroupId, edit older: List<GroupId>) 
 
   step = @step(group) else return
   edit history = @slots[step.history]
+  spec before = (old self).slots[step.history].groups.items()
+  spec last = position((old self).slots[step.history], step)
   loop {
+    decreases history.groups.size
+    invariant before.size - last <= history.groups.size <= before.size
+    invariant history.groups.items() == before[before.size - history.groups.size..]
+    invariant older == old older + before[..before.size - history.groups.size]
+    invariant @steps.size == old @steps.size,
+      every id, entry in @steps {
+        entry
+          == if old @steps[id] is some(was)
+              and was.history == step.history
+              and position((old self).slots[step.history], was)
+                < before.size - history.groups.size {
+                  none
+                } else {
+                  old @steps[id]
+                }
+      }
+
     oldest = history.groups.pop_front() else panic("a history lists each of its steps")
     @steps[Int(oldest)] = none
     if oldest == group { break }
@@ -225,7 +266,16 @@ internal fn Histories.cut(edit self, group: GroupId, edit older: List<GroupId>) 
 
 // No step is passed over twice, since those go before the one that's found does.
 inline fn first_with_bytes(groups: Deque<GroupId>, steps: [Step?]) -> GroupId? {
+  claim if result is some(found) { groups.items().has(found) }
+  claim every at, group in groups.items() {
+    if has_bytes(steps, group) {
+      result is some(found) and groups.items()[..at + 1].has(found)
+    }
+  }
+
   for at in 0..groups.size {
+    invariant every group in groups.items()[..at] { not has_bytes(steps, group) }
+
     if steps[Int(groups[at])] is some(step) and step.has_bytes { return groups[at] }
   }
 
@@ -260,8 +310,8 @@ fn Histories.open(edit self, name: Int) -> HistoryId {
 // Gives back what a history no longer needs, which is everything once it has no steps.
 fn Histories.shrink(edit self, id: HistoryId) {
   proved require Int(id) < @slots.size, @by_name.get(@slots[id].name) == id
-  claim @steps == old @steps
-  claim @slots.size == old @slots.size, @slots[id].groups.size == (old self).slots[id].groups.size
+  claim @steps == old @steps, @slots.size == old @slots.size
+  claim every other, history in @slots { other == Int(id) or identical(history, old @slots[other]) }
 
   if not id.groups.is_empty() {
     if is_oversized(id.groups.size, id.peak) {
@@ -278,7 +328,7 @@ fn Histories.shrink(edit self, id: HistoryId) {
     @peak = @by_name.size
   }
 
-  place = @place_of(id)
+  place = Int(@places[Int(id)])
   @bottoms.swap_remove(place)
   if @bottoms.get(place)?.history is some(moved) { @places[Int(moved)] = u32(place) }
   @places[Int(id)] = 0
@@ -298,10 +348,19 @@ pub type SavedHistories {
   bottoms: List<Bottom>,
   places: Excerpt<u32>,
   steps: Excerpt<Step?>,
+  pub readonly original: ProofOnly<Histories>,
 }
+  claim identical(@by_name, @original.by_name), @peak == @original.peak
+  claim identical(@usage, @original.usage), identical(@bottoms, @original.bottoms)
+  claim identical(@slots.original, @original.slots), identical(@steps.original, @original.steps)
+  claim identical(@places.original, @original.places), @places.is_complete(0)
 
 // Each cut has to be added to this, by `save_cut`, before it's made.
 internal fn Histories.save(self) -> SavedHistories {
+  claim never panics
+  claim identical(result.original, self), result.undoes(self)
+  claim every group: GroupId { not result.has(group) }
+
   SavedHistories {
     by_name: @by_name,
     peak: @peak,
@@ -310,6 +369,7 @@ internal fn Histories.save(self) -> SavedHistories {
     bottoms: @bottoms,
     places: Excerpt.of_used(@places, @usage.list()),
     steps: Excerpt(@steps),
+    original: proof_only(self),
   }
 }
 
@@ -320,10 +380,38 @@ internal fn Histories.save_cut(
   edit saved: SavedHistories,
   edit steps: List<GroupId>,
 ) {
+  proved require saved.undoes(self)
+  claim never panics
+  claim terminates
+  claim identical(saved.original, old saved.original), saved.undoes(self)
+  claim @step(group) is none or saved.has(group)
+  claim (old steps).is_prefix_of(steps)
+  claim every id: GroupId {
+    if (old saved).has(id) { saved.has(id) }
+  }
+
+  claim every id: GroupId {
+    if saved.has(id) { (old saved).has(id) or steps.has(id) }
+  }
+
   step = @step(group) else return
   saved.slots.add(@slots, Int(step.history))
   history = @slots[step.history]
   for at in reverse 0..step.running_total.groups - history.lost.groups {
+    invariant saved.steps.undoes(@steps), identical(saved.steps.original, old saved.steps.original)
+    invariant (old steps).is_prefix_of(steps)
+    invariant every id: GroupId {
+      saved.steps.has(Int(id))
+        == ((old saved).has(id)
+          or (@step(id) is some(other)
+            and other.history == step.history
+            and at <= position(history, other) <= position(history, step)))
+    }
+
+    invariant every id: GroupId {
+      if saved.steps.has(Int(id)) { (old saved).has(id) or steps.has(id) }
+    }
+
     // If this one has been saved, so have the older ones.
     if not saved.steps.add(@steps, Int(history.groups[at])) { break }
     steps.push(history.groups[at])
@@ -331,6 +419,10 @@ internal fn Histories.save_cut(
 }
 
 internal fn Histories.put_back(edit self, take saved: SavedHistories) {
+  proved require saved.undoes(self)
+  claim never panics
+  claim identical(self, old saved.original)
+
   saved.slots.put_back(edit @slots)
   saved.places.put_back_used(edit @places, @usage.list(), 0)
   saved.steps.put_back(edit @steps)

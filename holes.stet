@@ -30,6 +30,8 @@ pub type Holes {
     }
   }
   claim every holes in @bins { is_in_order(holes) }
+  claim @positions.items.size <= 1 << 32
+  claim every id: SpanId { @sizes.has(id) or (@positions.get(id) else 0) == 0 }
   claim every bin: Int {
     @bins_in_use.has(bin) == (0 <= bin < @bins.size and @bins[bin].size > 0)
   }
@@ -152,22 +154,30 @@ pub type SavedHoles {
   bins: List<List<Hole>>,
   bins_in_use: BitSet,
   positions: Excerpt<u32>,
-  sizes: ProofOnly<SpecMap<SpanId, Size>>,
+  pub readonly original: ProofOnly<Holes>,
 }
+  claim identical(@bins, @original.bins), identical(@bins_in_use, @original.bins_in_use)
+  claim identical(@positions.original, @original.positions.items), @positions.is_complete(0)
 
 // `spans` has the spans' slots that are in use, here and below.
 internal fn Holes.save(self, spans: [Size]) -> SavedHoles {
+  proved require every id, _ in @sizes { spans.has(Int(id)) }
+  claim identical(result.original, self)
+
   SavedHoles {
     bins: @bins,
     bins_in_use: @bins_in_use,
     positions: Excerpt.of_used(@positions.items, spans),
-    sizes: @sizes,
+    original: proof_only(self),
   }
 }
 
 internal fn Holes.put_back(edit self, take saved: SavedHoles, spans: [Size]) {
+  proved require every id, _ in @sizes { spans.has(Int(id)) }
+  claim identical(self, old saved.original)
+
+  @sizes = proof_only(saved.original.sizes)
   saved.positions.put_back_used(edit @positions.items, spans, 0)
   @bins = take saved.bins
   @bins_in_use = take saved.bins_in_use
-  @sizes = saved.sizes
 }

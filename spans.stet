@@ -170,6 +170,9 @@ internal fn Spans.release(edit self, id: SpanId) {
   }
 
   @holes.add(merged, merged.size)
+  prove @is_sound()
+  prove are_merged(@slots)
+  prove are_binned(@slots, @holes.sizes)
 }
 
 fn Spans.add_hole(edit self, previous: SpanId, start: Size, size: Size) {
@@ -196,7 +199,8 @@ fn Spans.add_hole(edit self, previous: SpanId, start: Size, size: Size) {
 // did.
 internal fn Spans.shrink_zones(edit self) -> Bool {
   proved require @is_valid()
-  claim @is_valid(), @follows(old self), @slots == old @slots
+  claim @is_valid(), @slots == old @slots, result or identical(self, old self)
+  claim @zones.edition >= old @zones.edition
 
   if @zones.limit <= max(@usage.count, few_zones) { return false }
   @rezone()
@@ -245,19 +249,37 @@ fn Spans.vacate(edit self, id: SpanId) {
   @usage.vacate(Int(id))
 }
 
-pub type SavedSpans { slots: Excerpt<Span>, usage: Usage, holes: SavedHoles, zones: Zones }
+pub type SavedSpans {
+  slots: Excerpt<Span>,
+  usage: Usage,
+  holes: SavedHoles,
+  zones: Zones,
+  pub readonly original: ProofOnly<Spans>,
+}
+  claim identical(@slots.original, @original.slots), @slots.is_complete(no_span)
+  claim identical(@usage, @original.usage), identical(@zones, @original.zones)
+  claim identical(@holes.original, @original.holes)
 
 internal fn Spans.save(self) -> SavedSpans {
+  proved require @is_valid()
+  claim never panics
+  claim identical(result.original, self)
+
   used = @usage.list()
   SavedSpans {
     slots: Excerpt.of_used(@slots, used),
     usage: @usage,
     holes: @holes.save(used),
     zones: @zones,
+    original: proof_only(self),
   }
 }
 
 internal fn Spans.put_back(edit self, take saved: SavedSpans) {
+  proved require @is_valid()
+  claim never panics
+  claim identical(self, old saved.original)
+
   used = @usage.list()
   saved.slots.put_back_used(edit @slots, used, no_span)
   @holes.put_back(take saved.holes, used)

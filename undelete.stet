@@ -14,11 +14,13 @@ part checkpoint, terms, proofs/undelete
 
 import ./finder { Finder }
 import ./groups { Group, GroupId, Groups, SavedGroups }
-import ./histories { Histories, SavedHistories }
+import ./histories { Histories, SavedHistories, cuts_in_turn }
 import ./history_window { dooms, full_cost, full_share, full_total, is_cheapest }
-import ./spans { Freed, SavedSpans, Span, SpanId, Spans, are_apart, has_hole, is_ring, span_at }
+import ./spans {
+  Freed, SavedSpans, Span, SpanId, Spans, are_apart, follows_in_turn, has_hole, is_ring, span_at,
+}
 import ./window {
-  Stretch, all_groups, are_linked, cost, is_best_of, is_clear, share, total, touches,
+  Stretch, all_groups, are_linked, cost, has_no_step, is_best_of, is_clear, share, total, touches,
 }
 
 // What it would cost to lose a group, in any unit that you like.
@@ -83,9 +85,11 @@ pub type UndoHeap {
   // Its records agree with each other. proved.stet has what that means for a user.
   claim @spans.is_valid(), @spans.slots[0].start == @memory.size
   claim are_grouped(@spans.slots, @groups), are_linked(@spans.slots)
-  claim @finder.tracks(@spans)
+  claim @finder.tracks(@spans), @spans.zones.edition > 0
   claim are_numbered(@spans.slots, @groups, @requests_made, @groups_freed)
-  claim are_own(@groups, @id), are_steps_of(@histories, @groups)
+  claim are_own(@groups, @id),
+    are_steps_of(@histories, @groups),
+    are_flagged(@spans.slots, @histories)
   // Its id never changes.
   claim every pub method except [bytes] { @id == old @id }
   // The heap never writes a byte itself, so a freed block is intact until it's given away.
@@ -175,6 +179,12 @@ pub fn UndoHeap.allocate(edit self, size: Size) -> Block fails NoRoom {
 
 // Makes a block in a hole, if one fits.
 inline fn UndoHeap.occupy(edit self, size: Size) -> Block? {
+  claim if result is some(block) {
+    @has_met_request(old self, size, block)
+  } else {
+    identical(self, old self)
+  }
+
   serial = @requests_made + 1
   span = try @spans.occupy(size, serial)
   @requests_made = serial
@@ -189,11 +199,14 @@ fn UndoHeap.cheapest_stretch(edit self, size: Size) -> Stretch? {
   require size > 0
   claim is_cheapest(result, @spans.slots, @histories, @spans.slots[0].start, size)
 
+  proof plain_stretches_cost_the_same(self, size)
+  proof other_stretches_cost_a_step(self, size)
   (step, loss) = @histories.cheapest_step() else return @finder.cheapest(@spans, size)
   blocks = @groups.blocks_in(step) else panic("a step is a group")
   block = blocks.first_where(each => each.span.size >= size)
     else return history_window.cheapest(@spans, @histories, size)
 
+  proof block_costs_its_step(self, step, block.span, size)
   if @finder.cheapest(@spans, size) is some(rival) and rival.loss < loss { return rival }
   Stretch { first: block.span, loss }
 }
@@ -219,20 +232,16 @@ pub fn UndoHeap.allocate_all(edit self, sizes: [Size]) -> List<Block> fails NoRo
     invariant blocks == UndoHeap.allocate_singly.after(at).blocks
     invariant @moves_nothing(before), @revives_nothing(before), @leaves_no_gap(before)
     invariant @has_allocated(before, sizes[..at], blocks)
+    invariant checkpoint.undoes(self, before)
 
-    if @occupy(size) is some(block) {
-      blocks.push(block)
-      continue
+    spec last = self
+    block = @allocate_undoably(size, edit checkpoint, proof_only(before)) catch refusal {
+      @roll_back(checkpoint, proof_only(before))
+      fail refusal
     }
 
-    stretch = @cheapest_stretch(size) else {
-      @roll_back(checkpoint)
-      fail NoRoom { size }
-    }
-
-    @save_victims(stretch.first, size, edit checkpoint)
-    @sacrifice(stretch.first, size)
-    blocks.push(@occupy(size) else panic("clearing a stretch leaves a hole that fits"))
+    proof requests_add_up(before, last, self, sizes[..at + 1], blocks, block)
+    blocks.push(block)
   }
 
   blocks
@@ -342,6 +351,9 @@ pub fn UndoHeap.free_group(edit self, blocks: [Block], value: Value, history: In
     invariant changes_only_states(old @spans.slots, @spans.slots, members[..at])
     invariant previous_member_end == end_before(old @spans.slots, members, at)
     invariant every i in 0..at { is_marked(@spans.slots, members, i, group, serial, value) }
+    invariant every member in members[..at] {
+      @spans.slots[member.span].state is :freed(freed) and freed.is_step == (history is not none)
+    }
 
     next_member_start = if members.get(at + 1) is some(next) {
       next.span.start
@@ -436,8 +448,11 @@ pub fn UndoHeap.discard(edit self, ticket: Ticket) {
   if not @has_group(ticket) { return }
   var older = List<GroupId>()
   @histories.cut(ticket.group, edit older)
-  @destroy_all(older)
-  @destroy(ticket.group)
+  destroy_all(edit @spans, edit @groups, older)
+  spec between = @spans
+  destroy(edit @spans, edit @groups, ticket.group)
+  proof follows_in_turn(old @spans, between, @spans)
+  proof finder.keeps_tracking(@finder, old @spans, @spans)
   @shrink_zones()
 }
 
@@ -446,7 +461,8 @@ fn UndoHeap.sacrifice(edit self, first: SpanId, size: Size) {
   spec slots = old @spans.slots
   spec start = old @spans.slots[first].start
   proved require size > 0, window.starts_stretch(@spans.slots, Int(first), size)
-  claim @has_only_lost_groups(old self)
+  claim @has_only_lost_groups(old self), @histories.has_only_cut(old @histories)
+  claim @groups.slot_count() == (old @groups).slot_count()
   claim every id: GroupId {
     @groups.get(id)
       == if dooms(slots, old @histories, id, start, start + size) {
@@ -455,6 +471,9 @@ fn UndoHeap.sacrifice(edit self, first: SpanId, size: Size) {
         (old @groups).get(id)
       }
   }
+
+  claim @has_allocated(old self, [], [])
+  claim @moves_nothing(old self), @revives_nothing(old self), @leaves_no_gap(old self)
 
   // So `allocate` always finds a hole afterward.
   claim has_hole(@spans.slots, size)
@@ -475,8 +494,12 @@ fn UndoHeap.sacrifice(edit self, first: SpanId, size: Size) {
         }
     }
 
+    invariant @histories.has_only_cut(old @histories)
+
     @histories.prefetch_cuts(lost[at..])
+    spec before = @histories
     @histories.cut(lost[at], edit lost)
+    proof cuts_in_turn(old @histories, before, @histories)
   }
 
   proof history_window.dooms_the_older_steps(slots, old @histories, start, start + size)
@@ -484,7 +507,8 @@ fn UndoHeap.sacrifice(edit self, first: SpanId, size: Size) {
     lost.has(id) == dooms(slots, old @histories, id, start, start + size)
   }
 
-  @destroy_all(lost)
+  destroy_all(edit @spans, edit @groups, lost)
+  proof finder.keeps_tracking(@finder, old @spans, @spans)
 
   prove every span in @spans.slots {
     span.state is :hole or not window.overlaps(span, start, start + size)
@@ -496,50 +520,61 @@ fn UndoHeap.sacrifice(edit self, first: SpanId, size: Size) {
 
 // The old zones' floors go now, so that no later request has to wait while they're given back.
 fn UndoHeap.shrink_zones(edit self) {
+  claim @spans.slots == old @spans.slots
+
   if @spans.shrink_zones() { @finder = Finder() }
 }
 
-// A group may be listed more than once.
-fn UndoHeap.destroy_all(edit self, groups: [GroupId]) {
-  proved require every group in groups { @histories.step(group) is none }
-  claim @has_only_lost_groups(old self)
+// A group may be listed more than once. These take just the records that they change, since the
+// heap's own claims don't hold between cutting a step and destroying it.
+fn destroy_all(edit spans: Spans, edit groups: Groups, ids: [GroupId]) {
+  proved require agree(spans, groups)
+  claim agree(spans, groups), has_only_destroyed(old spans, old groups, spans, groups)
+  claim spans.follows(old spans)
   claim every id: GroupId {
-    @groups.get(id) == if groups.has(id) { none } else { (old @groups).get(id) }
+    groups.get(id) == if ids.has(id) { none } else { (old groups).get(id) }
   }
 
-  for at, group in groups {
-    @prefetch(groups[at..])
-    if @groups.blocks_in(group) is not none { @destroy(group) }
+  for at, group in ids {
+    invariant agree(spans, groups), has_only_destroyed(old spans, old groups, spans, groups)
+    invariant spans.follows(old spans)
+
+    prefetch(spans, groups, ids[at..])
+    spec before = spans
+    if groups.blocks_in(group) is not none { destroy(edit spans, edit groups, group) }
+    proof follows_in_turn(old spans, before, spans)
   }
 }
 
 // Starts to fetch what destroying these groups will read. Each record leads to the next, so each is
 // fetched a few groups later than the one before.
-inline fn UndoHeap.prefetch(self, groups: [GroupId]) {
-  if groups.size <= 16 { return }
-  @groups.prefetch_blocks(groups)
-  if @groups.blocks_in(groups[8])?.first() is some(block) { @spans.slots.prefetch(Int(block.span)) }
-  if @groups.blocks_in(groups[4])?.first() is some(block) {
-    @spans.slots.prefetch(Int(block.span.previous))
-    @spans.slots.prefetch(Int(block.span.next))
+inline fn prefetch(spans: Spans, groups: Groups, ids: [GroupId]) {
+  if ids.size <= 16 { return }
+  groups.prefetch_blocks(ids)
+  if groups.blocks_in(ids[8])?.first() is some(block) { spans.slots.prefetch(Int(block.span)) }
+  if groups.blocks_in(ids[4])?.first() is some(block) {
+    spans.slots.prefetch(Int(block.span.previous))
+    spans.slots.prefetch(Int(block.span.next))
   }
 }
 
-fn UndoHeap.destroy(edit self, group: GroupId) {
-  proved require @groups.get(group) is not none, @histories.step(group) is none
-  claim @has_only_lost_groups(old self), @groups.get(group) is none
+fn destroy(edit spans: Spans, edit groups: Groups, group: GroupId) {
+  proved require agree(spans, groups), groups.get(group) is not none
+  claim agree(spans, groups), has_only_destroyed(old spans, old groups, spans, groups)
+  claim spans.follows(old spans), groups.get(group) is none
   claim every other: GroupId {
-    other == group or @groups.get(other) == (old @groups).get(other)
+    other == group or groups.get(other) == (old groups).get(other)
   }
 
-  blocks = @groups.remove(group)
+  blocks = groups.remove(group)
   for at, block in blocks {
-    invariant releases_only(old @spans.slots, @spans.slots, blocks[..at])
+    invariant spans.is_valid(), spans.follows(old spans)
+    invariant releases_only(old spans.slots, spans.slots, blocks[..at])
 
-    spec before = @spans
-    @spans.release(block.span)
-    proof finder.keeps_tracking(@finder, before, @spans)
+    spec before = spans
+    spans.release(block.span)
+    proof follows_in_turn(old spans, before, spans)
   }
 
-  proof window.stay_linked(old @spans.slots, @spans.slots)
+  proof window.stay_linked(old spans.slots, spans.slots)
 }

@@ -41,14 +41,28 @@ pub fn Usage.vacate(edit self, slot: Size) {
 
 // Returns the slots that are in use, in order.
 pub fn Usage.list(self) -> List<Size> {
+  claim never panics
+  claim terminates
   claim every slot: Size {
     if @has(slot) { result.has(slot) }
   }
 
   var slots = List<Size>()
   for page, bits in @pages {
+    invariant every slot: Size {
+      if @has(slot) and slot / page_size < page { slots.has(slot) }
+    }
+
     var rest = bits
     while rest != 0 {
+      decreases rest
+      invariant every slot: Size {
+        if @has(slot) and slot / page_size <= page {
+          slots.has(slot) or (slot / page_size == page and has_bit(rest, slot % page_size))
+        }
+      }
+
+      proof lowest_bit_goes(rest)
       slots.push(page * page_size + rest.trailing_zeros())
       rest &= rest - 1
     }
@@ -62,3 +76,11 @@ pub spec fn Usage.has(self, slot: Int) -> Bool {
 }
 
 spec fn has_bit(bits: u64, bit: Int) -> Bool { 0 <= bit < 64 and (bits >> bit) & 1 == 1 }
+
+proof fn lowest_bit_goes(bits: u64) {
+  require bits != 0
+  claim bits.trailing_zeros() < 64
+  claim every bit in 0..64 {
+    has_bit(bits & (bits - 1), bit) == (has_bit(bits, bit) and bit != bits.trailing_zeros())
+  }
+}

@@ -29,6 +29,7 @@ internal fn cheapest(spans: Spans, from: SpanId, until: Size, size: Size) -> Str
   while first.start < until {
     decreases 2 * slots[0].start - spans.slots[first].start - spans.slots[beyond].start
     invariant is_window(slots, Int(first), Int(beyond), size)
+    invariant has_no_step(slots, spans.slots[first].start, spans.slots[beyond].start)
     invariant loss.parts() == cost(slots, spans.slots[first].start, spans.slots[beyond].start)
     invariant is_best_of(best, slots, spans.slots[from].start, spans.slots[first].start, size)
 

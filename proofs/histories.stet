@@ -140,3 +140,151 @@ proof fn totals_are_right(histories: Histories, part: Part, group: GroupId) {
     )
   }
 }
+
+// Each history that has a name has a place of its own, and each place has such a history.
+spec fn are_placed(
+  slots: [History],
+  by_name: Map<Int, HistoryId>,
+  usage: Usage,
+  bottoms: [Bottom],
+  places: [u32],
+) -> Bool {
+  places.size == slots.size
+    and (every _, id in by_name {
+      places.get(Int(id)) is some(place)
+        and bottoms.get(Int(place)) is some(bottom)
+        and bottom.history == id
+    })
+    and (every place, bottom in bottoms {
+      slots.get(Int(bottom.history)) is some(history)
+        and by_name.get(history.name) == bottom.history
+        and places[Int(bottom.history)] == place
+    })
+    and every id, place in places { usage.has(id) or place == 0 }
+}
+
+// Returns the number of the history that has a place.
+pub spec fn Histories.history_at(self, place: Int) -> Int {
+  if @bottoms.get(place) is some(bottom) { Int(bottom.history) } else { -1 }
+}
+
+spec fn has_bytes(steps: [Step?], group: GroupId) -> Bool {
+  steps.get(Int(group)) is some(some(step)) and step.has_bytes
+}
+
+// Each bottom is a step of its history, and knows its loss. No step that has bytes is older.
+spec fn are_bottoms(slots: [History], steps: [Step?], bottoms: [Bottom], places: [u32]) -> Bool {
+  (every bottom in bottoms {
+    if bottom.group is some(group) {
+      steps.get(Int(group)) is some(some(step))
+        and step.history == bottom.history
+        and slots.get(Int(step.history)) is some(history)
+        and bottom.loss.value == step.running_total.value - history.lost.value
+        and bottom.loss.groups == step.running_total.groups - history.lost.groups
+        and bottom.loss.serials == step.running_total.serials - history.lost.serials
+    }
+  })
+    and every entry in steps {
+      if entry is some(step) and step.has_bytes {
+        places.get(Int(step.history)) is some(place)
+          and bottoms.get(Int(place)) is some(bottom)
+          and bottom.group is some(group)
+          and steps.get(Int(group)) is some(some(lowest))
+          and lowest.running_total.groups <= step.running_total.groups
+      }
+    }
+}
+
+// What it would cost to lose a step, with the older ones.
+pub spec fn Histories.cost_of(self, group: GroupId) -> (Int, Int, Int) {
+  step = @step(group) else return (0, 0, 0)
+  (
+    @total_up_to(:value, step.history, step.serial),
+    @total_up_to(:groups, step.history, step.serial),
+    @total_up_to(:serials, step.history, step.serial),
+  )
+}
+
+proof fn newer_costs_no_less(histories: Histories, older: GroupId, newer: GroupId) {
+  require older == newer or histories.is_older(older, newer)
+  claim histories.cost_of(older) <= histories.cost_of(newer)
+
+  if histories.step(older) is some(a) and histories.step(newer) is some(b) {
+    prove every part: Part {
+      histories.total_up_to(part, a.history, a.serial)
+        <= histories.total_up_to(part, b.history, b.serial)
+    } by {
+      sum_le(
+        all_groups(),
+        group => histories.share_up_to(part, group, a.history, a.serial),
+        group => histories.share_up_to(part, group, b.history, b.serial),
+      )
+    }
+  }
+}
+
+proof fn bottoms_are_cheapest(histories: Histories) {
+  claim every bottom in histories.bottoms {
+    if bottom.group is some(group) { bottom.loss.parts() == histories.cost_of(group) }
+  } by {
+    if bottom.group is some(group) {
+      totals_are_right(histories, :value, group)
+      totals_are_right(histories, :groups, group)
+      totals_are_right(histories, :serials, group)
+    }
+  }
+
+  claim every group: GroupId {
+    if histories.step(group) is some(step) and step.has_bytes {
+      histories.bottoms[histories.places[Int(step.history)]].group is some(lowest)
+        and histories.cost_of(lowest) <= histories.cost_of(group)
+    }
+  } by {
+    if histories.step(group) is some(step)
+        and step.has_bytes
+        and histories.bottoms[histories.places[Int(step.history)]].group is some(lowest) {
+      newer_costs_no_less(histories, lowest, group)
+    }
+  }
+}
+
+// Steps have only been lost, and only their histories' records have changed.
+pub spec fn Histories.has_only_cut(self, before: Histories) -> Bool {
+  @steps.size == before.steps.size
+    and @slots.size == before.slots.size
+    and (every group, entry in @steps { entry is none or identical(entry, before.steps[group]) })
+    and every id, history in @slots {
+      identical(history, before.slots[id]) or any group, entry in before.steps {
+        entry is some(step) and Int(step.history) == id and @steps[group] is none
+      }
+    }
+}
+
+pub proof fn cuts_in_turn(first: Histories, second: Histories, third: Histories) {
+  require second.has_only_cut(first), third.has_only_cut(second)
+  claim third.has_only_cut(first)
+}
+
+pub spec fn SavedHistories.has(self, group: GroupId) -> Bool { @steps.has(Int(group)) }
+
+// Putting it back would make these histories the original ones. With each step, it has that step's
+// history and older steps.
+pub spec fn SavedHistories.undoes(self, histories: Histories) -> Bool {
+  @slots.undoes(histories.slots)
+    and @steps.undoes(histories.steps)
+    and (every group: GroupId {
+      if @has(group) and histories.step(group) is some(step) { @slots.has(Int(step.history)) }
+    })
+    and every older: GroupId {
+      every newer: GroupId {
+        if @has(newer) and histories.is_older(older, newer) { @has(older) }
+      }
+    }
+}
+
+// So the steps that have been saved can be cut.
+pub proof fn keeps_undoing(saved: SavedHistories, before: Histories, after: Histories) {
+  require saved.undoes(before), after.has_only_cut(before)
+  require every group: GroupId { saved.has(group) or after.step(group) == before.step(group) }
+  claim saved.undoes(after)
+}

@@ -118,10 +118,63 @@ pub spec fn is_cheapest(
     }
 }
 
-// So a heap that has no steps can use its floors.
+// So the floors know what a stretch with no step costs.
 pub proof fn no_steps_add_nothing(slots: [Span], histories: Histories, from: Int, to: Int) {
-  require every group: GroupId { histories.step(group) is none }
+  require every span in slots {
+    if span.state is :freed(freed) and overlaps(span, from, to) {
+      histories.step(freed.group) is none
+    }
+  }
+
   claim full_cost(slots, histories, from, to) == cost(slots, from, to)
+
+  prove every part: Part {
+    full_total(slots, histories, part, from, to) == total(slots, part, from, to)
+  }
+}
+
+// Bytes that touch a step cost at least what it does, and just that if they touch nothing else.
+pub proof fn step_is_a_floor(
+  slots: [Span],
+  histories: Histories,
+  group: GroupId,
+  from: Int,
+  to: Int,
+) {
+  require histories.step(group) is not none, touches(slots, Int(group), from, to)
+  claim histories.cost_of(group) <= full_cost(slots, histories, from, to)
+  claim if every span in slots {
+    not overlaps(span, from, to) or window.is_member(span, Int(group))
+  } {
+    histories.cost_of(group) == full_cost(slots, histories, from, to)
+  }
+
+  step = histories.step(group) else never
+  prove every part: Part {
+    histories.total_up_to(part, step.history, step.serial)
+      <= full_total(slots, histories, part, from, to)
+  } by {
+    sum_le(
+      all_groups(),
+      other => histories.share_up_to(part, other, step.history, step.serial),
+      other => full_share(slots, histories, part, other, from, to),
+    )
+  }
+
+  if every span in slots {
+    not overlaps(span, from, to) or window.is_member(span, Int(group))
+  } {
+    prove every part: Part {
+      full_total(slots, histories, part, from, to)
+        <= histories.total_up_to(part, step.history, step.serial)
+    } by {
+      sum_le(
+        all_groups(),
+        other => full_share(slots, histories, part, other, from, to),
+        other => histories.share_up_to(part, other, step.history, step.serial),
+      )
+    }
+  }
 }
 
 pub proof fn covering_costs_no_less(
@@ -333,7 +386,8 @@ spec fn misses_none(
 spec fn Tally.is_true_of(self, slots: [Span], histories: Histories, from: Int, to: Int) -> Bool {
   @loss.parts() == full_cost(slots, histories, from, to)
     and @queues.size == histories.count()
-    and every history, queue in @queues {
+    and every place, queue in @queues {
+      history = histories.history_at(place)
       is_queue(queue.items(), slots, histories, history, from, to)
         and misses_none(queue.items(), slots, histories, history, from, to)
     }

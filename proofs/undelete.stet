@@ -64,6 +64,19 @@ spec fn are_steps_of(histories: Histories, groups: Groups) -> Bool {
   }
 }
 
+// A freed span says whether it's in a step, and a step says so if it has bytes.
+spec fn are_flagged(slots: [Span], histories: Histories) -> Bool {
+  every span in slots {
+    if span.state is :freed(freed) {
+      if histories.step(freed.group) is some(step) {
+        freed.is_step and (step.has_bytes or span.size == 0)
+      } else {
+        not freed.is_step
+      }
+    }
+  }
+}
+
 spec fn is_under_any(histories: Histories, id: GroupId, groups: [GroupId]) -> Bool {
   any newer in groups { histories.is_older(id, newer) }
 }
@@ -106,26 +119,42 @@ spec fn releases_only(before: [Span], after: [Span], blocks: [Block]) -> Bool {
   }
 }
 
-// Some groups have become empty space, and nothing else has changed.
+spec fn agree(spans: Spans, groups: Groups) -> Bool {
+  spans.is_valid() and are_grouped(spans.slots, groups) and are_linked(spans.slots)
+}
+
+// Some groups have become empty space, and no other group or block has changed.
+spec fn has_only_destroyed(
+  old_spans: Spans,
+  old_groups: Groups,
+  spans: Spans,
+  groups: Groups,
+) -> Bool {
+  groups.slot_count() == old_groups.slot_count()
+    and (every id: GroupId {
+      groups.get(id) is none or groups.get(id) == old_groups.get(id)
+    })
+    and old_spans.slots.size <= spans.slots.size
+    and every slot, now in spans.slots {
+      if old_spans.slots.get(slot) is some(was)
+          and (was.state is :live(_)
+            or (was.state is :freed(freed) and groups.get(freed.group) is not none)) {
+        now.start == was.start and now.size == was.size and now.state == was.state
+      } else {
+        now.state is :hole
+      }
+    }
+}
+
+// Nor has anything else in the heap.
 spec fn UndoHeap.has_only_lost_groups(self, before: UndoHeap) -> Bool {
   @id == before.id
     and @memory == before.memory
     and @requests_made == before.requests_made
     and @groups_freed == before.groups_freed
-    and (every id: GroupId {
-      @groups.get(id) is none
-        or (@groups.get(id) == before.groups.get(id)
-          and @histories.step(id) == before.histories.step(id))
-    })
-    and before.spans.slots.size <= @spans.slots.size
-    and every slot, now in @spans.slots {
-      if before.spans.slots.get(slot) is some(was)
-          and (was.state is :live(_)
-            or (was.state is :freed(freed) and @groups.get(freed.group) is not none)) {
-        now.start == was.start and now.size == was.size and now.state == was.state
-      } else {
-        now.state is :hole
-      }
+    and has_only_destroyed(before.spans, before.groups, @spans, @groups)
+    and every id: GroupId {
+      @groups.get(id) is none or @histories.step(id) == before.histories.step(id)
     }
 }
 
@@ -318,6 +347,66 @@ proof fn hole_is_free(heap: UndoHeap, hole: Extent) {
   agrees_with_spans(heap, hole)
 }
 
+// The floors know nothing of histories, and needn't for a stretch with no step.
+proof fn plain_stretches_cost_the_same(heap: UndoHeap, size: Size) {
+  spec slots = heap.spans.slots
+
+  claim every span in slots {
+    if has_no_step(slots, span.start, span.start + size) {
+      full_cost(slots, heap.histories, span.start, span.start + size)
+        == cost(slots, span.start, span.start + size)
+    }
+  } by {
+    history_window.no_steps_add_nothing(slots, heap.histories, span.start, span.start + size)
+  }
+}
+
+proof fn other_stretches_cost_a_step(heap: UndoHeap, size: Size) {
+  spec slots = heap.spans.slots
+
+  claim every span in slots {
+    has_no_step(slots, span.start, span.start + size) or any group: GroupId {
+      heap.histories.step(group) is some(step)
+        and step.has_bytes
+        and heap.histories.cost_of(group)
+          <= full_cost(slots, heap.histories, span.start, span.start + size)
+    }
+  } by {
+    prove every other in slots {
+      if other.state is :freed(freed)
+          and freed.is_step
+          and window.overlaps(other, span.start, span.start + size) {
+        heap.histories.cost_of(freed.group)
+          <= full_cost(slots, heap.histories, span.start, span.start + size)
+      }
+    } by {
+      if other.state is :freed(freed) {
+        history_window.step_is_a_floor(
+          slots,
+          heap.histories,
+          freed.group,
+          span.start,
+          span.start + size,
+        )
+      }
+    }
+  }
+}
+
+proof fn block_costs_its_step(heap: UndoHeap, group: GroupId, id: SpanId, size: Size) {
+  spec slots = heap.spans.slots
+
+  require heap.histories.step(group) is not none,
+    is_in_group(slots, id, group),
+    0 < size <= slots[id].size
+
+  spec start = slots[id].start
+  claim window.starts_stretch(slots, Int(id), size)
+  claim full_cost(slots, heap.histories, start, start + size) == heap.histories.cost_of(group)
+
+  history_window.step_is_a_floor(slots, heap.histories, group, start, start + size)
+}
+
 // A search only tries where spans start, but moving a block back to there never costs more.
 proof fn beats_every_address(heap: UndoHeap, found: Stretch?, size: Size) {
   spec slots = heap.spans.slots
@@ -440,4 +529,57 @@ pub proof fn has_an_owner(heap: UndoHeap, block: Block) {
   if heap.holds(block) and heap.spans.slots[block.span].state is :freed(freed) {
     prove heap.blocks_of(heap.latest_ticket(Int(freed.group))).has(block)
   }
+}
+
+// Rolling back would turn this heap into the one that the checkpoint was made of.
+spec fn Checkpoint.undoes(self, heap: UndoHeap, original: UndoHeap) -> Bool {
+  heap.id == original.id
+    and heap.memory == original.memory
+    and heap.groups_freed == original.groups_freed
+    and identical(@spans.original, original.spans)
+    and identical(@groups.original, original.groups)
+    and identical(@histories.original, original.histories)
+    and identical(@finder, original.finder)
+    and @requests_made == original.requests_made
+    and @groups.undoes(heap.groups)
+    and @histories.undoes(heap.histories)
+    and every id: GroupId {
+      if @histories.has(id) and heap.groups.get(id) is not none { @groups.has(id) }
+    }
+}
+
+spec fn UndoHeap.has_met_request(self, before: UndoHeap, size: Size, block: Block) -> Bool {
+  @moves_nothing(before)
+    and @revives_nothing(before)
+    and @leaves_no_gap(before)
+    and @has_allocated(before, [size], [block])
+}
+
+proof fn requests_add_up(
+  first: UndoHeap,
+  second: UndoHeap,
+  third: UndoHeap,
+  sizes: [Size],
+  blocks: [Block],
+  block: Block,
+) {
+  require sizes.size > 0, second.has_allocated(first, sizes[..sizes.size - 1], blocks)
+  require second.moves_nothing(first), second.revives_nothing(first), second.leaves_no_gap(first)
+  require third.has_met_request(second, sizes[sizes.size - 1], block)
+  claim third.moves_nothing(first), third.revives_nothing(first), third.leaves_no_gap(first)
+  claim third.has_allocated(first, sizes, blocks + [block])
+}
+
+proof fn losses_add_up(
+  first: UndoHeap,
+  second: UndoHeap,
+  third: UndoHeap,
+  sizes: [Size],
+  blocks: [Block],
+) {
+  require second.has_allocated(first, sizes, blocks), third.has_allocated(second, [], [])
+  require second.moves_nothing(first), second.revives_nothing(first), second.leaves_no_gap(first)
+  require third.moves_nothing(second), third.revives_nothing(second), third.leaves_no_gap(second)
+  claim third.moves_nothing(first), third.revives_nothing(first), third.leaves_no_gap(first)
+  claim third.has_allocated(first, sizes, blocks)
 }

@@ -82,6 +82,18 @@ pub spec fn starts_stretch(slots: [Span], slot: Int, size: Int) -> Bool {
   slots.get(slot) is some(span) and span.size > 0 and is_clear(slots, span.start, span.start + size)
 }
 
+pub spec fn has_no_step(slots: [Span], from: Int, to: Int) -> Bool {
+  every span in slots {
+    if span.state is :freed(freed) and freed.is_step { not overlaps(span, from, to) }
+  }
+}
+
+// A plain stretch has no step.
+pub spec fn starts_plain_stretch(slots: [Span], slot: Int, size: Int) -> Bool {
+  starts_stretch(slots, slot, size)
+    and has_no_step(slots, slots[slot].start, slots[slot].start + size)
+}
+
 // The fields of a Loss.
 pub spec type Part = value | groups | serials
 
@@ -155,14 +167,15 @@ pub spec fn cost(slots: [Span], from: Int, to: Int) -> (Int, Int, Int) {
 }
 
 pub spec fn Stretch.is_true_of(self, slots: [Span], size: Int) -> Bool {
-  starts_stretch(slots, Int(@first), size)
+  starts_plain_stretch(slots, Int(@first), size)
     and @loss.parts() == cost(slots, slots[Int(@first)].start, slots[Int(@first)].start + size)
 }
 
-// No stretch that starts in a range of addresses is cheaper, and if it's none there's no stretch.
+// No plain stretch that starts in a range of addresses is cheaper, and if it's none there isn't
+// one.
 pub spec fn is_best_of(best: Stretch?, slots: [Span], from: Int, until: Int, size: Int) -> Bool {
   every slot, span in slots {
-    if from <= span.start < until and starts_stretch(slots, slot, size) {
+    if from <= span.start < until and starts_plain_stretch(slots, slot, size) {
       best is some(stretch) and stretch.loss.parts() <= cost(slots, span.start, span.start + size)
     }
   }
