@@ -168,6 +168,9 @@ fn Floors.refresh(edit self, spans: Spans, zone: Size) {
 
     @tree[node] = floor
     if node == 1 { break }
+
+    // The other child of this node's parent.
+    prove node ^ 1 == 4 * (node / 2) + 1 - node
     if @tree[node ^ 1] < floor { floor = @tree[node ^ 1] }
     node /= 2
   }
