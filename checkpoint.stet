@@ -81,7 +81,6 @@ fn UndoHeap.save_victims(
   victims.sort_by_int(group => Int(group))
   spec touched = victims
   for at in 0..victims.size {
-    invariant touched.is_prefix_of(victims)
     invariant identical(checkpoint.histories.original, original.histories),
       checkpoint.histories.undoes(@histories)
     invariant every id in touched[..at] {
@@ -110,8 +109,6 @@ fn UndoHeap.save_victims(
   }
 
   for at, group in victims {
-    invariant identical(checkpoint.groups.original, original.groups),
-      checkpoint.groups.undoes(@groups)
     invariant every id: GroupId {
       if (old checkpoint).groups.has(id)
           or (victims[..at].has(id) and @groups.get(id) is not none) {

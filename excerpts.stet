@@ -63,7 +63,6 @@ internal fn Excerpt.put_back<T: Owned>(take self, edit table: List<T>) {
   claim identical(table, old @original)
 
   for at, (slot, item) in take @entries {
-    invariant table.size == old @size
     invariant every other, now in table {
       identical(now, old @original[other])
         or any later in at..old @entries.size { old @entries[later].0 == other }
@@ -82,9 +81,6 @@ pub fn Excerpt.of_used<T: Owned + Copy>(table: [T], used: [Size]) -> Excerpt<T> 
   var excerpt = Excerpt(table)
   excerpt.entries.reserve(used.size)
   for at, slot in used {
-    invariant identical(excerpt.original, table),
-      every done in used[..at] { done >= table.size or excerpt.has(done) }
-
     if used.get(at + 16) is some(later) { table.prefetch(later) }
     excerpt.add(table, slot)
   }
@@ -108,7 +104,6 @@ internal fn Excerpt.put_back_used<T: Owned + Copy>(
   table.truncate(@size)
   table.grow_to(@size, blank)
   for at, slot in used {
-    invariant table.size == @size
     invariant every other, item in table {
       @has(other) or identical(item, blank) or used[at..].has(other)
     }

@@ -162,10 +162,6 @@ fn Floors.refresh(edit self, spans: Spans, zone: Size) {
       node < @tree.size / 2 and @tree[leaf] == leaf_floor
     }
 
-    invariant every other in @tree.size / 2..@tree.size {
-      other == leaf or @tree[other] == old @tree[other]
-    }
-
     @tree[node] = floor
     if node == 1 { break }
 

@@ -77,10 +77,6 @@ pub proof fn keeps_undoing(saved: SavedGroups, before: Groups, after: Groups) {
   require saved.undoes(before), after.slot_count() == before.slot_count()
   require every id: GroupId { saved.has(id) or after.get(id) == before.get(id) }
   claim saved.undoes(after)
-
-  prove every slot, _ in after.slots {
-    saved.has(GroupId(slot)) or after.get(GroupId(slot)) == before.get(GroupId(slot))
-  }
 }
 
 // Each group has to be added to this, by `save_group`, before it's removed.

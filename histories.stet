@@ -114,10 +114,6 @@ pub fn Histories.cheapest_step(self) -> (GroupId, Loss)? {
   proof bottoms_are_cheapest(self)
   var best: (GroupId, Loss)? = none
   for at, bottom in @bottoms {
-    invariant if best is some((group, loss)) {
-      @step(group) is not none and loss.parts() == @cost_of(group)
-    }
-
     invariant every seen in @bottoms[..at] {
       seen.group is none or (best is some((_, loss)) and loss.parts() <= seen.loss.parts())
     }
@@ -398,18 +394,12 @@ internal fn Histories.save_cut(
   saved.slots.add(@slots, Int(step.history))
   history = @slots[step.history]
   for at in reverse 0..step.running_total.groups - history.lost.groups {
-    invariant saved.steps.undoes(@steps), identical(saved.steps.original, old saved.steps.original)
-    invariant (old steps).is_prefix_of(steps)
     invariant every id: GroupId {
       saved.steps.has(Int(id))
         == ((old saved).has(id)
           or (@step(id) is some(other)
             and other.history == step.history
             and at <= position(history, other) <= position(history, step)))
-    }
-
-    invariant every id: GroupId {
-      if saved.steps.has(Int(id)) { (old saved).has(id) or steps.has(id) }
     }
 
     // If this one has been saved, so have the older ones.

@@ -536,9 +536,6 @@ fn destroy_all(edit spans: Spans, edit groups: Groups, ids: [GroupId]) {
   }
 
   for at, group in ids {
-    invariant agree(spans, groups), has_only_destroyed(old spans, old groups, spans, groups)
-    invariant spans.follows(old spans)
-
     prefetch(spans, groups, ids[at..])
     spec before = spans
     if groups.blocks_in(group) is not none { destroy(edit spans, edit groups, group) }
@@ -571,9 +568,7 @@ fn destroy(edit spans: Spans, edit groups: Groups, group: GroupId) {
     invariant spans.is_valid(), spans.follows(old spans)
     invariant releases_only(old spans.slots, spans.slots, blocks[..at])
 
-    spec before = spans
     spans.release(block.span)
-    proof follows_in_turn(old spans, before, spans)
   }
 
   proof window.stay_linked(old spans.slots, spans.slots)

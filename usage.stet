@@ -49,10 +49,6 @@ pub fn Usage.list(self) -> List<Size> {
 
   var slots = List<Size>()
   for page, bits in @pages {
-    invariant every slot: Size {
-      if @has(slot) and slot / page_size < page { slots.has(slot) }
-    }
-
     var rest = bits
     while rest != 0 {
       decreases rest
@@ -62,7 +58,6 @@ pub fn Usage.list(self) -> List<Size> {
         }
       }
 
-      proof lowest_bit_goes(rest)
       slots.push(page * page_size + rest.trailing_zeros())
       rest &= rest - 1
     }
@@ -76,11 +71,3 @@ pub spec fn Usage.has(self, slot: Int) -> Bool {
 }
 
 spec fn has_bit(bits: u64, bit: Int) -> Bool { 0 <= bit < 64 and (bits >> bit) & 1 == 1 }
-
-proof fn lowest_bit_goes(bits: u64) {
-  require bits != 0
-  claim bits.trailing_zeros() < 64
-  claim every bit in 0..64 {
-    has_bit(bits & (bits - 1), bit) == (has_bit(bits, bit) and bit != bits.trailing_zeros())
-  }
-}

@@ -213,12 +213,6 @@ proof fn newer_costs_no_less(histories: Histories, older: GroupId, newer: GroupI
     prove every part: Part {
       histories.total_up_to(part, a.history, a.serial)
         <= histories.total_up_to(part, b.history, b.serial)
-    } by {
-      sum_le(
-        all_groups(),
-        group => histories.share_up_to(part, group, a.history, a.serial),
-        group => histories.share_up_to(part, group, b.history, b.serial),
-      )
     }
   }
 }
@@ -227,6 +221,7 @@ proof fn bottoms_are_cheapest(histories: Histories) {
   claim every bottom in histories.bottoms {
     if bottom.group is some(group) { bottom.loss.parts() == histories.cost_of(group) }
   } by {
+    // Each part of a loss is the difference of two running totals.
     if bottom.group is some(group) {
       totals_are_right(histories, :value, group)
       totals_are_right(histories, :groups, group)
