@@ -102,6 +102,21 @@ fn a_million_sizes_in_one_call() {
   }
 }
 
+// Losing the group leaves so few blocks that the zones are cut coarser, and the floors are dropped.
+fn a_million_blocks_lost_and_put_back() {
+  var heap = UndoHeap(count * block_size, id: 1)
+  blocks = fill(edit heap)
+  group = heap.free_group(blocks[2..], value: 1, history: 1)
+  cheaper = heap.free(blocks[1], value: 2)
+  dearer = heap.free(blocks[0], value: 3)
+  sizes: List<Size> = [(count - 2) * block_size, block_size]
+
+  _ = heap.allocate_all(sizes + sizes) catch NoRoom { .. } {}
+  check([group, cheaper, dearer].all(ticket => heap.can_restore(ticket)), "a refusal costs nothing")
+  offsets = heap.allocate_all(sizes).map(block => heap.offset(block))
+  check(offsets == [2 * block_size, block_size], "the cheapest goes, before and after the cut")
+}
+
 fn main() {
   one_huge_group()
   a_group_for_each_block()
@@ -109,4 +124,5 @@ fn main() {
   a_million_steps_under_one_block()
   a_history_for_each_block()
   a_million_sizes_in_one_call()
+  a_million_blocks_lost_and_put_back()
 }
