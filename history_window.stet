@@ -27,12 +27,13 @@ internal fn cheapest(spans: Spans, histories: Histories, size: Size) -> Stretch?
   proved require can_be_searched(slots)
   claim is_cheapest(result, slots, histories, slots[0].start, size)
 
+  from = try first_with_room(spans, size)
   var tally = Tally { queues: List.filled(histories.count(), Deque()) }
-  var ahead = Lookahead(spans)
+  var ahead = Lookahead(spans, from)
 
   // The window runs from `first` up to `beyond`, which isn't in it.
-  var best: Stretch? = none, first = spans.first(), beyond = first
-  proof no_bytes_cost_nothing(slots, histories, 0, 0)
+  var best: Stretch? = none, first = from, beyond = from
+  proof no_bytes_cost_nothing(slots, histories, slots[from].start, slots[from].start)
   while first != edge {
     decreases 2 * slots[0].start - spans.slots[first].start - spans.slots[beyond].start
     invariant is_window(slots, Int(first), Int(beyond), size)
@@ -46,9 +47,23 @@ internal fn cheapest(spans: Spans, histories: Histories, size: Size) -> Stretch?
 
     is_long_enough = beyond.start - first.start >= size
     proof if is_long_enough {
-      from = spans.slots[first].start
-      covering_costs_no_less(slots, histories, from, spans.slots[beyond].start, from, from + size)
-      covering_costs_no_less(slots, histories, from, from + size, from, spans.slots[beyond].start)
+      start = spans.slots[first].start
+      covering_costs_no_less(
+        slots,
+        histories,
+        start,
+        spans.slots[beyond].start,
+        start,
+        start + size,
+      )
+      covering_costs_no_less(
+        slots,
+        histories,
+        start,
+        start + size,
+        start,
+        spans.slots[beyond].start,
+      )
     }
 
     if is_long_enough and (best is not some(rival) or tally.loss < rival.loss) {
@@ -80,6 +95,34 @@ internal fn cheapest(spans: Spans, histories: Histories, size: Size) -> Stretch?
   }
 
   best
+}
+
+// Returns where the first stretch with no live block starts. That only takes the spans, so a
+// request that's refused reads no step.
+fn first_with_room(spans: Spans, size: Size) -> SpanId? {
+  require size > 0
+  spec slots = spans.slots
+  proved require can_be_searched(slots)
+  claim if result is some(id) { slots.get(Int(id)) is some(span) and span.size > 0 }
+  claim every slot, span in slots {
+    if starts_stretch(slots, slot, size) { result is some(id) and slots[id].start <= span.start }
+  }
+
+  var first = spans.first(), beyond = first, fetched = 0
+  while beyond.start - first.start < size {
+    decreases slots[0].start - spans.slots[beyond].start
+    invariant is_window(slots, Int(first), Int(beyond), size)
+    invariant every slot, span in slots {
+      if starts_stretch(slots, slot, size) { spans.slots[first].start <= span.start }
+    }
+
+    if beyond == edge { return none }
+    if beyond.start >= fetched { fetched = spans.prefetch_from(beyond.start) }
+    if beyond.state is :live(_) { first = beyond.next }
+    beyond = beyond.next
+  }
+
+  first
 }
 
 // Counts the span `beyond`.
@@ -188,10 +231,10 @@ inline fn Tally.leave(
 // for each in turn would take most of the time. The spans are fetched up to the address `fetched`.
 // A span leads to its step, which is fetched at `far`, and a step leads to its history, which is
 // fetched at `near`.
-type Lookahead { fetched: Int = 0, far: SpanId = edge, near: SpanId = edge }
+type Lookahead { fetched: Int = 0, far: SpanId, near: SpanId }
 
-fn Lookahead.new(spans: Spans) -> Lookahead {
-  var ahead = Lookahead {}
+fn Lookahead.new(spans: Spans, from: SpanId) -> Lookahead {
+  var ahead = Lookahead { far: from, near: from }
   for _ in 0..16 { ahead.far = ahead.far.next }
   for _ in 0..8 { ahead.near = ahead.near.next }
   ahead
