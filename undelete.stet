@@ -331,7 +331,14 @@ pub fn UndoHeap.free_group(edit self, blocks: [Block], value: Value, history: In
   }
 
   if blocks.first_where(block => not @is_live(block)) is some(block) { fail NotLive { block } }
-  members = blocks.sorted_by(block => (@spans.end_of(block.span), block.span))
+
+  // A lone block is in order already, and copying it would take a tenth of the call's time.
+  var sorted = List<Block>()
+  if blocks.size > 1 {
+    sorted = blocks.sorted_by(block => (@spans.end_of(block.span), block.span))
+  }
+
+  members = if blocks.size > 1 { sorted[..] } else { blocks }
   for at in 1..members.size {
     invariant are_distinct(members[..min(at, members.size)])
 

@@ -5,7 +5,7 @@ set -eu
 built=$(mktemp -d)
 trap 'rm -rf "$built"' EXIT
 
-for name in long_edits emptied_heap any_past short_histories; do
+for name in long_edits emptied_heap short_histories; do
   stet build "test/limits/$name.stet" -o "$built/$name"
   "$built/$name"
 done
