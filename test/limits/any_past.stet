@@ -82,9 +82,8 @@ fn check_past(seed: Int, do_tiles_stay: Bool) {
     slowest_request(edit heap, [1, tile_size])
   })
 
-  // A pass over scattered steps can miss its 10 ms. That's an open question in NOTES.md.
-  wide_limit = if do_tiles_stay and seed % 4 > 0 { 20ms } else { 10ms }
-  check_brief_time(wide_limit, "a wider request, with seed {seed}", () => {
+  // This has little to spare where the tiles stay, and can fail on a busy machine. See NOTES.md.
+  check_brief_time(10ms, "a wider request, with seed {seed}", () => {
     var heap = any_past(seed, do_tiles_stay)
     slowest_request(edit heap, [2 * tile_size, tile_size + 1, capacity + 1])
   })
