@@ -1,7 +1,8 @@
 # Notes
 
 ## Open questions
-None.
+- Is it acceptable that one kind of past can still push a request past 10 ms on a busy machine? It takes 65,000 steps that were made among millions of other blocks and outlived them, and a request that doesn't fit in the cheapest step. That takes 5 to 15 ms, against 3 to 5 in a fresh heap, since the steps' records are scattered in memory. They can't be moved while handles and tickets point straight at them, and a table in between would slow every call.
+- Does the 20 ms for `allocate_all` cover a call that sacrifices tens of thousands of histories? I took it not to, as with the 10 ms for a request that drops that many steps. Sacrificing 65,000 in one call took up to 25 ms extra.
 
 ## Rules that must always hold
 1. My ticket brings back its whole group, in place and byte for byte, or nothing at all.
@@ -17,10 +18,14 @@ None.
 11. A step never comes back before the newer ones, and trying costs me nothing.
 12. When I ask for several blocks in one call, I get every one of them, or none.
 13. The blocks that I get are where single requests in the same order would have put them.
+14. What my heap once held doesn't push a call past its time limit. With 65,000 tiles, that's 10 ms for a request that doesn't drop tens of thousands of steps, and 20 ms more than its single requests for a call for several blocks.
 
 ## Other rules
 - In a call for several blocks, rules 3 to 5 hold for each size in turn, on the heap as the earlier ones left it. So the call can be refused, or lose more, where another order or packing wouldn't have.
 - If stretches lose the same value, the one with the fewest groups is chosen, and then the one whose groups were freed earliest on average. Both count all that would be lost, including older steps and those with no bytes.
+- Any stretch may be chosen among those that tie on all three.
+- Where the tiles are all of one size, an edit of thousands takes under 1 s, with up to a hundred histories.
+- A history's memory is in proportion to the steps that it has now.
 - When a group is sacrificed, all of its blocks become empty space, even those outside the stretch. So do those of the older steps that go with it.
 - A group can't be added to after it's freed.
 - A value of 0 is still recoverable, and is only sacrificed when no hole fits.

@@ -151,29 +151,37 @@ Holes are found through bins of sizes (holes.stet). The window (window.stet) onl
 | The same with values that all tie, or with sizes from 16 B to 4 MiB | 3 to 35 ms |
 | 20,000 freed blocks of 16 B, packed beside a live one of 1 GiB | 0.4 ms |
 
-While a heap has any steps, a request that fits no hole slides a window over all of it (history_window.stet), even if it's then refused. bench/histories.stet times that with a cold cache, on 65,536 tiles that are each a step, in no order. These are typical times, and a busy machine has taken up to twice as long.
+With histories, a request that fits no hole looks first at the cheapest step: of each history's oldest step with bytes, the one that costs least to lose. If the request fits in one of that step's blocks, only ordinary groups can beat it, and the floors find those. That's always so where the tiles are all of one size. Getting 16,384 new tiles for a whole photo takes 10 to 30 ms, with one history or a hundred, in one call or tile by tile.
+
+Two kinds of long edit can still be slow:
+- **Requests that don't fit in the cheapest step.** Each slides a window over the whole heap (history_window.stet), which takes milliseconds, so thousands take seconds. That happens with mixed sizes, with requests that are wider than the freed tiles, and when a history of small blocks, such as captions, shares the tiles' heap and has the cheapest step.
+- **Many thousands of histories.** Each request looks at every history that has steps. The 16,384 tiles take 0.25 s with 5,000 histories, and 2.5 s with 65,536.
+
+bench/histories.stet times a heap's first request with a cold cache, on 65,536 tiles that are each a step, in no order. A request for one tile has to make the floors, and a wider one slides the window. These are typical times, and a busy machine has taken up to twice as long.
 
 | Histories | 1 tile | 16 tiles | 1,000 tiles | 30,000 tiles |
 |-|-:|-:|-:|-:|
-| 1 | 5 ms | 4 ms | 6 ms | 9 ms |
-| 100 | 4 ms | 3 ms | 7 ms | 8 ms |
-| 5,000 | 3 ms | 3 ms | 5 ms | 10 ms |
-| 20,000 | 4 ms | 4 ms | 5 ms | 12 ms |
-| 65,536 | 7 ms | 7 ms | 8 ms | 28 ms |
+| 1 | 1 ms | 4 ms | 6 ms | 9 ms |
+| 100 | 1 ms | 3 ms | 7 ms | 8 ms |
+| 5,000 | 1 ms | 3 ms | 5 ms | 10 ms |
+| 20,000 | 2 ms | 4 ms | 5 ms | 12 ms |
+| 65,536 | 4 ms | 7 ms | 8 ms | 28 ms |
 
 The larger requests spend most of that on dropping tens of thousands of steps. One call dropped a million steps of one history in 60 ms. Requests that fit a hole, and adding or restoring a step, don't slow down as a history grows: the three together take under 0.1 µs, on top of ten steps or a million.
 
-`allocate_all` takes as long as its single requests, plus the time to copy the heap's records, which it puts back if it's refused. It doesn't copy the blocks' bytes. bench/several.stet times that with a cold cache, on a 1 GiB heap of 65,536 freed tiles. A busy machine has added up to 5 ms more.
+`allocate_all` takes as long as its single requests, plus the time to save what it would have to put back if it were refused (checkpoint.stet). That's the map of the blocks that the heap has now, and each group that the call sacrifices. It doesn't copy the blocks' bytes. bench/several.stet times that with a cold cache, for two sizes on a 1 GiB heap of 65,536 freed tiles. A busy machine has added up to 5 ms more.
 
-| The tiles are | Extra time for a call | If the heap has also searched for 16 small sizes |
+| The tiles are | Extra time for a call | If it's refused |
 |-|-:|-:|
-| Ordinary groups | 2 ms | 8 ms |
-| Steps of 3 histories | 5 ms | |
-| Steps of 65,536 histories | 9 ms | 13 ms |
+| Ordinary groups | 2 ms | 3 ms |
+| Steps of 3 histories | 3 ms | 5 ms |
+| Steps of 65,536 histories | 4 ms | 7 ms |
 
-Each call pays that, even if its sizes all fit holes, unless the list is empty. The copy grows with the most blocks that the heap has ever had, and takes as much memory as the records do until the call returns. So use `allocate` for one block.
+Each call pays that, even if its sizes all fit holes, unless the list is empty. So use `allocate` for one block. A call that sacrifices all of those tiles takes 10 to 15 ms extra, or up to 25 ms if each had a history of its own.
 
-The heap's own records are outside its capacity, and came to under 300 bytes a block with a million blocks. A step adds about 70 bytes, and a history that has steps about 250.
+**What a heap once held** adds little to these times. After 16 million blocks had come and gone, a call for two tiles took 3 ms. But records never move, so those of blocks that outlived millions of others are scattered in memory, and are slower to read. With 65,536 such steps, a request for a tile took 2 to 8 ms, a call for several took up to 14 ms extra, and a request that slid the window took 5 to 15 ms.
+
+The heap's own records are outside its capacity, and came to under 300 bytes a block with a million blocks. A step adds about 70 bytes, and a history that has steps about 250, however long it once was. The tables that hold them stay as large as the most blocks and histories that the heap has had at once, and are reused.
 
 ## What's proved and what's tested
 These are proved of the code that ships, for a heap of any size and after any calls. The claims are in undelete.stet and proved.stet, and terms.stet defines their words.
@@ -221,7 +229,8 @@ These are proved of the code that ships, for a heap of any size and after any ca
 
 **Only tested**
 - That one of the smallest holes is used, and that the id has no effect on where blocks go or on what's sacrificed.
-- That the heap's records are reused, including an emptied history's, that a million blocks or steps take a reasonable time, and that slowly changing sizes seldom cost a pass over the heap. The times above are measured by hand.
+- That the heap's records are reused, including an emptied history's, that a million blocks or steps take a reasonable time, and that slowly changing sizes seldom cost a pass over the heap.
+- That a long edit on tiles of one size takes under 1 s, that a history gives its memory back, and that after millions of blocks a request takes under 10 ms and `allocate_all` under 20 ms more. test/times.sh and test/memory.sh check those. slow/any_past.sh tries more pasts, and is run by hand. The other times above are measured by hand.
 - The demo, and the example of undo and redo. This page's other examples were only run by hand.
 
 tests/model.tests also tries the rules against a model that tracks each byte and tries every address, on heaps of up to about 2,000 bytes and 700 blocks.
