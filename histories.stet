@@ -227,18 +227,7 @@ internal fn Histories.cut(edit self, group: GroupId, edit older: List<GroupId>) 
     invariant before.size - last <= history.groups.size <= before.size
     invariant history.groups.items() == before[before.size - history.groups.size..]
     invariant older == old older + before[..before.size - history.groups.size]
-    invariant @steps.size == old @steps.size,
-      every id, entry in @steps {
-        entry
-          == if old @steps[id] is some(was)
-              and was.history == step.history
-              and position((old self).slots[step.history], was)
-                < before.size - history.groups.size {
-                  none
-                } else {
-                  old @steps[id]
-                }
-      }
+    invariant has_lost_oldest(old self, @steps, step.history, before.size - history.groups.size)
 
     oldest = history.groups.pop_front() else panic("a history lists each of its steps")
     @steps[Int(oldest)] = none

@@ -243,6 +243,15 @@ proof fn bottoms_are_cheapest(histories: Histories) {
   }
 }
 
+// These are the steps that there were, but for this many of one history's oldest.
+spec fn has_lost_oldest(before: Histories, steps: [Step?], id: HistoryId, count: Int) -> Bool {
+  history = before.slots.get(Int(id)) else return false
+  steps.size == before.steps.size and every group, entry in before.steps {
+    is_lost = entry is some(step) and step.history == id and position(history, step) < count
+    steps[group] == if is_lost { none } else { entry }
+  }
+}
+
 // Steps have only been lost, and only their histories' records have changed.
 pub spec fn Histories.has_only_cut(self, before: Histories) -> Bool {
   @steps.size == before.steps.size
