@@ -339,6 +339,9 @@ pub fn UndoHeap.free_group(edit self, blocks: [Block], value: Value, history: In
   }
 
   members = if blocks.size > 1 { sorted[..] } else { blocks }
+  prove is_permutation(members, blocks)
+  prove every member in members { blocks.has(member) }
+  prove every block in blocks { members.has(block) }
   for at in 1..members.size {
     invariant are_distinct(members[..min(at, members.size)])
 
@@ -374,6 +377,18 @@ pub fn UndoHeap.free_group(edit self, blocks: [Block], value: Value, history: In
     @spans.relabel(block.span, :freed(freed))
     proof finder.keeps_tracking(@finder, before, @spans)
     previous_member_end = @spans.end_of(block.span)
+  }
+
+  prove every slot in 0..@spans.slots.size { lists(members, slot) == lists(blocks, slot) }
+  prove every slot, span in @spans.slots {
+    if lists(blocks, slot) {
+      span.state is :freed(freed)
+        and freed.group == group
+        and freed.serial == serial
+        and freed.value == value
+    } else {
+      span.state == old @spans.slots[slot].state
+    }
   }
 
   proof members_are_linked(old @spans.slots, @spans.slots, members, group, serial, value)
