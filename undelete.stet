@@ -348,6 +348,9 @@ pub fn UndoHeap.free_group(edit self, blocks: [Block], value: Value, history: In
     if members[at] == members[at - 1] { fail NotLive { block: members[at] } }
   }
 
+  // So a wrong group gets no further, and can't reach any of the guards below.
+  prove are_distinct(blocks), every block in blocks { @is_live(block) }
+
   @groups_freed += 1
   serial = @groups_freed
   group = @groups.add(Group { serial, blocks, value: proof_only(value) })
