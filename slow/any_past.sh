@@ -1,3 +1,3 @@
 #!/bin/sh
-# Checks the limits on time after drawn pasts, which takes over a minute.
+# Checks the limits on time after drawn pasts, which takes about a minute.
 exec sh test/limits/run.sh any_past
