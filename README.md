@@ -41,7 +41,7 @@ demo/main.stet is a tiny photo editor to start from. Build it with `stet build d
 | `can_restore(ticket)` | Says whether `restore` would succeed. |
 | `discard(ticket)` | Gives a group up, along with any older steps of its history, so that they become empty space. |
 
-Using or freeing a block that's already freed fails with `NotLive`. A heap refuses the handles and tickets of a heap with another id, as it would a lost one of its own: with `NotLive` or `Gone`, and `discard` does nothing.
+Using or freeing a block that's already freed, or listing one twice in a group, fails with `NotLive`. A heap refuses the handles and tickets of a heap with another id, as it would a lost one of its own: with `NotLive` or `Gone`, and `discard` does nothing.
 
 ## Several blocks at once
 An edit needs all of its new tiles before it can start, and `allocate_all` gives you all of them or none. Each size is a request of its own, on the heap as the earlier ones left it, so the blocks go just where single requests in that order would put them, at the same cost. They're ordinary blocks, and needn't be freed together.
@@ -127,9 +127,11 @@ This is demo/caption.stet. If other blocks share its heap, their requests also t
 
 **Each heap needs its own id, even one that replaces a closed heap,** whose handles and tickets may still be around. A counter that rises with each new heap will do. Heaps that have the same id can't tell each other's handles and tickets apart, so one is likely to lend, free, restore or discard the wrong blocks without an error. A copy of a heap keeps its id.
 
-**Keeping undos spreads the live blocks out.** A request is judged on the heap as it stands. New blocks go around freed ones, and blocks never move, so a large request can be refused which would have fitted had the undos never been kept. Discarding them by then doesn't help, since it's the live blocks that are in the way. With a photo of 192 tiles in a heap of 1,024, after 400 edits of small patches, the longest stretch was typically 40 to 66 tiles, against 642 with no undo. So give large buffers a heap of their own, or allocate them before the editing starts and keep them live.
+**Keeping undos spreads the live blocks out.** A request is judged on the heap as it stands. New blocks go around freed ones, and blocks never move, so a large request can be refused which would have fitted had the undos never been kept. Discarding them by then never helps a refused `allocate`, since it's the live blocks that are in the way. With a photo of 192 tiles in a heap of 1,024, after 400 edits of small patches, the longest stretch was typically 40 to 66 tiles, against 642 with no undo. So give large buffers a heap of their own, or allocate them before the editing starts and keep them live.
 
-**Each request stands alone.** `allocate_all` doesn't reorder its sizes or look ahead, so it can be refused, or lose more, where another order wouldn't have. An edit that calls `allocate` several times can also sacrifice undos for the first ones and then be refused, and those undos stay lost.
+**Each request stands alone.** `allocate_all` doesn't reorder its sizes or look ahead, so it can be refused, or lose more, where another order wouldn't have. Discarding can help a refused `allocate_all`, since its earlier sizes may then go elsewhere. An edit that calls `allocate` several times can also sacrifice undos for the first ones and then be refused, and those undos stay lost.
+
+**A freed group with no bytes is never in a request's way.** So it takes memory until it's restored or discarded, or a newer step of its history is lost.
 
 ## Speed
 bench/main.stet keeps a quarter of a 1 GiB heap live and the rest full of freed groups. These are rough times to free one block and allocate another, on a noisy machine.
@@ -230,7 +232,7 @@ These are proved of the code that ships, for a heap of any size and after any ca
 **Only tested**
 - That one of the smallest holes is used, and that the id has no effect on where blocks go or on what's sacrificed.
 - That the heap's records are reused, including an emptied history's, that a million blocks or steps take a reasonable time, and that slowly changing sizes seldom cost a pass over the heap.
-- That a long edit on tiles of one size takes under 1 s, that a history gives its memory back, and that after millions of blocks a request takes under 10 ms and `allocate_all` under 20 ms more. test/times.sh and test/memory.sh check those. slow/any_past.sh tries more pasts, and is run by hand. The other times above are measured by hand.
+- That a long edit on tiles of one size takes under 1 s with up to a hundred histories, that a history gives its memory back, and that after millions of blocks a request takes under 10 ms and `allocate_all` under 20 ms more. test/times.sh and test/memory.sh check those. slow/any_past.sh tries more pasts, and is run by hand. The other times above are measured by hand.
 - The demo, and the example of undo and redo. This page's other examples were only run by hand.
 
 tests/model.tests also tries the rules against a model that tracks each byte and tries every address, on heaps of up to about 2,000 bytes and 700 blocks.

@@ -82,7 +82,8 @@ fn check_past(seed: Int, do_tiles_stay: Bool) {
     slowest_request(edit heap, [1, tile_size])
   })
 
-  // This has little to spare where the tiles stay, and can fail on a busy machine. See NOTES.md.
+  // This has little to spare where the tiles stay, and can fail on a busy machine. Rule 14 in
+  // NOTES.md says why, in its first exception.
   check_brief_time(10ms, "a wider request, with seed {seed}", () => {
     var heap = any_past(seed, do_tiles_stay)
     slowest_request(edit heap, [2 * tile_size, tile_size + 1, capacity + 1])
