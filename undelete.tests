@@ -1,3 +1,5 @@
+import ./tests/helpers { full_heap, place, restored }
+
 fn UndoHeap.add(edit self, contents: Str) -> Block {
   block = @allocate(contents.size)
   @bytes(block).copy_from(contents)
@@ -105,6 +107,20 @@ test "a copy of a heap keeps its id, so a ticket works once in each" {
   expect duplicate.restore(ticket) fails Gone {}
 }
 
+test "a heap and its copy each go their own way, though it had searched before it was copied" {
+  var (original, blocks) = full_heap(["aaaa", "bbbb", "cccc"])
+  tickets = List.filled_by(3, at => original.free(blocks[at], value: at + 1))
+  expect place(edit original, 4) == 0
+  var duplicate = copy original
+
+  expect restored(edit original, tickets[1]) == "bbbb"
+  expect place(edit original, 4) == 8
+  expect original.restore(tickets[2]) fails Gone {}
+
+  expect place(edit duplicate, 4) == 4
+  expect restored(edit duplicate, tickets[2]) == "cccc"
+}
+
 test "a group with a freed or repeated block is refused whole" {
   var heap = UndoHeap(8, id: 1)
   kept = heap.add("kept")
@@ -123,6 +139,15 @@ test "a block of no bytes fits in a full heap, and is freed and restored like an
   expect heap.restore(heap.free(empty, value: 1)) == [empty]
   expect heap.text(empty) == ""
   expect heap.allocate(1) fails NoRoom { size: 1 }
+}
+
+test "a group with no bytes outlasts a request for the whole heap" {
+  var (heap, blocks) = full_heap(["", "bbbb"])
+  empty = heap.free(blocks[0], value: 0)
+  b = heap.free(blocks[1], value: 9)
+  expect place(edit heap, 4) == 0
+  expect heap.restore(b) fails Gone {}
+  expect heap.restore(empty) == [blocks[0]]
 }
 
 // Builds a full heap from a picture with one letter for each block of one byte. "#" is live, "." is

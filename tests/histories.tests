@@ -95,6 +95,31 @@ test "a step that's in the way, and below another that is, counts once" {
   }
 }
 
+test "a request that fits in a step's later block takes it, unless an ordinary group is cheaper" {
+  rival_value = each(4, 5, 6)
+  var (heap, blocks) = full_heap(["aa", "xx", "bbbbbb", "cccc"])
+  step = heap.free_group([blocks[0], blocks[2]], value: 5, history: 1)
+  rival = heap.free(blocks[3], value: rival_value)
+  if rival_value == 4 {
+    expect place(edit heap, 4) == 10
+    expect not heap.can_restore(rival) and restored(edit heap, step) == "aabbbbbb"
+  } else {
+    expect place(edit heap, 4) == 4
+    expect not heap.can_restore(step) and restored(edit heap, rival) == "cccc"
+  }
+}
+
+test "a step costs the one below it too, though that has no blocks" {
+  var (heap, blocks) = full_heap(["aaaa", "bbbb"])
+  empty = heap.free_group([], value: 7, history: 1)
+  a = heap.free(blocks[0], value: 1, history: 1)
+  _ = heap.free(blocks[1], value: 5)
+  expect place(edit heap, 4) == 4
+  expect heap.steps(1) == [empty, a]
+  expect place(edit heap, 4) == 0
+  expect heap.steps(1).is_empty()
+}
+
 // The three stretches cost 46, 45 and 43.
 test "a stretch costs something of each history that it touches" {
   var (heap, blocks) = full_heap(["cccc", "dddd", "aaaa", "bbbb"])

@@ -104,6 +104,38 @@ test "a call is refused for nothing, though there's room for its sizes in anothe
   expect place_all(edit heap, [8, 4]) == [0, 8]
 }
 
+test "discarding can help a refused call, since its first size then goes elsewhere" {
+  var (heap, blocks) = full_heap(["aa", "bbbb", "cc"])
+  tickets = List.filled_by(3, at => heap.free(blocks[at], value: [9, 1, 9][at]))
+  expect heap.allocate_all([4, 4]) fails NoRoom { size: 4 }
+  var undone = copy heap
+  expect tickets.map(ticket => restored(edit undone, ticket)) == ["aa", "bbbb", "cc"]
+
+  for ticket in tickets { heap.discard(ticket) }
+  expect place_all(edit heap, [4, 4]) == [0, 4]
+}
+
+test "a step that has been discarded no longer counts" {
+  var (heap, blocks) = full_heap(["aaaa", "bbbb", "cccc"])
+  a = heap.free(blocks[0], value: 90, history: 1)
+  _ = heap.free(blocks[1], value: 5, history: 1)
+  c = heap.free(blocks[2], value: 20)
+  heap.discard(a)
+  expect place_all(edit heap, [4, 4]) == [0, 4]
+  expect heap.steps(1).is_empty() and restored(edit heap, c) == "cccc"
+}
+
+test "histories that a refused call had emptied work as before" {
+  var (heap, blocks) = full_heap(["aaaa", "bbbb", "cccc"])
+  steps = List.filled_by(3, at => heap.free(blocks[at], value: [1, 2, 9][at], history: at + 1))
+  expect heap.allocate_all([4, 4, 8]) fails NoRoom { size: 8 }
+  for at, step in steps { expect heap.steps(at + 1) == [step] }
+
+  expect restored(edit heap, steps[0]) == "aaaa"
+  expect place(edit heap, 4) == 4
+  expect heap.steps(1).is_empty() and heap.steps(2).is_empty() and heap.steps(3) == [steps[2]]
+}
+
 test "a photo's edits go in the same places, whether their tiles are asked for at once or singly" {
   set_time_limit(120s)
   (lowest, highest) = each((0, 0), (0, 1000), (1, Int.max_value()))
