@@ -1,36 +1,28 @@
-import ./tests/helpers { full_heap, place, restored }
-
-fn UndoHeap.add(edit self, contents: Str) -> Block {
-  block = @allocate(contents.size)
-  @bytes(block).copy_from(contents)
-  block
-}
-
-fn UndoHeap.text(self, block: Block) -> Text { @bytes(block).utf8_lossy() }
+import ./tests/helpers { full_heap, place, put, restored, text }
 
 test "a ticket brings its whole group back in place, once" {
   var heap = UndoHeap(16, id: 1)
-  red = heap.add("red")
-  _ = heap.add("-")
-  green = heap.add("green")
+  red = put(edit heap, "red")
+  _ = put(edit heap, "-")
+  green = put(edit heap, "green")
   ticket = heap.free_group([green, red], value: 1)
-  expect heap.text(red) fails NotLive { .. }
+  expect text(heap, red) fails NotLive { .. }
 
-  _ = heap.add("blue")
+  _ = put(edit heap, "blue")
   expect heap.restore(ticket) == [green, red]
-  expect heap.text(red) == "red" and heap.offset(red) == 0
-  expect heap.text(green) == "green" and heap.offset(green) == 4
+  expect text(heap, red) == "red" and heap.offset(red) == 0
+  expect text(heap, green) == "green" and heap.offset(green) == 4
   expect heap.restore(ticket) fails Gone {}
 }
 
 test "an old handle or ticket never reaches a newer block" {
   var heap = UndoHeap(3, id: 1)
-  first = heap.add("old")
+  first = put(edit heap, "old")
   first_ticket = heap.free(first, value: 1)
   heap.discard(first_ticket)
 
-  second = heap.add("new")
-  expect heap.text(first) fails NotLive { .. }
+  second = put(edit heap, "new")
+  expect text(heap, first) fails NotLive { .. }
   expect heap.free(first, value: 1) fails NotLive { .. }
 
   second_ticket = heap.free(second, value: 1)
@@ -42,14 +34,14 @@ test "an old handle or ticket never reaches a newer block" {
 // Makes a heap of 8 bytes that has one block.
 fn heap_with(contents: Str, id: Int) -> (UndoHeap, Block) {
   var heap = UndoHeap(8, id)
-  block = heap.add(contents)
+  block = put(edit heap, contents)
   (heap, block)
 }
 
 test "another heap's handle is refused" {
   (heap_a, a) = heap_with("AAAA", id: 1)
   var (heap_b, b) = heap_with("BBBB", id: 2)
-  expect heap_b.text(a) fails NotLive { block: a }
+  expect text(heap_b, a) fails NotLive { block: a }
   expect a != b and not heap_b.is_live(a)
   expect heap_b.offset(a) fails NotLive { block: a }
   expect heap_b.free(a, value: 5) fails NotLive { block: a }
@@ -58,7 +50,7 @@ test "another heap's handle is refused" {
     expect heap_b.edit_from(target, source, (edit _, _) => panic("lent")) fails NotLive { block: a }
   }
 
-  expect heap_a.text(a) == "AAAA" and heap_b.text(b) == "BBBB"
+  expect text(heap_a, a) == "AAAA" and text(heap_b, b) == "BBBB"
 }
 
 test "another heap's ticket is refused" {
@@ -71,8 +63,8 @@ test "another heap's ticket is refused" {
   expect ticket_a != ticket_b and not heap_b.can_restore(ticket_a)
   expect heap_b.restore(ticket_a) fails Gone {}
 
-  expect heap_a.restore(ticket_a) == [a] and heap_a.text(a) == "AAAA"
-  expect heap_b.restore(ticket_b) == [b] and heap_b.text(b) == "BBBB"
+  expect heap_a.restore(ticket_a) == [a] and text(heap_a, a) == "AAAA"
+  expect heap_b.restore(ticket_b) == [b] and text(heap_b, b) == "BBBB"
 }
 
 test "another heap's block of no bytes, and its group of no blocks, are refused too" {
@@ -92,7 +84,7 @@ test "a larger heap's handle and ticket are refused, with ids at the ends of the
   blocks = List.filled_by(100, _ => large.allocate(1))
   tickets = blocks[..99].map(block => large.free(block, value: 1))
   last = blocks[99]
-  expect empty.text(last) fails NotLive { block: last }
+  expect text(empty, last) fails NotLive { block: last }
   expect empty.free(last, value: 1) fails NotLive { block: last }
   expect empty.restore(tickets[98]) fails Gone {}
 }
@@ -101,8 +93,8 @@ test "a copy of a heap keeps its id, so a ticket works once in each" {
   var (original, block) = heap_with("abcd", id: 1)
   ticket = original.free(block, value: 1)
   var duplicate = copy original
-  expect original.restore(ticket) == [block] and original.text(block) == "abcd"
-  expect duplicate.restore(ticket) == [block] and duplicate.text(block) == "abcd"
+  expect original.restore(ticket) == [block] and text(original, block) == "abcd"
+  expect duplicate.restore(ticket) == [block] and text(duplicate, block) == "abcd"
   expect original.restore(ticket) fails Gone {}
   expect duplicate.restore(ticket) fails Gone {}
 }
@@ -123,12 +115,12 @@ test "a heap and its copy each go their own way, though it had searched before i
 
 test "a group with a freed or repeated block is refused whole" {
   var heap = UndoHeap(8, id: 1)
-  kept = heap.add("kept")
-  freed = heap.add("free")
+  kept = put(edit heap, "kept")
+  freed = put(edit heap, "free")
   ticket = heap.free(freed, value: 1)
   culprit = each(kept, freed)
   expect heap.free_group([kept, culprit], value: 1) fails NotLive { .. }
-  expect heap.text(kept) == "kept" and heap.can_restore(ticket)
+  expect text(heap, kept) == "kept" and heap.can_restore(ticket)
 }
 
 test "a block of no bytes fits in a full heap, and is freed and restored like any other" {
@@ -137,7 +129,7 @@ test "a block of no bytes fits in a full heap, and is freed and restored like an
   _ = heap.allocate(capacity)
   empty = heap.allocate(0)
   expect heap.restore(heap.free(empty, value: 1)) == [empty]
-  expect heap.text(empty) == ""
+  expect text(heap, empty) == ""
   expect heap.allocate(1) fails NoRoom { size: 1 }
 }
 
@@ -198,24 +190,24 @@ test sacrificed {
 
 test "losing one block loses its group, whose other blocks become empty space" {
   var heap = UndoHeap(7, id: 1)
-  left = heap.add("abc")
-  other = heap.add("-")
-  right = heap.add("def")
+  left = put(edit heap, "abc")
+  other = put(edit heap, "-")
+  right = put(edit heap, "def")
   ticket = heap.free_group([left, right], value: 1)
   other_ticket = heap.free(other, value: 2)
 
-  _ = heap.add("xyz")
+  _ = put(edit heap, "xyz")
   expect heap.restore(ticket) fails Gone {}
   expect not heap.is_live(left) and not heap.is_live(right)
-  _ = heap.add("uvw")
-  expect heap.restore(other_ticket) == [other] and heap.text(other) == "-"
+  _ = put(edit heap, "uvw")
+  expect heap.restore(other_ticket) == [other] and text(heap, other) == "-"
 }
 
 test "a request that can't be met sacrifices nothing" {
   var heap = UndoHeap(5, id: 1)
-  left = heap.add("ab")
-  _ = heap.add("#")
-  ticket = heap.free_group([left, heap.add("cd")], value: 0)
+  left = put(edit heap, "ab")
+  _ = put(edit heap, "#")
+  ticket = heap.free_group([left, put(edit heap, "cd")], value: 0)
   expect heap.allocate(each(3, 6, 1 << 56)) fails NoRoom { .. }
   expect heap.can_restore(ticket)
 }
@@ -240,7 +232,7 @@ test "a request is judged on the heap as it stands, though keeping an undo has s
 
 test "a block can be written from another, whichever comes first" {
   var heap = UndoHeap(8, id: 1)
-  blocks = [heap.add("left"), heap.add(""), heap.add("ri")]
+  blocks = [put(edit heap, "left"), put(edit heap, ""), put(edit heap, "ri")]
   target = blocks[each(0..3)]
   source = blocks[each(0..3)]
   if target == source {
@@ -251,13 +243,14 @@ test "a block can be written from another, whichever comes first" {
     return
   }
 
-  original = heap.text(source)
+  original = text(heap, source)
   heap.edit_from(target, source, (edit to, from) => {
     expect from == original.bytes
     to.fill('!')
   })
 
-  expect heap.text(target) == "!".repeat(heap.bytes(target).size) and heap.text(source) == original
+  expect text(heap, target) == "!".repeat(heap.bytes(target).size)
+    and text(heap, source) == original
 
   _ = heap.free(each(target, source), value: 1)
   expect heap.edit_from(target, source, (edit _, _) => {}) fails NotLive { .. }
@@ -266,25 +259,25 @@ test "a block can be written from another, whichever comes first" {
 test "a block that's both target and source is refused, whether or not it's live" {
   var (heap, block) = heap_with("abcd", id: 1)
   expect heap.edit_from(block, block, (edit _, _) => panic("lent")) fails NotLive { block }
-  expect heap.text(block) == "abcd"
+  expect text(heap, block) == "abcd"
 
   ticket = heap.free(block, value: 1)
   expect heap.edit_from(block, block, (edit _, _) => panic("lent")) fails NotLive { block }
-  expect heap.restore(ticket) == [block] and heap.text(block) == "abcd"
+  expect heap.restore(ticket) == [block] and text(heap, block) == "abcd"
 }
 
 data GaveUp {}
 
 test "a change that fails passes its failure on, and keeps what it had written" {
   var heap = UndoHeap(4, id: 1)
-  target = heap.add("ab")
-  source = heap.add("cd")
+  target = put(edit heap, "ab")
+  source = put(edit heap, "cd")
   expect heap.edit_from(target, source, (edit to, from) => {
     to[0] = from[0]
     fail GaveUp {}
   }) fails GaveUp {}
 
-  expect heap.text(target) == "cb" and heap.text(source) == "cd"
+  expect text(heap, target) == "cb" and text(heap, source) == "cd"
 }
 
 test "each failure says what went wrong" {
@@ -297,8 +290,8 @@ test "each failure says what went wrong" {
 test "a refused group's message is true of a freed, a foreign and a repeated block" {
   (_, foreign) = heap_with("a", id: 2)
   var heap = UndoHeap(2, id: 1)
-  kept = heap.add("a")
-  freed = heap.add("b")
+  kept = put(edit heap, "a")
+  freed = put(edit heap, "b")
   _ = heap.free(freed, value: 1)
   message = {
     _ = heap.free_group([kept, each(freed, foreign, kept)], value: 1)
