@@ -1,13 +1,10 @@
 // Runs each call on a heap of a million blocks, where work that's quadratic would never finish.
 
 import undelete { Block, NoRoom, UndoHeap }
+import ./limits/checks { check }
 
 const count = 1_000_000
 const block_size = 16
-
-fn check(is_true: Bool, rule: Str) {
-  if not is_true { panic("broken: {rule}") }
-}
 
 // Fills an empty heap with blocks that each hold their own number.
 fn fill(edit heap: UndoHeap) -> List<Block> {

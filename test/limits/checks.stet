@@ -1,4 +1,4 @@
-// What the programs in this folder share.
+// The checks that the programs in test/ share.
 
 import undelete { NoRoom, NotLive }
 import unix { Process }

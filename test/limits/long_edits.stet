@@ -3,8 +3,7 @@
 import random
 import undelete { Ticket, UndoHeap }
 import ./checks { check, check_time, time_used }
-
-const capacity = 1 << 30
+import ./tiles { capacity, fill, tile_size }
 
 // A freed tile.
 data Undo { ticket: Ticket, offset: Size, value: Int, age: Int }
@@ -15,7 +14,7 @@ fn timed_edit(edit heap: UndoHeap, count: Size, size: Size, is_one_call: Bool) -
   tiles = if is_one_call {
     heap.allocate_all(List.filled(count, size))
   } else {
-    List.filled_by(count, _ => heap.allocate(size))
+    fill(edit heap, count, size)
   }
 
   check_time(start, 1s, "an edit of {count} tiles")
@@ -23,12 +22,11 @@ fn timed_edit(edit heap: UndoHeap, count: Size, size: Size, is_one_call: Bool) -
 }
 
 fn whole_photo(histories: Int, is_one_call: Bool) {
-  size = 16 << 10
   var rng = random.new(1), heap = UndoHeap(capacity, id: 1)
-  var photo = List.filled_by(16_384, _ => heap.allocate(size))
+  var photo = fill(edit heap, 16_384, tile_size)
   var steps = List.filled(histories, Deque<Undo>())
   for age in 0..49_152 {
-    replaced = replace(edit photo[rng.below(16_384)], heap.allocate(size))
+    replaced = replace(edit photo[rng.below(16_384)], heap.allocate(tile_size))
     offset = heap.offset(replaced)
     value = rng.between(1, 100)
     at = rng.below(histories)
@@ -36,7 +34,7 @@ fn whole_photo(histories: Int, is_one_call: Bool) {
     steps[at].push_back(Undo { ticket, offset, value, age })
   }
 
-  for offset in timed_edit(edit heap, 16_384, size, is_one_call) {
+  for offset in timed_edit(edit heap, 16_384, tile_size, is_one_call) {
     oldest =
       steps.map(left => if left.first() is some(undo) { (undo.value, undo.age) } else { (101, 0) })
     cheapest = oldest.find_min_by(price => price) else panic("there's a history")
@@ -51,7 +49,7 @@ fn whole_photo(histories: Int, is_one_call: Bool) {
 fn one_dear_step() {
   size = 4 << 10
   var rng = random.new(1), heap = UndoHeap(capacity, id: 1), undos = List<Undo>()
-  tiles = List.filled_by(262_144, _ => heap.allocate(size))
+  tiles = fill(edit heap, 262_144, size)
   step = heap.free(tiles[0], value: 1_000_000, history: 1)
   for age, tile in tiles[1..] {
     offset = heap.offset(tile)
@@ -76,7 +74,7 @@ fn any_edit(seed: Int) {
   part = [1, 2000, 16_000][rng.below(3)]
 
   var heap = UndoHeap(capacity, id: 1)
-  var tiles = List.filled_by(capacity / size, _ => heap.allocate(size))
+  var tiles = fill(edit heap, capacity / size, size)
   rng.shuffle(edit tiles)
   while tiles.size > 16_200 {
     var group = tiles.split_off(tiles.size - rng.between(0, most_tiles))

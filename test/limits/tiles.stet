@@ -1,4 +1,4 @@
-// How the programs that give a heap a past fill it.
+// The heap that the limits are set for, and how the programs in this folder fill it.
 
 import undelete { Block, UndoHeap }
 
