@@ -1,10 +1,10 @@
-// Keeps floors for the sizes that a heap is asked for, and picks which of them a search uses.
-// The choice only affects speed, since floors for any smaller size lead to an equally cheap
-// stretch.
+// Keeps floors for the sizes that a heap is asked for, and picks which of them a search for a
+// stretch with no step uses. The choice only affects speed, since floors for any smaller size lead
+// to an equally cheap stretch.
 
 import ./floors { Floors, is_searchable }
 import ./spans { Spans }
-import ./window { Stretch, is_best_of }
+import ./window { Stretch, is_cheapest_without_steps }
 
 // Each set of floors costs memory, and has to catch up with every change. Past this many, the one
 // that was used longest ago is dropped.
@@ -21,12 +21,12 @@ pub fn Finder.new() -> Finder { Finder {} }
 
 // Returns the cheapest stretch of this size in the whole heap, of those that have no live block and
 // no step.
-internal fn Finder.cheapest(edit self, spans: Spans, size: Size) -> Stretch? {
+internal fn Finder.cheapest_without_steps(edit self, spans: Spans, size: Size) -> Stretch? {
   require size > 0
   proved require is_searchable(spans), @tracks(spans)
   claim @tracks(spans)
   claim if result is some(stretch) { stretch.is_true_of(spans.slots, size) }
-  claim is_best_of(result, spans.slots, 0, spans.slots[0].start, size)
+  claim is_cheapest_without_steps(result, spans.slots, 0, spans.slots[0].start, size)
 
   if size > spans.capacity() { return none }
   if @zone_edition != spans.zones.edition {

@@ -39,8 +39,8 @@ test "it finds as cheap a stretch as one sweep of the whole heap does" (seed: u3
     }
 
     size = rng.between(1, 1 << rng.between(2, 9))
-    plain = window.cheapest(spans, spans.first(), spans.capacity(), size)
-    expect finder.cheapest(spans, size)?.loss == plain?.loss
+    plain = window.cheapest_without_steps(spans, spans.first(), spans.capacity(), size)
+    expect finder.cheapest_without_steps(spans, size)?.loss == plain?.loss
   }
 }
 
@@ -53,12 +53,15 @@ test "a size that's misled by a smaller one's floors gets its own, and old ones 
   }
 
   _ = spans.occupy(100, 1)
-  expect finder.cheapest(spans, 100) is not none
-  for _ in 0..4 { expect finder.cheapest(spans, 101) is none }
+  expect finder.cheapest_without_steps(spans, 100) is not none
+  for _ in 0..4 { expect finder.cheapest_without_steps(spans, 101) is none }
   expect finder.entries.map(entry => entry.floors.size) == [100, 101]
 
   // Shrinking sizes make fifteen more, so those for 100, which were used longest ago, are dropped.
-  for size in reverse 1..100 { expect finder.cheapest(spans, size)?.loss.serials == 1 }
+  for size in reverse 1..100 {
+    expect finder.cheapest_without_steps(spans, size)?.loss.serials == 1
+  }
+
   expect finder.entries.map(entry => entry.floors.size)
     == [1, 2, 3, 4, 5, 6, 7, 8, 11, 16, 22, 30, 41, 55, 74, 101]
 }
@@ -80,7 +83,7 @@ fn passes_for(spans: Spans, sizes: [Size]) -> F64 {
   var finder = Finder(), passes = 0.0
   for size in sizes {
     waste_before = Map.of(finder.entries, entry => (entry.floors.size, entry.waste))
-    _ = finder.cheapest(spans, size)
+    _ = finder.cheapest_without_steps(spans, size)
     for entry in finder.entries {
       // Floors that are new, or whose waste has started again, are counted as one whole pass.
       passes += if waste_before.get(entry.floors.size) is some(before) and before <= entry.waste {

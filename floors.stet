@@ -1,4 +1,4 @@
-// Finds the cheapest stretch in a heap while sliding the window over only a few of its zones.
+// Finds a heap's cheapest stretch with no step, while sliding the window over only a few zones.
 //
 // A zone's floor is the loss of the cheapest stretch of some size that starts in it. A longer
 // stretch never loses less, so a search for that size or more can skip each zone whose floor is no
@@ -8,7 +8,9 @@
 part proofs/floors
 
 import ./spans { Span, Spans }
-import ./window { Loss, Stretch, are_linked, cost, is_best_of, starts_plain_stretch }
+import ./window {
+  Loss, Stretch, are_linked, cost, is_cheapest_without_steps, starts_stretch_without_steps,
+}
 import ./zones
 
 // The floor of a zone in which no stretch starts. Any real loss is less.
@@ -56,7 +58,7 @@ internal fn Floors.search(edit self, spans: Spans, size: Size) -> Search {
   proved require is_searchable(spans), @tracks(spans)
   claim @tracks(spans)
   claim if result.best is some(stretch) { stretch.is_true_of(spans.slots, size) }
-  claim is_best_of(result.best, spans.slots, 0, spans.slots[0].start, size)
+  claim is_cheapest_without_steps(result.best, spans.slots, 0, spans.slots[0].start, size)
 
   @catch_up(spans)
   var search = Search { size }
@@ -74,7 +76,7 @@ fn Floors.descend(self, spans: Spans, node: Size, edit search: Search) {
     search.is_true_of(slots),
     search.to_beat() <= (old search).to_beat()
   claim every slot, span in slots {
-    if starts_plain_stretch(slots, slot, search.size) and is_under(@leaf_of(span), node) {
+    if starts_stretch_without_steps(slots, slot, search.size) and is_under(@leaf_of(span), node) {
       search.to_beat() <= cost(slots, span.start, span.start + search.size)
     }
   }
@@ -177,7 +179,7 @@ fn Floors.sweep(self, spans: Spans, zone: Size, size: Size) -> Stretch? {
   proved require is_searchable(spans), @shift < 64
   claim if result is some(stretch) { stretch.is_true_of(slots, size) }
   claim every slot, span in slots {
-    if starts_plain_stretch(slots, slot, size) and span.start >> @shift == zone {
+    if starts_stretch_without_steps(slots, slot, size) and span.start >> @shift == zone {
       result is some(stretch) and stretch.loss.parts() <= cost(slots, span.start, span.start + size)
     }
   }
@@ -187,7 +189,7 @@ fn Floors.sweep(self, spans: Spans, zone: Size, size: Size) -> Stretch? {
     zones.first_in_misses_nothing(spans.zones, slots, slots[0].start, zone << @shift, until)
   }
 
-  window.cheapest(spans, try spans.zones.first_in(zone << @shift, until), until, size)
+  window.cheapest_without_steps(spans, try spans.zones.first_in(zone << @shift, until), until, size)
 }
 
 fn Floors.first_leaf(self) -> Size { @tree.size / 2 }

@@ -21,11 +21,11 @@ data Contender { span: SpanId, group: GroupId, serial: Int }
 type Tally { loss: Loss = Loss {}, queues: List<Deque<Contender>> }
 
 // Returns the cheapest stretch of `size` bytes with no live block.
-internal fn cheapest(spans: Spans, histories: Histories, size: Size) -> Stretch? {
+internal fn cheapest_of_all(spans: Spans, histories: Histories, size: Size) -> Stretch? {
   require size > 0
   spec slots = spans.slots
   proved require can_be_searched(slots)
-  claim is_cheapest(result, slots, histories, slots[0].start, size)
+  claim is_cheapest_of_all(result, slots, histories, slots[0].start, size)
 
   from = try first_with_room(spans, size)
   var tally = Tally { queues: List.filled(histories.count(), Deque()) }
@@ -43,7 +43,7 @@ internal fn cheapest(spans: Spans, histories: Histories, size: Size) -> Stretch?
       spans.slots[first].start,
       spans.slots[beyond].start,
     )
-    invariant is_cheapest(best, slots, histories, spans.slots[first].start, size)
+    invariant is_cheapest_of_all(best, slots, histories, spans.slots[first].start, size)
 
     is_long_enough = beyond.start - first.start >= size
     proof if is_long_enough {

@@ -15,12 +15,13 @@ part checkpoint, terms, proofs/undelete
 import ./finder { Finder }
 import ./groups { Group, GroupId, Groups, SavedGroups }
 import ./histories { Histories, SavedHistories, cuts_in_turn }
-import ./history_window { dooms, full_cost, full_share, full_total, is_cheapest }
+import ./history_window { dooms, full_cost, full_share, full_total, is_cheapest_of_all }
 import ./spans {
   Freed, SavedSpans, Span, SpanId, Spans, are_apart, follows_in_turn, has_hole, is_ring, span_at,
 }
 import ./window {
-  Stretch, all_groups, are_linked, cost, has_no_step, is_best_of, is_clear, share, total, touches,
+  Stretch, all_groups, are_linked, cost, has_no_step, is_cheapest_without_steps, is_clear, share,
+  total, touches,
 }
 
 // What it would cost to lose a group, in any unit that you like.
@@ -197,17 +198,20 @@ inline fn UndoHeap.occupy(edit self, size: Size) -> Block? {
 // is large enough, only a stretch with no step can beat it, and the floors find those.
 fn UndoHeap.cheapest_stretch(edit self, size: Size) -> Stretch? {
   require size > 0
-  claim is_cheapest(result, @spans.slots, @histories, @spans.slots[0].start, size)
+  claim is_cheapest_of_all(result, @spans.slots, @histories, @spans.slots[0].start, size)
 
-  proof plain_stretches_cost_the_same(self, size)
+  proof stretches_without_steps_cost_the_same(self, size)
   proof other_stretches_cost_a_step(self, size)
-  (step, loss) = @histories.cheapest_step() else return @finder.cheapest(@spans, size)
+  (step, loss) = @histories.cheapest_step() else return @finder.cheapest_without_steps(@spans, size)
   blocks = @groups.blocks_in(step) else panic("a step is a group")
   block = blocks.first_where(each => each.span.size >= size)
-    else return history_window.cheapest(@spans, @histories, size)
+    else return history_window.cheapest_of_all(@spans, @histories, size)
 
   proof block_costs_its_step(self, step, block.span, size)
-  if @finder.cheapest(@spans, size) is some(rival) and rival.loss < loss { return rival }
+  if @finder.cheapest_without_steps(@spans, size) is some(rival) and rival.loss < loss {
+    return rival
+  }
+
   Stretch { first: block.span, loss }
 }
 

@@ -1,4 +1,6 @@
-// Slides a window across freed blocks and holes, to find the stretch that's cheapest to overwrite.
+// Slides a window across freed blocks and holes, to find the cheapest stretch that has no step of a
+// history. A step's cost depends on blocks outside the window, so history_window.stet has the
+// search that includes those.
 
 part proofs/window
 
@@ -17,12 +19,17 @@ pub data Stretch { first: SpanId, loss: Loss }
 // Returns the cheapest stretch of `size` bytes with no live block and no step, of those that begin
 // at the span `from` or later, and before the address `until`. Only a span's start is tried, since
 // moving a stretch back to the start of its first span never makes it touch another.
-internal fn cheapest(spans: Spans, from: SpanId, until: Size, size: Size) -> Stretch? {
+internal fn cheapest_without_steps(
+  spans: Spans,
+  from: SpanId,
+  until: Size,
+  size: Size,
+) -> Stretch? {
   require size > 0, until <= spans.capacity()
   spec slots = spans.slots
   proved require can_be_searched(slots), spans.slots.get(Int(from)) is some(span) and span.size > 0
   claim if result is some(stretch) { stretch.is_true_of(slots, size) }
-  claim is_best_of(result, slots, spans.slots[from].start, until, size)
+  claim is_cheapest_without_steps(result, slots, spans.slots[from].start, until, size)
 
   // The window runs from `first` up to `beyond`, which isn't in it.
   var best: Stretch? = none, first = from, beyond = from, loss = Loss {}
@@ -31,7 +38,13 @@ internal fn cheapest(spans: Spans, from: SpanId, until: Size, size: Size) -> Str
     invariant is_window(slots, Int(first), Int(beyond), size)
     invariant has_no_step(slots, spans.slots[first].start, spans.slots[beyond].start)
     invariant loss.parts() == cost(slots, spans.slots[first].start, spans.slots[beyond].start)
-    invariant is_best_of(best, slots, spans.slots[from].start, spans.slots[first].start, size)
+    invariant is_cheapest_without_steps(
+      best,
+      slots,
+      spans.slots[from].start,
+      spans.slots[first].start,
+      size,
+    )
 
     if beyond.start - first.start >= size {
       proof window_covers_stretch(slots, Int(first), Int(beyond), size)

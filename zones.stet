@@ -18,11 +18,11 @@ pub type Zones {
   journal: List<Size>,
   pub readonly changes: Size = 0,
   // Where every change has been, including those that the journal has dropped.
-  pub readonly history: ProofOnly<List<Size>> = proof_only([]),
+  pub readonly full_journal: ProofOnly<List<Size>> = proof_only([]),
 }
-  claim @history.size == @changes, @limit > 0, is_power_of_two(@journal.size), @shift < 64
+  claim @full_journal.size == @changes, @limit > 0, is_power_of_two(@journal.size), @shift < 64
   claim every change in max(@changes - @journal.size, 0)..@changes {
-    @journal.get(change & (@journal.size - 1)) == @history[change]
+    @journal.get(change & (@journal.size - 1)) == @full_journal[change]
   }
 
 // Makes at most `limit` zones, with no spans in them.
@@ -71,14 +71,14 @@ pub fn Zones.remove(edit self, id: SpanId, start: Size, next: SpanId, next_start
 
 // Records that the span which starts here has appeared, vanished or changed its state.
 pub fn Zones.note_change(edit self, start: Size) {
-  claim @history == old @history + [start]
+  claim @full_journal == old @full_journal + [start]
 
   prove every change in max(@changes - @journal.size + 1, 0)..@changes {
     change & (@journal.size - 1) != @changes & (@journal.size - 1)
   }
 
   @journal[@changes & (@journal.size - 1)] = start
-  @history = proof_only(@history + [start])
+  @full_journal = proof_only(@full_journal + [start])
   @changes += 1
 }
 
@@ -87,7 +87,7 @@ pub fn Zones.remembers(self, change: Size) -> Bool { @changes - change <= @journ
 
 pub fn Zones.address_of(self, change: Size) -> Size {
   require change < @changes, @remembers(change)
-  claim result == @history[change]
+  claim result == @full_journal[change]
 
   @journal[change & (@journal.size - 1)]
 }

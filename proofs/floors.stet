@@ -34,7 +34,7 @@ spec fn Floors.leaf_of(self, span: Span) -> Int {
 
 // If a stretch starts at this span, then it costs at least its zone's floor.
 spec fn Floors.is_under_stretch(self, slots: [Span], slot: Int) -> Bool {
-  if starts_plain_stretch(slots, slot, @size) {
+  if starts_stretch_without_steps(slots, slot, @size) {
     @tree.get(@leaf_of(slots[slot])) is some(floor)
       and floor.parts() <= cost(slots, slots[slot].start, slots[slot].start + @size)
   }
@@ -86,9 +86,9 @@ pub proof fn keeps_tracking(floors: Floors, before: Spans, after: Spans) {
       floors.is_under_stretch(after.slots, slot)
     }
   } by {
-    if starts_plain_stretch(after.slots, slot, floors.size) {
+    if starts_stretch_without_steps(after.slots, slot, floors.size) {
       end = span.start + floors.size
-      prove starts_plain_stretch(before.slots, slot, floors.size),
+      prove starts_stretch_without_steps(before.slots, slot, floors.size),
         before.slots[slot].start == span.start
       window.covering_costs_no_less(before.slots, span.start, end, after.slots, span.start, end)
     }
@@ -134,14 +134,14 @@ proof fn node_is_a_floor(floors: Floors, spans: Spans, node: Int, size: Int) {
 
   claim every slot, span in slots {
     leaf = floors.leaf_of(span)
-    if starts_plain_stretch(slots, slot, size) and is_under(leaf, node) {
+    if starts_stretch_without_steps(slots, slot, size) and is_under(leaf, node) {
       leaf < floors.tree.size
         and floors.tree[node].parts() <= cost(slots, span.start, span.start + size)
         and (leaf == node or is_under(leaf, 2 * node) or is_under(leaf, 2 * node + 1))
     }
   } by {
     leaf = floors.leaf_of(span)
-    if starts_plain_stretch(slots, slot, size) and is_under(leaf, node) {
+    if starts_stretch_without_steps(slots, slot, size) and is_under(leaf, node) {
       is_under_a_child(leaf, node)
       is_no_less_than_top(floors.tree, leaf, node)
       window.covering_costs_no_less(

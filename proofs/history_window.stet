@@ -94,7 +94,7 @@ pub spec fn full_cost(slots: [Span], histories: Histories, from: Int, to: Int) -
 
 // Of the stretches that start before an address, none is cheaper than `best`. If it's none, there
 // are no such stretches.
-pub spec fn is_cheapest(
+pub spec fn is_cheapest_of_all(
   best: Stretch?,
   slots: [Span],
   histories: Histories,

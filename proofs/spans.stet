@@ -120,12 +120,12 @@ pub spec fn span_at(slots: [Span], address: Int) -> Int {
   if address < slots[slot].start + slots[slot].size { slot } else { Int(slots[slot].next) }
 }
 
-// Either the zones have been cut again, or their history has each span that has come, gone or
+// Either the zones have been cut again, or their full journal has each span that has come, gone or
 // changed its state. A hole may also have grown or shrunk.
 pub spec fn Spans.follows(self, before: Spans) -> Bool {
   before.zones.edition < @zones.edition
     or (before.zones.edition == @zones.edition
-      and before.zones.history.is_prefix_of(@zones.history)
+      and before.zones.full_journal.is_prefix_of(@zones.full_journal)
       and 0 < before.slots.size <= @slots.size
       and before.slots[0].start == @slots[0].start
       and every slot, now in @slots {

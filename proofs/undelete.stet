@@ -348,7 +348,7 @@ proof fn hole_is_free(heap: UndoHeap, hole: Extent) {
 }
 
 // The floors know nothing of histories, and needn't for a stretch with no step.
-proof fn plain_stretches_cost_the_same(heap: UndoHeap, size: Size) {
+proof fn stretches_without_steps_cost_the_same(heap: UndoHeap, size: Size) {
   spec slots = heap.spans.slots
 
   claim every span in slots {
@@ -411,7 +411,7 @@ proof fn block_costs_its_step(heap: UndoHeap, group: GroupId, id: SpanId, size: 
 proof fn beats_every_address(heap: UndoHeap, found: Stretch?, size: Size) {
   spec slots = heap.spans.slots
 
-  require size > 0, is_cheapest(found, slots, heap.histories, slots[0].start, size)
+  require size > 0, is_cheapest_of_all(found, slots, heap.histories, slots[0].start, size)
 
   claim every start: Size {
     if heap.is_available(Extent { start, size }) {

@@ -88,8 +88,7 @@ pub spec fn has_no_step(slots: [Span], from: Int, to: Int) -> Bool {
   }
 }
 
-// A plain stretch has no step.
-pub spec fn starts_plain_stretch(slots: [Span], slot: Int, size: Int) -> Bool {
+pub spec fn starts_stretch_without_steps(slots: [Span], slot: Int, size: Int) -> Bool {
   starts_stretch(slots, slot, size)
     and has_no_step(slots, slots[slot].start, slots[slot].start + size)
 }
@@ -167,15 +166,21 @@ pub spec fn cost(slots: [Span], from: Int, to: Int) -> (Int, Int, Int) {
 }
 
 pub spec fn Stretch.is_true_of(self, slots: [Span], size: Int) -> Bool {
-  starts_plain_stretch(slots, Int(@first), size)
+  starts_stretch_without_steps(slots, Int(@first), size)
     and @loss.parts() == cost(slots, slots[Int(@first)].start, slots[Int(@first)].start + size)
 }
 
-// No plain stretch that starts in a range of addresses is cheaper, and if it's none there isn't
-// one.
-pub spec fn is_best_of(best: Stretch?, slots: [Span], from: Int, until: Int, size: Int) -> Bool {
+// Of the stretches with no step that start in a range of addresses, none is cheaper than `best`. If
+// it's none, there are no such stretches.
+pub spec fn is_cheapest_without_steps(
+  best: Stretch?,
+  slots: [Span],
+  from: Int,
+  until: Int,
+  size: Int,
+) -> Bool {
   every slot, span in slots {
-    if from <= span.start < until and starts_plain_stretch(slots, slot, size) {
+    if from <= span.start < until and starts_stretch_without_steps(slots, slot, size) {
       best is some(stretch) and stretch.loss.parts() <= cost(slots, span.start, span.start + size)
     }
   }

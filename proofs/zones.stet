@@ -25,7 +25,7 @@ pub spec fn Zones.knows(self, slots: [Span], until: Int) -> Bool {
 
 // Says whether one of the changes from `since` on was in a range of addresses.
 pub spec fn Zones.has_changed(self, since: Int, from: Int, to: Int) -> Bool {
-  any change, address in @history { change >= since and from <= address < to }
+  any change, address in @full_journal { change >= since and from <= address < to }
 }
 
 // A sweep that starts where `first_in` says misses no span.
