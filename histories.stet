@@ -166,7 +166,7 @@ internal fn Histories.add(
 
   history = @by_name.get(name) else @open(name)
   below = @running_total(history, history.groups.last())
-  running_total = below.plus(Loss { value, groups: 1, serials: serial })
+  running_total = below.plus(Loss.of_group(value, serial))
   history.groups.push_back(group)
   history.peak = max(history.peak, history.groups.size)
   @steps.grow_to(Int(group) + 1, none)

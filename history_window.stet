@@ -149,7 +149,7 @@ inline fn Tally.enter(
   proof span_adds(slots, histories, :serials, Int(beyond), from, to, from, end)
   :freed(freed) = beyond.state else return
   step = histories.step(freed.group) else {
-    if freed.previous_member_end <= first.start { @loss.add(freed) }
+    if freed.previous_member_end <= first.start { @loss = @loss.plus(freed.loss()) }
     return
   }
 
@@ -212,7 +212,7 @@ inline fn Tally.leave(
   proof span_adds(slots, histories, :serials, Int(first), from, to, start, to)
   :freed(freed) = first.state else return
   step = histories.step(freed.group) else {
-    if freed.next_member_start >= beyond.start { @loss.remove(freed) }
+    if freed.next_member_start >= beyond.start { @loss = @loss.minus(freed.loss()) }
     return
   }
 

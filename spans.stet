@@ -8,6 +8,7 @@ import ./groups { GroupId }
 import ./holes { Holes, SavedHoles }
 import ./undelete { Value }
 import ./usage { Usage }
+import ./window { Loss }
 import ./zones { Zones, zones_are_in_order }
 
 pub type SpanId = index of Spans.slots
@@ -26,6 +27,9 @@ pub data Freed {
   previous_member_end: Size,
   next_member_start: Size,
 }
+
+// What it costs to lose the block's group, apart from any older steps.
+pub fn Freed.loss(self) -> Loss { Loss.of_group(@value, @serial) }
 
 pub data Span { start: Size, size: Size, previous: SpanId, next: SpanId, state: State }
 

@@ -6,6 +6,7 @@ part proofs/window
 
 import ./groups { GroupId }
 import ./spans { Freed, Span, SpanId, Spans, are_apart, edge, is_ring }
+import ./undelete { Value }
 
 // What overwriting a stretch would destroy. The value decides. A tie goes to the stretch with fewer
 // groups, and then to the one whose groups were freed earlier. No sum of Ints overflows an i128
@@ -53,7 +54,7 @@ internal fn cheapest_without_steps(
 
       // A group stops counting when the last of its blocks leaves the window.
       if first.state is :freed(freed) and freed.next_member_start >= beyond.start {
-        loss.remove(freed)
+        loss = loss.minus(freed.loss())
       }
 
       first = first.next
@@ -64,7 +65,7 @@ internal fn cheapest_without_steps(
     match beyond.state {
       :hole => {}
       :freed(freed) if not freed.is_step => if freed.previous_member_end <= first.start {
-        loss.add(freed)
+        loss = loss.plus(freed.loss())
       }
       :freed(_) | :live(_) => {
         if beyond == edge { break }
@@ -111,16 +112,9 @@ internal fn groups_in(spans: Spans, first: SpanId, size: Size) -> List<GroupId> 
   found
 }
 
-pub fn Loss.add(edit self, freed: Freed) {
-  @value += freed.value
-  @groups += 1
-  @serials += freed.serial
-}
-
-pub fn Loss.remove(edit self, freed: Freed) {
-  @value -= freed.value
-  @groups -= 1
-  @serials -= freed.serial
+// What it costs to lose one group.
+pub fn Loss.of_group(value: Value, serial: Int) -> Loss {
+  Loss { value, groups: 1, serials: serial }
 }
 
 pub fn Loss.plus(self, other: Loss) -> Loss {
