@@ -1,7 +1,7 @@
 // Which groups are steps of a history, and in what order. A step only joins or leaves at an end of
 // its history, so there's never a gap.
 
-part proofs/histories
+part roster, proofs/histories
 
 import ./excerpts { Excerpt }
 import ./groups { GroupId }
@@ -24,33 +24,45 @@ pub data Step {
 }
 
 // Its steps are oldest first. `lost` is the running total of the last one that was lost.
-// `peak` is the most steps that it has had since `groups` last gave memory back.
-data History { name: Int, groups: Deque<GroupId> = Deque(), peak: Size = 0, lost: Loss = Loss {} }
+// `most_steps` is the most that it has had since `groups` last gave memory back.
+data History {
+  name: Int,
+  groups: Deque<GroupId> = Deque(),
+  most_steps: Size = 0,
+  lost: Loss = Loss {},
+}
 
 // What a vacant slot holds.
 fn no_history() -> History { History { name: 0 } }
 
-// A history's bottom is its oldest step that has bytes, if any has. A stretch that touches the
-// history loses that step, so it costs at least `loss`, which counts the older steps too.
-data Bottom { history: HistoryId, group: GroupId? = none, loss: Loss = Loss {} }
+// Returns where one of its steps is in `groups`. Each loss moves them all, so no step stores that.
+// But a running total counts the step and all that were ever below it, and `lost` counts those of
+// them that have gone.
+fn History.position_of(self, step: Step) -> Int { step.running_total.groups - @lost.groups - 1 }
 
-// A history only has a slot and an entry in `bottoms` while it has steps. `steps` is indexed by
-// group, and stays empty until a history is used.
+// Gives back the memory of steps that it no longer has.
+fn History.trim(edit self) {
+  if is_oversized(@groups.size, @most_steps) {
+    @groups.shrink_to_fit()
+    @most_steps = @groups.size
+  }
+}
+
+// A history is open while it has steps, and only then has a name, a slot and an entry in `roster`.
+// `steps` is indexed by group, and stays empty until a history is used.
 pub type Histories {
   by_name: Map<Int, HistoryId> = Map(),
   // The most names that `by_name` has had since it last gave memory back. A copy is as large.
-  peak: Size = 0,
+  most_names: Size = 0,
   slots: List<History> = [],
   usage: Usage = Usage(),
-  bottoms: List<Bottom> = [],
-  // Each history's position in `bottoms`, and 0 for a vacant slot.
-  places: List<u32> = [],
+  roster: Roster = Roster {},
   steps: List<Step?> = [],
 }
   claim are_named(@slots, @by_name, @usage)
   claim are_lined_up(@slots, @steps), are_added_up(@slots, @steps)
-  claim are_placed(@slots, @by_name, @usage, @bottoms, @places)
-  claim are_bottoms(@slots, @steps, @bottoms, @places)
+  claim are_placed(@slots, @by_name, @usage, @roster)
+  claim are_bottoms(@slots, @steps, @roster)
 
 pub fn Histories.new() -> Histories {
   claim every group: GroupId { result.step(group) is none }
@@ -59,10 +71,10 @@ pub fn Histories.new() -> Histories {
 }
 
 // Returns how many histories have steps.
-pub fn Histories.count(self) -> Size { @bottoms.size }
+pub fn Histories.count(self) -> Size { @roster.entries.size }
 
 // Each history that has steps has a place of its own, which is less than `count`.
-pub fn Histories.place_of(self, history: HistoryId) -> Size { @places[Int(history)] }
+pub fn Histories.place_of(self, history: HistoryId) -> Size { @roster.places[Int(history)] }
 
 // Returns none for an ordinary group.
 pub fn Histories.step(self, group: GroupId) -> Step? { try @steps.get(Int(group)) }
@@ -113,11 +125,13 @@ pub fn Histories.cheapest_step(self) -> (GroupId, Loss)? {
 
   proof bottoms_are_cheapest(self)
   var best: (GroupId, Loss)? = none
-  for at, bottom in @bottoms {
-    invariant every seen in @bottoms[..at] {
-      seen.group is none or (best is some((_, loss)) and loss.parts() <= seen.loss.parts())
+  for at, entry in @roster.entries {
+    invariant every seen in @roster.entries[..at] {
+      seen.bottom.group is none
+        or (best is some((_, loss)) and loss.parts() <= seen.bottom.loss.parts())
     }
 
+    bottom = entry.bottom
     group = bottom.group else continue
     if best is not some((_, least)) or bottom.loss < least { best = (group, bottom.loss) }
   }
@@ -168,7 +182,7 @@ internal fn Histories.add(
   below = @running_total(history, history.groups.last())
   running_total = below.plus(Loss.of_group(value, serial))
   history.groups.push_back(group)
-  history.peak = max(history.peak, history.groups.size)
+  history.most_steps = max(history.most_steps, history.groups.size)
   @steps.grow_to(Int(group) + 1, none)
   @steps[Int(group)] = Step {
     history,
@@ -179,12 +193,10 @@ internal fn Histories.add(
     value: proof_only(value),
   }
 
-  if has_bytes and @bottoms[@places[Int(history)]].group is none {
-    @bottoms[@places[Int(history)]] = Bottom {
-      history,
-      group,
-      loss: running_total.minus(history.lost),
-    }
+  if not has_bytes { return }
+  edit bottom = @roster.bottom_of(history)
+  if bottom.group is none {
+    bottom = Bottom { group, loss: running_total.minus(history.lost) }
   }
 }
 
@@ -198,9 +210,9 @@ internal fn Histories.remove_newest(edit self, group: GroupId) {
   step = @step(group) else return
   @steps[Int(group)] = none
   step.history.groups.pop_back()
-  edit bottom = @bottoms[@places[Int(step.history)]]
+  edit bottom = @roster.bottom_of(step.history)
   if bottom.group == group { bottom.group = none }
-  @shrink(step.history)
+  if step.history.groups.is_empty() { @close(step.history) } else { @slots[step.history].trim() }
 }
 
 // Takes a group out of its history, if it's in one, along with the older steps. Those are added to
@@ -236,7 +248,7 @@ internal fn Histories.cut(edit self, group: GroupId, edit older: List<GroupId>) 
   }
 
   history.lost = step.running_total
-  edit bottom = @bottoms[@places[Int(step.history)]]
+  edit bottom = @roster.bottom_of(step.history)
   if bottom.group is some(id) and @steps[Int(id)] is none {
     bottom.group = first_with_bytes(history.groups, @steps)
   }
@@ -246,7 +258,7 @@ internal fn Histories.cut(edit self, group: GroupId, edit older: List<GroupId>) 
     bottom.loss = lowest.running_total.minus(history.lost)
   }
 
-  @shrink(step.history)
+  if history.groups.is_empty() { @close(step.history) } else { history.trim() }
 }
 
 // No step is passed over twice, since those go before the one that's found does.
@@ -279,44 +291,28 @@ fn Histories.open(edit self, name: Int) -> HistoryId {
   claim @by_name.get(name) == result, @steps == old @steps
 
   id = HistoryId(@usage.occupy())
-  if Int(id) == @slots.size {
-    @slots.push(no_history())
-    @places.push(0)
-  }
-
+  if Int(id) == @slots.size { @slots.push(no_history()) }
   id.name = name
-  @places[Int(id)] = u32(@bottoms.size)
   @by_name[name] = id
-  @peak = max(@peak, @by_name.size)
-  @bottoms.push(Bottom { history: id })
+  @most_names = max(@most_names, @by_name.size)
+  @roster.add(id)
   id
 }
 
-// Gives back what a history no longer needs, which is everything once it has no steps.
-fn Histories.shrink(edit self, id: HistoryId) {
+// Forgets a history that has no steps left.
+fn Histories.close(edit self, id: HistoryId) {
   proved require Int(id) < @slots.size, @by_name.get(@slots[id].name) == id
+  proved require @slots[id].groups.is_empty()
   claim @steps == old @steps, @slots.size == old @slots.size
   claim every other, history in @slots { other == Int(id) or identical(history, old @slots[other]) }
 
-  if not id.groups.is_empty() {
-    if is_oversized(id.groups.size, id.peak) {
-      id.groups.shrink_to_fit()
-      id.peak = id.groups.size
-    }
-
-    return
-  }
-
   @by_name.swap_remove(id.name)
-  if is_oversized(@by_name.size, @peak) {
+  if is_oversized(@by_name.size, @most_names) {
     @by_name.shrink_to_fit()
-    @peak = @by_name.size
+    @most_names = @by_name.size
   }
 
-  place = Int(@places[Int(id)])
-  @bottoms.swap_remove(place)
-  if @bottoms.get(place)?.history is some(moved) { @places[Int(moved)] = u32(place) }
-  @places[Int(id)] = 0
+  @roster.remove(id)
   @slots[id] = no_history()
   @usage.vacate(Int(id))
 }
@@ -327,18 +323,18 @@ fn is_oversized(size: Size, peak: Size) -> Bool { peak > 16 and size <= peak / 4
 
 pub type SavedHistories {
   by_name: Map<Int, HistoryId>,
-  peak: Size,
+  most_names: Size,
   slots: Excerpt<History>,
   usage: Usage,
-  bottoms: List<Bottom>,
+  entries: List<Entry>,
   places: Excerpt<u32>,
   steps: Excerpt<Step?>,
   pub readonly original: ProofOnly<Histories>,
 }
-  claim identical(@by_name, @original.by_name), @peak == @original.peak
-  claim identical(@usage, @original.usage), identical(@bottoms, @original.bottoms)
+  claim identical(@by_name, @original.by_name), @most_names == @original.most_names
+  claim identical(@usage, @original.usage), identical(@entries, @original.roster.entries)
   claim identical(@slots.original, @original.slots), identical(@steps.original, @original.steps)
-  claim identical(@places.original, @original.places), @places.is_complete(0)
+  claim identical(@places.original, @original.roster.places), @places.is_complete(0)
 
 // Each cut has to be added to this, by `save_cut`, before it's made.
 internal fn Histories.save(self) -> SavedHistories {
@@ -348,41 +344,41 @@ internal fn Histories.save(self) -> SavedHistories {
 
   SavedHistories {
     by_name: @by_name,
-    peak: @peak,
+    most_names: @most_names,
     slots: Excerpt(@slots),
     usage: @usage,
-    bottoms: @bottoms,
-    places: Excerpt.of_used(@places, @usage.list()),
+    entries: @roster.entries,
+    places: Excerpt.of_used(@roster.places, @usage.list()),
     steps: Excerpt(@steps),
     original: proof_only(self),
   }
 }
 
-// Saves what `cut` would change. The steps that weren't saved yet are added to `steps`.
+// Saves what `cut` would change. The groups of the steps that are new to it are added to `groups`.
 internal fn Histories.save_cut(
   self,
   group: GroupId,
   edit saved: SavedHistories,
-  edit steps: List<GroupId>,
+  edit groups: List<GroupId>,
 ) {
   proved require saved.undoes(self)
   claim never panics
   claim terminates
   claim identical(saved.original, old saved.original), saved.undoes(self)
   claim @step(group) is none or saved.has(group)
-  claim (old steps).is_prefix_of(steps)
+  claim (old groups).is_prefix_of(groups)
   claim every id: GroupId {
     if (old saved).has(id) { saved.has(id) }
   }
 
   claim every id: GroupId {
-    if saved.has(id) { (old saved).has(id) or steps.has(id) }
+    if saved.has(id) { (old saved).has(id) or groups.has(id) }
   }
 
   step = @step(group) else return
   saved.slots.add(@slots, Int(step.history))
   history = @slots[step.history]
-  for at in reverse 0..step.running_total.groups - history.lost.groups {
+  for at in reverse 0..history.position_of(step) + 1 {
     invariant every id: GroupId {
       saved.steps.has(Int(id))
         == ((old saved).has(id)
@@ -393,7 +389,7 @@ internal fn Histories.save_cut(
 
     // If this one has been saved, so have the older ones.
     if not saved.steps.add(@steps, Int(history.groups[at])) { break }
-    steps.push(history.groups[at])
+    groups.push(history.groups[at])
   }
 }
 
@@ -403,10 +399,10 @@ internal fn Histories.put_back(edit self, take saved: SavedHistories) {
   claim identical(self, old saved.original)
 
   saved.slots.put_back(edit @slots)
-  saved.places.put_back_used(edit @places, @usage.list(), 0)
+  saved.places.put_back_used(edit @roster.places, @usage.list(), 0)
   saved.steps.put_back(edit @steps)
   @by_name = take saved.by_name
-  @peak = saved.peak
+  @most_names = saved.most_names
   @usage = take saved.usage
-  @bottoms = take saved.bottoms
+  @roster.entries = take saved.entries
 }

@@ -146,26 +146,25 @@ spec fn are_placed(
   slots: [History],
   by_name: Map<Int, HistoryId>,
   usage: Usage,
-  bottoms: [Bottom],
-  places: [u32],
+  roster: Roster,
 ) -> Bool {
-  places.size == slots.size
+  roster.places.size == slots.size
     and (every _, id in by_name {
-      places.get(Int(id)) is some(place)
-        and bottoms.get(Int(place)) is some(bottom)
-        and bottom.history == id
+      roster.places.get(Int(id)) is some(place)
+        and roster.entries.get(Int(place)) is some(entry)
+        and entry.history == id
     })
-    and (every place, bottom in bottoms {
-      slots.get(Int(bottom.history)) is some(history)
-        and by_name.get(history.name) == bottom.history
-        and places[Int(bottom.history)] == place
+    and (every place, entry in roster.entries {
+      slots.get(Int(entry.history)) is some(history)
+        and by_name.get(history.name) == entry.history
+        and roster.places[Int(entry.history)] == place
     })
-    and every id, place in places { usage.has(id) or place == 0 }
+    and every id, place in roster.places { usage.has(id) or place == 0 }
 }
 
 // Returns the number of the history that has a place.
 pub spec fn Histories.history_at(self, place: Int) -> Int {
-  if @bottoms.get(place) is some(bottom) { Int(bottom.history) } else { -1 }
+  if @roster.entries.get(place) is some(entry) { Int(entry.history) } else { -1 }
 }
 
 spec fn has_bytes(steps: [Step?], group: GroupId) -> Bool {
@@ -173,22 +172,23 @@ spec fn has_bytes(steps: [Step?], group: GroupId) -> Bool {
 }
 
 // Each bottom is a step of its history, and knows its loss. No step that has bytes is older.
-spec fn are_bottoms(slots: [History], steps: [Step?], bottoms: [Bottom], places: [u32]) -> Bool {
-  (every bottom in bottoms {
+spec fn are_bottoms(slots: [History], steps: [Step?], roster: Roster) -> Bool {
+  (every entry in roster.entries {
+    bottom = entry.bottom
     if bottom.group is some(group) {
       steps.get(Int(group)) is some(some(step))
-        and step.history == bottom.history
+        and step.history == entry.history
         and slots.get(Int(step.history)) is some(history)
         and bottom.loss.value == step.running_total.value - history.lost.value
         and bottom.loss.groups == step.running_total.groups - history.lost.groups
         and bottom.loss.serials == step.running_total.serials - history.lost.serials
     }
   })
-    and every entry in steps {
-      if entry is some(step) and step.has_bytes {
-        places.get(Int(step.history)) is some(place)
-          and bottoms.get(Int(place)) is some(bottom)
-          and bottom.group is some(group)
+    and every slot in steps {
+      if slot is some(step) and step.has_bytes {
+        roster.places.get(Int(step.history)) is some(place)
+          and roster.entries.get(Int(place)) is some(entry)
+          and entry.bottom.group is some(group)
           and steps.get(Int(group)) is some(some(lowest))
           and lowest.running_total.groups <= step.running_total.groups
       }
@@ -218,11 +218,13 @@ proof fn newer_costs_no_less(histories: Histories, older: GroupId, newer: GroupI
 }
 
 proof fn bottoms_are_cheapest(histories: Histories) {
-  claim every bottom in histories.bottoms {
-    if bottom.group is some(group) { bottom.loss.parts() == histories.cost_of(group) }
+  spec roster = histories.roster
+
+  claim every entry in roster.entries {
+    if entry.bottom.group is some(group) { entry.bottom.loss.parts() == histories.cost_of(group) }
   } by {
     // Each part of a loss is the difference of two running totals.
-    if bottom.group is some(group) {
+    if entry.bottom.group is some(group) {
       totals_are_right(histories, :value, group)
       totals_are_right(histories, :groups, group)
       totals_are_right(histories, :serials, group)
@@ -231,13 +233,13 @@ proof fn bottoms_are_cheapest(histories: Histories) {
 
   claim every group: GroupId {
     if histories.step(group) is some(step) and step.has_bytes {
-      histories.bottoms[histories.places[Int(step.history)]].group is some(lowest)
+      roster.entries[roster.places[Int(step.history)]].bottom.group is some(lowest)
         and histories.cost_of(lowest) <= histories.cost_of(group)
     }
   } by {
     if histories.step(group) is some(step)
         and step.has_bytes
-        and histories.bottoms[histories.places[Int(step.history)]].group is some(lowest) {
+        and roster.entries[roster.places[Int(step.history)]].bottom.group is some(lowest) {
       newer_costs_no_less(histories, lowest, group)
     }
   }
