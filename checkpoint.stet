@@ -91,7 +91,7 @@ fn UndoHeap.save_victims(
       if checkpoint.histories.has(id) { (old checkpoint).histories.has(id) or victims.has(id) }
     }
 
-    @histories.prefetch_cuts(victims[at..])
+    prefetch.steps_and_histories(@histories, victims[at..])
     @histories.save_cut(victims[at], edit checkpoint.histories, edit victims)
   }
 
@@ -116,7 +116,7 @@ fn UndoHeap.save_victims(
       }
     }
 
-    @groups.prefetch_blocks(victims[at..])
+    prefetch.groups_and_blocks(@groups, victims[at..])
     @groups.save_group(group, edit checkpoint.groups)
   }
 }

@@ -1,6 +1,7 @@
 // Saves some slots of a table, so that it can be put back as it was without a copy of all of it.
 
 import bitset { BitSet }
+import ./prefetch
 
 // `size` is how many slots the table had.
 pub type Excerpt<T: Owned> {
@@ -81,7 +82,7 @@ pub fn Excerpt.of_used<T: Owned + Copy>(table: [T], used: [Size]) -> Excerpt<T> 
   var excerpt = Excerpt(table)
   excerpt.entries.reserve(used.size)
   for at, slot in used {
-    if used.get(at + 16) is some(later) { table.prefetch(later) }
+    prefetch.slots(table, used[at..])
     excerpt.add(table, slot)
   }
 

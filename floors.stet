@@ -7,6 +7,7 @@
 
 part proofs/floors
 
+import ./prefetch { SpanFetcher }
 import ./spans { Span, Spans }
 import ./window {
   Loss, Stretch, are_linked, cost, is_cheapest_without_steps, starts_stretch_without_steps,
@@ -134,9 +135,9 @@ fn Floors.refresh_all(edit self, spans: Spans) {
   proved require is_searchable(spans), @is_shaped(spans)
   claim @tracks(spans), @is_current(spans.slots)
 
-  var fetched = 0
+  var fetcher = SpanFetcher()
   for zone in 0..@zone_count() {
-    if zone << @shift >= fetched { fetched = spans.prefetch_from(zone << @shift) }
+    fetcher.reach(spans, zone << @shift)
     @refresh(spans, zone)
   }
 

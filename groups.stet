@@ -25,12 +25,7 @@ pub fn Groups.has(self, id: GroupId, serial: Int) -> Bool {
   @slots.get(Int(id)) is some(some(group)) and group.serial == serial
 }
 
-// Starts to fetch these groups' lists of blocks, a few groups ahead.
-pub inline fn Groups.prefetch_blocks(self, ids: [GroupId]) {
-  if ids.size <= 16 { return }
-  @slots.prefetch(Int(ids[16]))
-  if @blocks_in(ids[12]) is some(blocks) { blocks.prefetch(0) }
-}
+pub fn Groups.prefetch(self, id: GroupId) { @slots.prefetch(Int(id)) }
 
 // Returns a group's blocks, or none if no group has this id now.
 pub fn Groups.blocks_in(self, id: GroupId) -> [Block]? {

@@ -83,13 +83,6 @@ pub fn Histories.prefetch(self, history: HistoryId) { @slots.prefetch(Int(histor
 
 pub fn Histories.prefetch_step(self, group: GroupId) { @steps.prefetch(Int(group)) }
 
-// Starts to fetch what cutting at these groups will read, a few groups ahead.
-pub inline fn Histories.prefetch_cuts(self, groups: [GroupId]) {
-  if groups.size <= 16 { return }
-  @prefetch_step(groups[16])
-  if @step(groups[8]) is some(step) { @prefetch(step.history) }
-}
-
 // Returns a history's steps, oldest first.
 pub fn Histories.groups_of(self, name: Int) -> List<GroupId> {
   claim every group: GroupId {

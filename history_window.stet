@@ -6,6 +6,7 @@ part proofs/history_window
 
 import ./groups { GroupId }
 import ./histories { Histories, HistoryId }
+import ./prefetch { SpanFetcher, StepFetcher }
 import ./spans { Span, SpanId, Spans, edge }
 import ./window {
   Loss, Part, Stretch, all_groups, are_linked, can_be_searched, cost, is_window, overlaps, share,
@@ -29,7 +30,7 @@ internal fn cheapest_of_all(spans: Spans, histories: Histories, size: Size) -> S
 
   from = try first_with_room(spans, size)
   var tally = Tally { queues: List.filled(histories.count(), Deque()) }
-  var ahead = Lookahead(spans, from)
+  var fetcher = StepFetcher(spans, from)
 
   // The window runs from `first` up to `beyond`, which isn't in it.
   var best: Stretch? = none, first = from, beyond = from
@@ -91,7 +92,7 @@ internal fn cheapest_of_all(spans: Spans, histories: Histories, size: Size) -> S
     }
 
     beyond = beyond.next
-    ahead.advance(spans, histories, tally)
+    fetcher.advance(spans, histories, tally.queues)
   }
 
   best
@@ -108,7 +109,7 @@ fn first_with_room(spans: Spans, size: Size) -> SpanId? {
     if starts_stretch(slots, slot, size) { result is some(id) and slots[id].start <= span.start }
   }
 
-  var first = spans.first(), beyond = first, fetched = 0
+  var first = spans.first(), beyond = first, fetcher = SpanFetcher()
   while beyond.start - first.start < size {
     decreases slots[0].start - spans.slots[beyond].start
     invariant is_window(slots, Int(first), Int(beyond), size)
@@ -117,7 +118,7 @@ fn first_with_room(spans: Spans, size: Size) -> SpanId? {
     }
 
     if beyond == edge { return none }
-    if beyond.start >= fetched { fetched = spans.prefetch_from(beyond.start) }
+    fetcher.reach(spans, beyond.start)
     if beyond.state is :live(_) { first = beyond.next }
     beyond = beyond.next
   }
@@ -225,30 +226,4 @@ inline fn Tally.leave(
   proof first_is_newest(queue.items(), slots, histories, step.history, from, to)
   newest = queue.first()?.group
   @loss = @loss.minus(histories.between(step.history, newest, freed.group))
-}
-
-// Fetches records before the window reaches them, since they're scattered in memory, and waiting
-// for each in turn would take most of the time. The spans are fetched up to the address `fetched`.
-// A span leads to its step, which is fetched at `far`, and a step leads to its history, which is
-// fetched at `near`.
-type Lookahead { fetched: Int = 0, far: SpanId, near: SpanId }
-
-fn Lookahead.new(spans: Spans, from: SpanId) -> Lookahead {
-  var ahead = Lookahead { far: from, near: from }
-  for _ in 0..16 { ahead.far = ahead.far.next }
-  for _ in 0..8 { ahead.near = ahead.near.next }
-  ahead
-}
-
-inline fn Lookahead.advance(edit self, spans: Spans, histories: Histories, tally: Tally) {
-  if @far.start >= @fetched { @fetched = spans.prefetch_from(@far.start) }
-  if @far.state is :freed(freed) { histories.prefetch_step(freed.group) }
-  if @near.state is :freed(freed) and histories.step(freed.group) is some(step) {
-    histories.prefetch(step.history)
-    tally.queues.prefetch(histories.place_of(step.history))
-  }
-
-  @far = @far.next
-  @near = @near.next
-  spans.slots.prefetch(Int(@far))
 }

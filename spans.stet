@@ -51,7 +51,7 @@ const no_span = Span { start: 0, size: 0, previous: edge, next: edge, state: :ho
 
 // The zones are cut finer as spans multiply, so that on average each has between this many and a
 // few times more.
-const spans_per_zone = 4
+pub const spans_per_zone = 4
 
 // They're cut coarser again once they outnumber the spans, unless there are at most this many. So
 // few cost little to copy or to sweep, and a heap that fills and empties isn't cut each time.
@@ -80,27 +80,6 @@ pub fn Spans.first(self) -> SpanId { edge.next }
 
 pub fn Spans.is_live(self, id: SpanId, serial: Int) -> Bool {
   @slots.get(Int(id)) is some(span) and span.state is :live(found) and found == serial
-}
-
-// Starts to fetch the spans of some zones, from this address on, and returns where those end. Each
-// span only leads to the next, so the zones are walked side by side, to wait for many at once.
-pub fn Spans.prefetch_from(self, address: Size) -> Int {
-  zone = address >> @zones.shift
-  var cursors = [edge; 32]
-  for at, edit id in cursors {
-    id = @zones.first_of(zone + at)
-    @slots.prefetch(Int(id))
-  }
-
-  for _ in 0..2 * spans_per_zone {
-    for at, edit id in cursors {
-      if @end_of(id) >> @zones.shift != zone + at { continue }
-      id = id.next
-      @slots.prefetch(Int(id))
-    }
-  }
-
-  (zone + cursors.size) << @zones.shift
 }
 
 // Makes a live block at the start of a hole. Returns none if no hole fits.

@@ -16,6 +16,7 @@ import ./finder { Finder }
 import ./groups { Group, GroupId, Groups, SavedGroups }
 import ./histories { Histories, SavedHistories, cuts_in_turn }
 import ./history_window { dooms, full_cost, full_share, full_total, is_cheapest_of_all }
+import ./prefetch
 import ./spans {
   Freed, SavedSpans, Span, SpanId, Spans, are_apart, follows_in_turn, has_hole, is_ring, span_at,
 }
@@ -28,7 +29,7 @@ import ./window {
 pub type Value = Int where it >= 0
 
 // Refers to a block. It's refused while the block is freed, and works again once it's restored.
-pub type Block { heap_id: Int, span: SpanId, serial: Int }
+pub type Block { heap_id: Int, internal readonly span: SpanId, serial: Int }
   claim @serial > 0
 
 // Refers to a group of freed blocks. It can restore them once.
@@ -525,7 +526,7 @@ fn UndoHeap.sacrifice(edit self, first: SpanId, size: Size) {
 
     invariant @histories.has_only_cut(old @histories)
 
-    @histories.prefetch_cuts(lost[at..])
+    prefetch.steps_and_histories(@histories, lost[at..])
     spec before = @histories
     @histories.cut(lost[at], edit lost)
     proof cuts_in_turn(old @histories, before, @histories)
@@ -565,22 +566,10 @@ fn destroy_all(edit spans: Spans, edit groups: Groups, ids: [GroupId]) {
   }
 
   for at, group in ids {
-    prefetch(spans, groups, ids[at..])
+    prefetch.groups_and_spans(groups, spans, ids[at..])
     spec before = spans
     if groups.blocks_in(group) is not none { destroy(edit spans, edit groups, group) }
     proof follows_in_turn(old spans, before, spans)
-  }
-}
-
-// Starts to fetch what destroying these groups will read. Each record leads to the next, so each is
-// fetched a few groups later than the one before.
-inline fn prefetch(spans: Spans, groups: Groups, ids: [GroupId]) {
-  if ids.size <= 16 { return }
-  groups.prefetch_blocks(ids)
-  if groups.blocks_in(ids[8])?.first() is some(block) { spans.slots.prefetch(Int(block.span)) }
-  if groups.blocks_in(ids[4])?.first() is some(block) {
-    spans.slots.prefetch(Int(block.span.previous))
-    spans.slots.prefetch(Int(block.span.next))
   }
 }
 
