@@ -10,7 +10,7 @@
 
 pub module
 
-part checkpoint, terms, proofs/undelete
+part checkpoint, freeing, terms, proofs/undelete
 
 import ./finder { Finder }
 import ./groups { Group, GroupId, Groups, SavedGroups }
@@ -18,7 +18,8 @@ import ./histories { Histories, SavedHistories, cuts_in_turn }
 import ./history_window { dooms, full_cost, full_share, full_total, is_cheapest_of_all }
 import ./prefetch
 import ./spans {
-  Freed, SavedSpans, Span, SpanId, Spans, are_apart, follows_in_turn, has_hole, is_ring, span_at,
+  Freed, SavedSpans, Span, SpanId, Spans, are_apart, edge, follows_in_turn, has_hole, is_block,
+  is_ring, span_at,
 }
 import ./window {
   Stretch, all_groups, are_linked, cost, has_no_step, is_cheapest_without_steps, is_clear, share,
@@ -235,7 +236,7 @@ pub fn UndoHeap.allocate_all(edit self, sizes: [Size]) -> List<Block> fails NoRo
   for at, size in sizes {
     invariant identical(self, UndoHeap.allocate_singly.after(at).trial)
     invariant blocks == UndoHeap.allocate_singly.after(at).blocks
-    invariant @moves_nothing(before), @revives_nothing(before), @leaves_no_gap(before)
+    invariant @carries_on_from(before)
     invariant @has_allocated(before, sizes[..at], blocks)
     invariant checkpoint.undoes(self, before)
 
@@ -338,69 +339,9 @@ pub fn UndoHeap.free_group(edit self, blocks: [Block], value: Value, history: In
   if blocks.first_where(block => not @is_live(block)) is some(block) { fail NotLive { block } }
 
   // A lone block is in order already, and copying it would take a tenth of the call's time.
-  var sorted = List<Block>()
-  if blocks.size > 1 {
-    sorted = blocks.sorted_by(block => (@spans.end_of(block.span), block.span))
-  }
-
-  members = if blocks.size > 1 { sorted[..] } else { blocks }
-  prove is_permutation(members, blocks)
-  prove every member in members { blocks.has(member) }
-  prove every block in blocks { members.has(block) }
-  for at in 1..members.size {
-    invariant are_distinct(members[..min(at, members.size)])
-
-    if members[at] == members[at - 1] { fail NotLive { block: members[at] } }
-  }
-
-  // So a wrong group gets no further, and can't reach any of the guards below.
-  prove are_distinct(blocks), every block in blocks { @is_live(block) }
-
-  @groups_freed += 1
-  serial = @groups_freed
-  group = @groups.add(Group { serial, blocks, value: proof_only(value) })
-  if history is some(name) {
-    @histories.add(group, name, serial, value, has_bytes: blocks.any(block => block.span.size > 0))
-  }
-
-  var previous_member_end: Size = 0
-  for at, block in members {
-    invariant @spans.is_valid(), @finder.tracks(@spans)
-    invariant changes_only_states(old @spans.slots, @spans.slots, members[..at])
-    invariant previous_member_end == end_before(old @spans.slots, members, at)
-    invariant every i in 0..at { is_marked(@spans.slots, members, i, group, serial, value) }
-    invariant every member in members[..at] {
-      @spans.slots[member.span].state is :freed(freed) and freed.is_step == (history is not none)
-    }
-
-    next_member_start = if members.get(at + 1) is some(next) {
-      next.span.start
-    } else {
-      @spans.capacity()
-    }
-
-    is_step = history is not none
-    freed = Freed { group, is_step, serial, value, previous_member_end, next_member_start }
-    spec before = @spans
-    @spans.relabel(block.span, :freed(freed))
-    proof finder.keeps_tracking(@finder, before, @spans)
-    previous_member_end = @spans.end_of(block.span)
-  }
-
-  prove every slot in 0..@spans.slots.size { lists(members, slot) == lists(blocks, slot) }
-  prove every slot, span in @spans.slots {
-    if lists(blocks, slot) {
-      span.state is :freed(freed)
-        and freed.group == group
-        and freed.serial == serial
-        and freed.value == value
-    } else {
-      span.state == old @spans.slots[slot].state
-    }
-  }
-
-  proof members_are_linked(old @spans.slots, @spans.slots, members, group, serial, value)
-  Ticket { heap_id: @id, group, serial }
+  if blocks.size <= 1 { return @add_group(blocks, members: blocks, value, history) }
+  members = @in_address_order(blocks)
+  @add_group(blocks, members, value, history)
 }
 
 // Returns the tickets of a history's remaining steps, oldest first.
@@ -503,7 +444,7 @@ fn UndoHeap.sacrifice(edit self, first: SpanId, size: Size) {
   }
 
   claim @has_allocated(old self, [], [])
-  claim @moves_nothing(old self), @revives_nothing(old self), @leaves_no_gap(old self)
+  claim @carries_on_from(old self)
 
   // So `allocate` always finds a hole afterward.
   claim has_hole(@spans.slots, size)

@@ -192,6 +192,15 @@ spec fn end_of(slots: [Span], block: Block) -> Int {
   if slots.get(Int(block.span)) is some(span) { span.start + span.size } else { 0 }
 }
 
+// The blocks are in order of address, and no span is listed twice.
+spec fn are_in_order(slots: [Span], members: [Block]) -> Bool {
+  every j in 0..members.size {
+    every i in 0..j {
+      members[i].span != members[j].span and end_of(slots, members[i]) <= end_of(slots, members[j])
+    }
+  }
+}
+
 spec fn end_before(slots: [Span], members: [Block], at: Int) -> Int {
   if members.get(at - 1) is some(previous) { end_of(slots, previous) } else { 0 }
 }
@@ -237,12 +246,7 @@ proof fn members_are_linked(
   require every span in before { not window.is_member(span, Int(group)) }
   require every member in members { before.get(Int(member.span))?.state is some(:live(_)) }
   require every at in 0..members.size { is_marked(after, members, at, group, serial, value) }
-  require every j in 0..members.size {
-    every i in 0..j {
-      members[i].span != members[j].span
-        and end_of(before, members[i]) <= end_of(before, members[j])
-    }
-  }
+  require are_in_order(before, members)
 
   claim are_linked(after)
 
@@ -548,11 +552,13 @@ spec fn Checkpoint.undoes(self, heap: UndoHeap, original: UndoHeap) -> Bool {
     }
 }
 
+// What every call keeps true, except that `restore` may take a history's newest step.
+spec fn UndoHeap.carries_on_from(self, before: UndoHeap) -> Bool {
+  @moves_nothing(before) and @revives_nothing(before) and @leaves_no_gap(before)
+}
+
 spec fn UndoHeap.has_met_request(self, before: UndoHeap, size: Size, block: Block) -> Bool {
-  @moves_nothing(before)
-    and @revives_nothing(before)
-    and @leaves_no_gap(before)
-    and @has_allocated(before, [size], [block])
+  @carries_on_from(before) and @has_allocated(before, [size], [block])
 }
 
 proof fn requests_add_up(
@@ -564,9 +570,9 @@ proof fn requests_add_up(
   block: Block,
 ) {
   require sizes.size > 0, second.has_allocated(first, sizes[..sizes.size - 1], blocks)
-  require second.moves_nothing(first), second.revives_nothing(first), second.leaves_no_gap(first)
+  require second.carries_on_from(first)
   require third.has_met_request(second, sizes[sizes.size - 1], block)
-  claim third.moves_nothing(first), third.revives_nothing(first), third.leaves_no_gap(first)
+  claim third.carries_on_from(first)
   claim third.has_allocated(first, sizes, blocks + [block])
 }
 
@@ -578,8 +584,8 @@ proof fn losses_add_up(
   blocks: [Block],
 ) {
   require second.has_allocated(first, sizes, blocks), third.has_allocated(second, [], [])
-  require second.moves_nothing(first), second.revives_nothing(first), second.leaves_no_gap(first)
-  require third.moves_nothing(second), third.revives_nothing(second), third.leaves_no_gap(second)
-  claim third.moves_nothing(first), third.revives_nothing(first), third.leaves_no_gap(first)
+  require second.carries_on_from(first)
+  require third.carries_on_from(second)
+  claim third.carries_on_from(first)
   claim third.has_allocated(first, sizes, blocks)
 }
