@@ -5,6 +5,7 @@ part roster, proofs/histories
 
 import ./excerpts { Excerpt }
 import ./groups { GroupId }
+import ./prefetch
 import ./undelete { Value }
 import ./usage { Usage }
 import ./window { Loss, Part, all_groups }
@@ -208,9 +209,38 @@ internal fn Histories.remove_newest(edit self, group: GroupId) {
   if step.history.groups.is_empty() { @close(step.history) } else { @slots[step.history].trim() }
 }
 
-// Takes a group out of its history, if it's in one, along with the older steps. Those are added to
-// `older`.
-internal fn Histories.cut(edit self, group: GroupId, edit older: List<GroupId>) {
+// Takes these groups out of any histories that they're in, along with the older steps, which it
+// returns.
+internal inline fn Histories.cut_all(edit self, groups: [GroupId]) -> List<GroupId> {
+  claim terminates
+  claim @has_only_cut(old self)
+  claim every id: GroupId {
+    (groups.has(id) or result.has(id)) == (old self).goes_with(id, groups)
+      and @step(id) == if (old self).goes_with(id, groups) { none } else { (old self).step(id) }
+  }
+
+  var older = List<GroupId>()
+  for at, group in groups {
+    invariant @has_only_cut(old self)
+    invariant every id: GroupId {
+      (groups[..at].has(id) or older.has(id)) == (old self).goes_with(id, groups[..at])
+    }
+
+    invariant every id: GroupId {
+      @step(id) == if (old self).goes_with(id, groups[..at]) { none } else { (old self).step(id) }
+    }
+
+    prefetch.steps_and_histories(self, groups[at..])
+    spec before = self
+    @cut(group, edit older)
+    proof cuts_in_turn(old self, before, self)
+  }
+
+  older
+}
+
+// Does that for one group, and adds the older steps to `older`.
+fn Histories.cut(edit self, group: GroupId, edit older: List<GroupId>) {
   claim terminates
   claim every id: GroupId {
     @step(id)

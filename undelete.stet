@@ -10,11 +10,11 @@
 
 pub module
 
-part checkpoint, freeing, terms, proofs/undelete
+part checkpoint, freeing, giving_up, terms, proofs/undelete
 
 import ./finder { Finder }
 import ./groups { Group, GroupId, Groups, SavedGroups }
-import ./histories { Histories, SavedHistories, cuts_in_turn }
+import ./histories { Histories, SavedHistories }
 import ./history_window { dooms, full_cost, full_share, full_total, is_cheapest_of_all }
 import ./prefetch
 import ./spans {
@@ -417,118 +417,5 @@ pub fn UndoHeap.discard(edit self, ticket: Ticket) {
 
   proof steps_agree(self)
   if not @has_group(ticket) { return }
-  var older = List<GroupId>()
-  @histories.cut(ticket.group, edit older)
-  destroy_all(edit @spans, edit @groups, older)
-  spec between = @spans
-  destroy(edit @spans, edit @groups, ticket.group)
-  proof follows_in_turn(old @spans, between, @spans)
-  proof finder.keeps_tracking(@finder, old @spans, @spans)
-  @shrink_zones()
-}
-
-// Destroys each group that a stretch touches, and the older steps that go with them.
-fn UndoHeap.sacrifice(edit self, first: SpanId, size: Size) {
-  spec slots = old @spans.slots
-  spec start = old @spans.slots[first].start
-  proved require size > 0, window.starts_stretch(@spans.slots, Int(first), size)
-  claim @has_only_lost_groups(old self), @histories.has_only_cut(old @histories)
-  claim @groups.slot_count() == (old @groups).slot_count()
-  claim every id: GroupId {
-    @groups.get(id)
-      == if dooms(slots, old @histories, id, start, start + size) {
-        none
-      } else {
-        (old @groups).get(id)
-      }
-  }
-
-  claim @has_allocated(old self, [], [])
-  claim @carries_on_from(old self)
-
-  // So `allocate` always finds a hole afterward.
-  claim has_hole(@spans.slots, size)
-
-  var lost = window.groups_in(@spans, first, size)
-  spec touched = lost
-  for at in 0..lost.size {
-    invariant every id: GroupId {
-      lost.has(id) == (touched.has(id) or is_under_any(old @histories, id, touched[..at]))
-    }
-
-    invariant every id: GroupId {
-      @histories.step(id)
-        == if touched[..at].has(id) or is_under_any(old @histories, id, touched[..at]) {
-          none
-        } else {
-          (old @histories).step(id)
-        }
-    }
-
-    invariant @histories.has_only_cut(old @histories)
-
-    prefetch.steps_and_histories(@histories, lost[at..])
-    spec before = @histories
-    @histories.cut(lost[at], edit lost)
-    proof cuts_in_turn(old @histories, before, @histories)
-  }
-
-  proof history_window.dooms_the_older_steps(slots, old @histories, start, start + size)
-  prove every id: GroupId {
-    lost.has(id) == dooms(slots, old @histories, id, start, start + size)
-  }
-
-  destroy_all(edit @spans, edit @groups, lost)
-  proof finder.keeps_tracking(@finder, old @spans, @spans)
-
-  prove every span in @spans.slots {
-    span.state is :hole or not window.overlaps(span, start, start + size)
-  }
-
-  proof empty_space_is_one_hole(self, start, size)
-  @shrink_zones()
-}
-
-// The old zones' floors go now, so that no later request has to wait while they're given back.
-fn UndoHeap.shrink_zones(edit self) {
-  claim @spans.slots == old @spans.slots
-
-  if @spans.shrink_zones() { @finder = Finder() }
-}
-
-// A group may be listed more than once. These take just the records that they change, since the
-// heap's own claims don't hold between cutting a step and destroying it.
-fn destroy_all(edit spans: Spans, edit groups: Groups, ids: [GroupId]) {
-  proved require agree(spans, groups)
-  claim agree(spans, groups), has_only_destroyed(old spans, old groups, spans, groups)
-  claim spans.follows(old spans)
-  claim every id: GroupId {
-    groups.get(id) == if ids.has(id) { none } else { (old groups).get(id) }
-  }
-
-  for at, group in ids {
-    prefetch.groups_and_spans(groups, spans, ids[at..])
-    spec before = spans
-    if groups.blocks_in(group) is not none { destroy(edit spans, edit groups, group) }
-    proof follows_in_turn(old spans, before, spans)
-  }
-}
-
-fn destroy(edit spans: Spans, edit groups: Groups, group: GroupId) {
-  proved require agree(spans, groups), groups.get(group) is not none
-  claim agree(spans, groups), has_only_destroyed(old spans, old groups, spans, groups)
-  claim spans.follows(old spans), groups.get(group) is none
-  claim every other: GroupId {
-    other == group or groups.get(other) == (old groups).get(other)
-  }
-
-  blocks = groups.remove(group)
-  for at, block in blocks {
-    invariant spans.is_valid(), spans.follows(old spans)
-    invariant releases_only(old spans.slots, spans.slots, blocks[..at])
-
-    spans.release(block.span)
-  }
-
-  proof window.stay_linked(old spans.slots, spans.slots)
+  @give_up([ticket.group], :older_steps_first)
 }

@@ -10,6 +10,11 @@ pub spec fn Histories.is_older(self, group: GroupId, other: GroupId) -> Bool {
     and a.serial < b.serial
 }
 
+// Says whether losing these groups loses this one, since it's one of them or an older step.
+pub spec fn Histories.goes_with(self, id: GroupId, groups: [GroupId]) -> Bool {
+  groups.has(id) or any newer in groups { @is_older(id, newer) }
+}
+
 // This is 0 for an ordinary group.
 pub spec fn Histories.serial_of(self, group: GroupId) -> Int { @step(group)?.serial else 0 }
 
@@ -266,7 +271,7 @@ pub spec fn Histories.has_only_cut(self, before: Histories) -> Bool {
     }
 }
 
-pub proof fn cuts_in_turn(first: Histories, second: Histories, third: Histories) {
+proof fn cuts_in_turn(first: Histories, second: Histories, third: Histories) {
   require second.has_only_cut(first), third.has_only_cut(second)
   claim third.has_only_cut(first)
 }

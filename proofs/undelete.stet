@@ -77,10 +77,6 @@ spec fn are_flagged(slots: [Span], histories: Histories) -> Bool {
   }
 }
 
-spec fn is_under_any(histories: Histories, id: GroupId, groups: [GroupId]) -> Bool {
-  any newer in groups { histories.is_older(id, newer) }
-}
-
 // The user's words and the histories' put steps in the same order.
 proof fn steps_agree(heap: UndoHeap) {
   claim every ticket: Ticket {
@@ -119,7 +115,8 @@ spec fn releases_only(before: [Span], after: [Span], blocks: [Block]) -> Bool {
   }
 }
 
-spec fn agree(spans: Spans, groups: Groups) -> Bool {
+// The freed spans are just the groups' blocks, and each is linked to its fellows.
+spec fn spans_match_groups(spans: Spans, groups: Groups) -> Bool {
   spans.is_valid() and are_grouped(spans.slots, groups) and are_linked(spans.slots)
 }
 
