@@ -26,7 +26,7 @@ inline fn UndoHeap.in_address_order(self, blocks: [Block]) -> List<Block> fails 
 }
 
 // `blocks` has the group in its caller's order, and `members` has it in order of address.
-fn UndoHeap.add_group(
+inline fn UndoHeap.add_group(
   edit self,
   blocks: [Block],
   members: [Block],

@@ -2,52 +2,34 @@
 
 part of undelete
 
+// The groups that a call has chosen to lose, and the older steps that go with them. A group may be
+// in both lists.
+data Victims { chosen: [GroupId], older: List<GroupId> }
+
 // The order in which groups become holes decides which of two equal holes a later block gets.
 type Order = older_steps_first | older_steps_last
 
-// Destroys each group that a stretch touches, and the older steps that go with them.
-fn UndoHeap.sacrifice(edit self, first: SpanId, size: Size) {
-  spec slots = old @spans.slots
-  spec start = old @spans.slots[first].start
-  proved require size > 0, window.starts_stretch(@spans.slots, Int(first), size)
-  claim @has_only_lost_groups(old self), @histories.has_only_cut(old @histories)
-  claim @groups.slot_count() == (old @groups).slot_count()
-  claim every id: GroupId {
-    @groups.get(id)
-      == if dooms(slots, old @histories, id, start, start + size) {
-        none
-      } else {
-        (old @groups).get(id)
-      }
-  }
+inline fn UndoHeap.victims(self, chosen: [GroupId]) -> Victims {
+  from chosen
 
-  claim @has_allocated(old self, [], [])
-  claim @carries_on_from(old self)
-
-  // So `allocate` always finds a hole afterward.
-  claim has_hole(@spans.slots, size)
-
-  @give_up(window.groups_in(@spans, first, size), :older_steps_last)
-  proof history_window.dooms_the_older_steps(slots, old @histories, start, start + size)
-  prove every span in @spans.slots {
-    span.state is :hole or not window.overlaps(span, start, start + size)
-  }
-
-  proof empty_space_is_one_hole(self, start, size)
+  Victims { chosen, older: @histories.older_steps(chosen) }
 }
 
-// Destroys these groups, and the older steps that go with them.
-inline fn UndoHeap.give_up(edit self, chosen: [GroupId], order: Order) {
-  claim @has_only_lost_groups(old self), @histories.has_only_cut(old @histories)
-  claim every id: GroupId {
-    @groups.get(id)
-      == if (old @histories).goes_with(id, chosen) { none } else { (old @groups).get(id) }
+inline fn UndoHeap.give_up(edit self, victims: Victims, order: Order) {
+  proved require every id: GroupId {
+    victims.older.has(id) == @histories.is_under_any(id, victims.chosen)
   }
 
-  older = @histories.cut_all(chosen)
+  claim terminates
+  claim @has_only_lost_groups(old self), @histories.has_only_cut(old @histories)
+  claim every id: GroupId {
+    @groups.get(id) == if victims.has(id) { none } else { (old @groups).get(id) }
+  }
+
+  @histories.cut_all(victims.chosen)
   (first, second) = match order {
-    :older_steps_first => (older[..], chosen)
-    :older_steps_last => (chosen, older[..])
+    :older_steps_first => (victims.older[..], victims.chosen)
+    :older_steps_last => (victims.chosen, victims.older[..])
   }
 
   destroy_all(edit @spans, edit @groups, first)
@@ -62,7 +44,7 @@ inline fn UndoHeap.give_up(edit self, chosen: [GroupId], order: Order) {
 
 // A group that has gone already is skipped. These take just the records that they change, since the
 // heap's own claims don't hold between cutting a step and destroying it.
-fn destroy_all(edit spans: Spans, edit groups: Groups, ids: [GroupId]) {
+inline fn destroy_all(edit spans: Spans, edit groups: Groups, ids: [GroupId]) {
   proved require spans_match_groups(spans, groups)
   claim spans_match_groups(spans, groups), has_only_destroyed(old spans, old groups, spans, groups)
   claim spans.follows(old spans)
@@ -78,7 +60,7 @@ fn destroy_all(edit spans: Spans, edit groups: Groups, ids: [GroupId]) {
   }
 }
 
-fn destroy(edit spans: Spans, edit groups: Groups, group: GroupId) {
+inline fn destroy(edit spans: Spans, edit groups: Groups, group: GroupId) {
   proved require spans_match_groups(spans, groups), groups.get(group) is not none
   claim spans_match_groups(spans, groups), has_only_destroyed(old spans, old groups, spans, groups)
   claim spans.follows(old spans), groups.get(group) is none

@@ -209,38 +209,78 @@ internal fn Histories.remove_newest(edit self, group: GroupId) {
   if step.history.groups.is_empty() { @close(step.history) } else { @slots[step.history].trim() }
 }
 
-// Takes these groups out of any histories that they're in, along with the older steps, which it
-// returns.
-internal inline fn Histories.cut_all(edit self, groups: [GroupId]) -> List<GroupId> {
+// Returns the steps that would go with these groups, each once. A history's come oldest first.
+pub fn Histories.older_steps(self, groups: [GroupId]) -> List<GroupId> {
   claim terminates
-  claim @has_only_cut(old self)
-  claim every id: GroupId {
-    (groups.has(id) or result.has(id)) == (old self).goes_with(id, groups)
-      and @step(id) == if (old self).goes_with(id, groups) { none } else { (old self).step(id) }
-  }
+  claim every id: GroupId { result.has(id) == @is_under_any(id, groups) }
 
-  var older = List<GroupId>()
+  // `listed` says how many of each history's steps are in `older`, by the history's place.
+  var older = List<GroupId>(), listed = List<Size>()
   for at, group in groups {
-    invariant @has_only_cut(old self)
+    invariant every id: GroupId { older.has(id) == @is_under_any(id, groups[..at]) }
     invariant every id: GroupId {
-      (groups[..at].has(id) or older.has(id)) == (old self).goes_with(id, groups[..at])
-    }
-
-    invariant every id: GroupId {
-      @step(id) == if (old self).goes_with(id, groups[..at]) { none } else { (old self).step(id) }
+      if @step(id) is some(step)
+          and position(@slots[step.history], step) < (listed.get(@place_of(step.history)) else 0) {
+        older.has(id)
+      }
     }
 
     prefetch.steps_and_histories(self, groups[at..])
-    spec before = self
-    @cut(group, edit older)
-    proof cuts_in_turn(old self, before, self)
+    step = @step(group) else continue
+    history = @slots[step.history]
+    place = @place_of(step.history)
+    from = listed.get(place) else 0
+    until = history.position_of(step)
+    if until <= from { continue }
+    spec before = older
+    for below in from..until {
+      invariant older == before + history.groups.items()[from..below]
+
+      older.push(history.groups[below])
+    }
+
+    // Only a later group reads this, so a discard never pays for a list of all the histories.
+    if at + 1 < groups.size {
+      listed.grow_to(place + 1, 0)
+      listed[place] = until
+    }
   }
 
   older
 }
 
-// Does that for one group, and adds the older steps to `older`.
-fn Histories.cut(edit self, group: GroupId, edit older: List<GroupId>) {
+// Takes these groups out of any histories that they're in, along with the older steps.
+internal inline fn Histories.cut_all(edit self, groups: [GroupId]) {
+  claim terminates
+  claim @has_only_cut(old self)
+  claim every id: GroupId {
+    @step(id)
+      == if groups.has(id) or (old self).is_under_any(id, groups) {
+        none
+      } else {
+        (old self).step(id)
+      }
+  }
+
+  for at, group in groups {
+    invariant @has_only_cut(old self)
+    invariant every id: GroupId {
+      @step(id)
+        == if groups[..at].has(id) or (old self).is_under_any(id, groups[..at]) {
+          none
+        } else {
+          (old self).step(id)
+        }
+    }
+
+    prefetch.steps_and_histories(self, groups[at..])
+    spec before = self
+    @cut(group)
+    proof cuts_in_turn(old self, before, self)
+  }
+}
+
+inline fn Histories.cut(edit self, group: GroupId) {
   claim terminates
   claim every id: GroupId {
     @step(id)
@@ -248,10 +288,6 @@ fn Histories.cut(edit self, group: GroupId, edit older: List<GroupId>) {
   }
 
   claim @has_only_cut(old self)
-  claim (old older).is_prefix_of(older)
-  claim every id: GroupId {
-    older.has(id) == ((old older).has(id) or (old self).is_older(id, group))
-  }
 
   step = @step(group) else return
   edit history = @slots[step.history]
@@ -261,13 +297,11 @@ fn Histories.cut(edit self, group: GroupId, edit older: List<GroupId>) {
     decreases history.groups.size
     invariant before.size - last <= history.groups.size <= before.size
     invariant history.groups.items() == before[before.size - history.groups.size..]
-    invariant older == old older + before[..before.size - history.groups.size]
     invariant has_lost_oldest(old self, @steps, step.history, before.size - history.groups.size)
 
     oldest = history.groups.pop_front() else panic("a history lists each of its steps")
     @steps[Int(oldest)] = none
     if oldest == group { break }
-    older.push(oldest)
   }
 
   history.lost = step.running_total
@@ -359,11 +393,10 @@ pub type SavedHistories {
   claim identical(@slots.original, @original.slots), identical(@steps.original, @original.steps)
   claim identical(@places.original, @original.roster.places), @places.is_complete(0)
 
-// Each cut has to be added to this, by `save_cut`, before it's made.
+// Each step has to be added to this, by `save_step`, before it's cut.
 internal fn Histories.save(self) -> SavedHistories {
   claim never panics
   claim identical(result.original, self), result.undoes(self)
-  claim every group: GroupId { not result.has(group) }
 
   SavedHistories {
     by_name: @by_name,
@@ -377,43 +410,19 @@ internal fn Histories.save(self) -> SavedHistories {
   }
 }
 
-// Saves what `cut` would change. The groups of the steps that are new to it are added to `groups`.
-internal fn Histories.save_cut(
-  self,
-  group: GroupId,
-  edit saved: SavedHistories,
-  edit groups: List<GroupId>,
-) {
+// Saves a group's step and that step's history, if it's in one.
+internal inline fn Histories.save_step(self, group: GroupId, edit saved: SavedHistories) {
   proved require saved.undoes(self)
   claim never panics
-  claim terminates
   claim identical(saved.original, old saved.original), saved.undoes(self)
   claim @step(group) is none or saved.has(group)
-  claim (old groups).is_prefix_of(groups)
-  claim every id: GroupId {
-    if (old saved).has(id) { saved.has(id) }
-  }
-
-  claim every id: GroupId {
-    if saved.has(id) { (old saved).has(id) or groups.has(id) }
+  claim every other: GroupId {
+    if (old saved).has(other) { saved.has(other) }
   }
 
   step = @step(group) else return
   saved.slots.add(@slots, Int(step.history))
-  history = @slots[step.history]
-  for at in reverse 0..history.position_of(step) + 1 {
-    invariant every id: GroupId {
-      saved.steps.has(Int(id))
-        == ((old saved).has(id)
-          or (@step(id) is some(other)
-            and other.history == step.history
-            and at <= position(history, other) <= position(history, step)))
-    }
-
-    // If this one has been saved, so have the older ones.
-    if not saved.steps.add(@steps, Int(history.groups[at])) { break }
-    groups.push(history.groups[at])
-  }
+  saved.steps.add(@steps, Int(group))
 }
 
 internal fn Histories.put_back(edit self, take saved: SavedHistories) {

@@ -10,7 +10,7 @@
 
 pub module
 
-part checkpoint, freeing, giving_up, terms, proofs/undelete
+part checkpoint, freeing, giving_up, requests, terms, proofs/undelete
 
 import ./finder { Finder }
 import ./groups { Group, GroupId, Groups, SavedGroups }
@@ -164,57 +164,7 @@ pub fn UndoHeap.allocate(edit self, size: Size) -> Block fails NoRoom {
     }
   }
 
-  proof holes_are_not_missed(before, size)
-  if @occupy(size) is some(block) {
-    proof hole_is_free(before, @extent_of(block))
-    return block
-  }
-
-  found = @cheapest_stretch(size)
-  proof beats_every_address(before, found, size)
-  stretch = found else fail NoRoom { size }
-  spec start = @spans.slots[stretch.first].start
-  @sacrifice(stretch.first, size)
-  block = @occupy(size) else panic("clearing a stretch leaves a hole that fits")
-  proof loses_the_same(before, Extent { start, size }, @extent_of(block))
-  block
-}
-
-// Makes a block in a hole, if one fits.
-inline fn UndoHeap.occupy(edit self, size: Size) -> Block? {
-  claim if result is some(block) {
-    @has_met_request(old self, size, block)
-  } else {
-    identical(self, old self)
-  }
-
-  serial = @requests_made + 1
-  span = try @spans.occupy(size, serial)
-  @requests_made = serial
-  proof window.stay_linked(old @spans.slots, @spans.slots)
-  proof finder.keeps_tracking(@finder, old @spans, @spans)
-  Block { heap_id: @id, span, serial }
-}
-
-// A stretch with a step costs at least what the cheapest step does. So if one of that step's blocks
-// is large enough, only a stretch with no step can beat it, and the floors find those.
-fn UndoHeap.cheapest_stretch(edit self, size: Size) -> Stretch? {
-  require size > 0
-  claim is_cheapest_of_all(result, @spans.slots, @histories, @spans.slots[0].start, size)
-
-  proof stretches_without_steps_cost_the_same(self, size)
-  proof other_stretches_cost_a_step(self, size)
-  (step, loss) = @histories.cheapest_step() else return @finder.cheapest_without_steps(@spans, size)
-  blocks = @groups.blocks_in(step) else panic("a step is a group")
-  block = blocks.first_where(each => each.span.size >= size)
-    else return history_window.cheapest_of_all(@spans, @histories, size)
-
-  proof block_costs_its_step(self, step, block.span, size)
-  if @finder.cheapest_without_steps(@spans, size) is some(rival) and rival.loss < loss {
-    return rival
-  }
-
-  Stretch { first: block.span, loss }
+  @request(size, (_, _) => {})
 }
 
 // Returns a block for each size, just as calling `allocate` with each in turn would. If one of them
@@ -238,11 +188,11 @@ pub fn UndoHeap.allocate_all(edit self, sizes: [Size]) -> List<Block> fails NoRo
     invariant blocks == UndoHeap.allocate_singly.after(at).blocks
     invariant @carries_on_from(before)
     invariant @has_allocated(before, sizes[..at], blocks)
-    invariant checkpoint.undoes(self, before)
+    invariant identical(checkpoint.original, before), checkpoint.undoes(self)
 
     spec last = self
-    block = @allocate_undoably(size, edit checkpoint, proof_only(before)) catch refusal {
-      @roll_back(checkpoint, proof_only(before))
+    block = @allocate_undoably(size, edit checkpoint) catch refusal {
+      @roll_back(checkpoint)
       fail refusal
     }
 
@@ -417,5 +367,5 @@ pub fn UndoHeap.discard(edit self, ticket: Ticket) {
 
   proof steps_agree(self)
   if not @has_group(ticket) { return }
-  @give_up([ticket.group], :older_steps_first)
+  @give_up(@victims([ticket.group]), :older_steps_first)
 }

@@ -10,9 +10,8 @@ pub spec fn Histories.is_older(self, group: GroupId, other: GroupId) -> Bool {
     and a.serial < b.serial
 }
 
-// Says whether losing these groups loses this one, since it's one of them or an older step.
-pub spec fn Histories.goes_with(self, id: GroupId, groups: [GroupId]) -> Bool {
-  groups.has(id) or any newer in groups { @is_older(id, newer) }
+pub spec fn Histories.is_under_any(self, id: GroupId, groups: [GroupId]) -> Bool {
+  any newer in groups { @is_older(id, newer) }
 }
 
 // This is 0 for an ordinary group.
@@ -279,18 +278,11 @@ proof fn cuts_in_turn(first: Histories, second: Histories, third: Histories) {
 pub spec fn SavedHistories.has(self, group: GroupId) -> Bool { @steps.has(Int(group)) }
 
 // Putting it back would make these histories the original ones. With each step, it has that step's
-// history and older steps.
+// history.
 pub spec fn SavedHistories.undoes(self, histories: Histories) -> Bool {
-  @slots.undoes(histories.slots)
-    and @steps.undoes(histories.steps)
-    and (every group: GroupId {
-      if @has(group) and histories.step(group) is some(step) { @slots.has(Int(step.history)) }
-    })
-    and every older: GroupId {
-      every newer: GroupId {
-        if @has(newer) and histories.is_older(older, newer) { @has(older) }
-      }
-    }
+  @slots.undoes(histories.slots) and @steps.undoes(histories.steps) and every group: GroupId {
+    if @has(group) and histories.step(group) is some(step) { @slots.has(Int(step.history)) }
+  }
 }
 
 // So the steps that have been saved can be cut.

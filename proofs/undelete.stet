@@ -143,6 +143,8 @@ spec fn has_only_destroyed(
     }
 }
 
+spec fn Victims.has(self, id: GroupId) -> Bool { @chosen.has(id) or @older.has(id) }
+
 // Nor has anything else in the heap.
 spec fn UndoHeap.has_only_lost_groups(self, before: UndoHeap) -> Bool {
   @id == before.id
@@ -533,20 +535,23 @@ pub proof fn has_an_owner(heap: UndoHeap, block: Block) {
 }
 
 // Rolling back would turn this heap into the one that the checkpoint was made of.
-spec fn Checkpoint.undoes(self, heap: UndoHeap, original: UndoHeap) -> Bool {
-  heap.id == original.id
-    and heap.memory == original.memory
-    and heap.groups_freed == original.groups_freed
-    and identical(@spans.original, original.spans)
-    and identical(@groups.original, original.groups)
-    and identical(@histories.original, original.histories)
-    and identical(@finder, original.finder)
-    and @requests_made == original.requests_made
+spec fn Checkpoint.undoes(self, heap: UndoHeap) -> Bool {
+  heap.id == @original.id
+    and heap.memory == @original.memory
+    and heap.groups_freed == @original.groups_freed
+    and identical(@spans.original, @original.spans)
+    and identical(@groups.original, @original.groups)
+    and identical(@histories.original, @original.histories)
+    and identical(@finder, @original.finder)
+    and @requests_made == @original.requests_made
     and @groups.undoes(heap.groups)
     and @histories.undoes(heap.histories)
-    and every id: GroupId {
-      if @histories.has(id) and heap.groups.get(id) is not none { @groups.has(id) }
-    }
+}
+
+// It has saved whatever records this group has in the heap.
+spec fn Checkpoint.has(self, heap: UndoHeap, id: GroupId) -> Bool {
+  (heap.groups.get(id) is none or @groups.has(id))
+    and (heap.histories.step(id) is none or @histories.has(id))
 }
 
 // What every call keeps true, except that `restore` may take a history's newest step.
@@ -571,18 +576,4 @@ proof fn requests_add_up(
   require third.has_met_request(second, sizes[sizes.size - 1], block)
   claim third.carries_on_from(first)
   claim third.has_allocated(first, sizes, blocks + [block])
-}
-
-proof fn losses_add_up(
-  first: UndoHeap,
-  second: UndoHeap,
-  third: UndoHeap,
-  sizes: [Size],
-  blocks: [Block],
-) {
-  require second.has_allocated(first, sizes, blocks), third.has_allocated(second, [], [])
-  require second.carries_on_from(first)
-  require third.carries_on_from(second)
-  claim third.carries_on_from(first)
-  claim third.has_allocated(first, sizes, blocks)
 }
