@@ -37,14 +37,17 @@ fn UndoHeap.allocate_undoably(edit self, size: Size, edit checkpoint: Checkpoint
   claim if succeeds { @has_met_request(old self, size, result) }
 
   proof unfold UndoHeap.allocate
-  @request(size, (heap, victims) => heap.save_victims(victims, edit checkpoint))
+  block = @request(size, (heap, victims) => heap.save_victims(victims, edit checkpoint))
+  proof groups.keeps_undoing(checkpoint.groups, old @groups, @groups)
+  proof histories.keeps_undoing(checkpoint.histories, old @histories, @histories)
+  block
 }
 
 fn UndoHeap.save_victims(self, victims: Victims, edit checkpoint: Checkpoint) {
-  proved require checkpoint.undoes(self)
   claim never panics
   claim terminates
-  claim identical(checkpoint.original, old checkpoint.original), checkpoint.undoes(self)
+  claim identical(checkpoint.original, old checkpoint.original)
+  claim if (old checkpoint).undoes(self) { checkpoint.undoes(self) }
   claim every id: GroupId {
     if victims.has(id) { checkpoint.has(self, id) }
   }
@@ -54,6 +57,7 @@ fn UndoHeap.save_victims(self, victims: Victims, edit checkpoint: Checkpoint) {
   ids.sort_by_int(id => Int(id))
   ids.extend(victims.older)
   for at, id in ids {
+    invariant if (old checkpoint).undoes(self) { checkpoint.undoes(self) }
     invariant every done in ids[..at] { checkpoint.has(self, done) }
 
     prefetch.steps_and_histories(@histories, ids[at..])

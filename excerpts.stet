@@ -10,9 +10,7 @@ pub type Excerpt<T: Owned> {
   entries: List<(Size, T)> = [],
   pub readonly original: ProofOnly<List<T>>,
 }
-  // It has what each of its slots held.
   claim @size == @original.size
-  claim every entry in @entries { entry.0 < @size and identical(entry.1, @original[entry.0]) }
   claim every slot: Int {
     if @slots.has(slot) {
       any entry in @entries { entry.0 == slot }
@@ -21,20 +19,27 @@ pub type Excerpt<T: Owned> {
 
 pub spec fn Excerpt.has(self, slot: Int) -> Bool { @slots.has(slot) }
 
+// It has what each of its slots held, since none was added after it had changed.
+spec fn Excerpt.is_faithful(self) -> Bool {
+  every entry in @entries { entry.0 < @size and identical(entry.1, @original[entry.0]) }
+}
+
 // It has each slot of the table that has changed.
 pub spec fn Excerpt.undoes(self, table: [T]) -> Bool {
-  table.size == @size
+  @is_faithful()
+    and table.size == @size
     and every slot, item in table { @has(slot) or identical(item, @original[slot]) }
 }
 
 // It has each slot that wasn't blank.
 pub spec fn Excerpt.is_complete(self, blank: T) -> Bool {
-  every slot, item in @original { @has(slot) or identical(item, blank) }
+  @is_faithful() and every slot, item in @original { @has(slot) or identical(item, blank) }
 }
 
 // It has no slots yet. Each has to be added before it changes.
 pub fn Excerpt.new<T: Owned>(table: [T]) -> Excerpt<T> {
   claim identical(result.original, table), every slot: Int { not result.has(slot) }
+  claim result.undoes(table)
 
   Excerpt { size: table.size, original: proof_only(table) }
 }
@@ -45,8 +50,8 @@ internal inline fn Excerpt.add<T: Owned + Copy>(
   table: [T],
   slot: Size,
 ) -> ignorable Bool {
-  proved require @undoes(table)
   claim never panics
+  claim if (old self).undoes(table) { @undoes(table) }
   claim identical(@original, old @original),
     result == (slot < table.size and not (old self).has(slot))
   claim every other: Int {
@@ -77,6 +82,7 @@ internal fn Excerpt.put_back<T: Owned>(take self, edit table: List<T>) {
 pub fn Excerpt.of_used<T: Owned + Copy>(table: [T], used: [Size]) -> Excerpt<T> {
   claim never panics
   claim identical(result.original, table),
+    result.undoes(table),
     every slot in used { slot >= table.size or result.has(slot) }
 
   var excerpt = Excerpt(table)

@@ -11,20 +11,17 @@ type Order = older_steps_first | older_steps_last
 
 inline fn UndoHeap.victims(self, chosen: [GroupId]) -> Victims {
   from chosen
+  claim result.chosen == chosen, result.is_complete(@histories)
 
   Victims { chosen, older: @histories.older_steps(chosen) }
 }
 
 inline fn UndoHeap.give_up(edit self, victims: Victims, order: Order) {
-  proved require every id: GroupId {
-    victims.older.has(id) == @histories.is_under_any(id, victims.chosen)
-  }
-
+  proved require victims.is_complete(@histories)
   claim terminates
-  claim @has_only_lost_groups(old self), @histories.has_only_cut(old @histories)
-  claim every id: GroupId {
-    @groups.get(id) == if victims.has(id) { none } else { (old @groups).get(id) }
-  }
+  claim @has_only_lost_groups(old self),
+    @has_given_up(old self, victims),
+    @carries_on_from(old self)
 
   @histories.cut_all(victims.chosen)
   (first, second) = match order {

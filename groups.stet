@@ -82,8 +82,8 @@ internal fn Groups.save(self) -> SavedGroups {
 }
 
 internal fn Groups.save_group(self, id: GroupId, edit saved: SavedGroups) {
-  proved require saved.undoes(self)
-  claim identical(saved.original, old saved.original), saved.undoes(self)
+  claim identical(saved.original, old saved.original)
+  claim if (old saved).undoes(self) { saved.undoes(self) }
   claim @get(id) is none or saved.has(id)
   claim every other: GroupId {
     if (old saved).has(other) { saved.has(other) }

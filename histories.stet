@@ -412,9 +412,9 @@ internal fn Histories.save(self) -> SavedHistories {
 
 // Saves a group's step and that step's history, if it's in one.
 internal inline fn Histories.save_step(self, group: GroupId, edit saved: SavedHistories) {
-  proved require saved.undoes(self)
   claim never panics
-  claim identical(saved.original, old saved.original), saved.undoes(self)
+  claim identical(saved.original, old saved.original)
+  claim if (old saved).undoes(self) { saved.undoes(self) }
   claim @step(group) is none or saved.has(group)
   claim every other: GroupId {
     if (old saved).has(other) { saved.has(other) }

@@ -164,6 +164,7 @@ pub fn UndoHeap.allocate(edit self, size: Size) -> Block fails NoRoom {
     }
   }
 
+  proof holes_are_not_missed(before, size)
   @request(size, (_, _) => {})
 }
 

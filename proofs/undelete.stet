@@ -145,6 +145,23 @@ spec fn has_only_destroyed(
 
 spec fn Victims.has(self, id: GroupId) -> Bool { @chosen.has(id) or @older.has(id) }
 
+// It has each step that's older than a chosen one, and no other.
+spec fn Victims.is_complete(self, histories: Histories) -> Bool {
+  every id: GroupId { @older.has(id) == histories.is_under_any(id, @chosen) }
+}
+
+// The victims' groups and steps have gone, and no other has changed.
+spec fn UndoHeap.has_given_up(self, before: UndoHeap, victims: Victims) -> Bool {
+  @groups.slot_count() == before.groups.slot_count()
+    and @histories.has_only_cut(before.histories)
+    and (every id: GroupId {
+      @groups.get(id) == if victims.has(id) { none } else { before.groups.get(id) }
+    })
+    and every id: GroupId {
+      @histories.step(id) == if victims.has(id) { none } else { before.histories.step(id) }
+    }
+}
+
 // Nor has anything else in the heap.
 spec fn UndoHeap.has_only_lost_groups(self, before: UndoHeap) -> Bool {
   @id == before.id
@@ -326,12 +343,15 @@ proof fn loss_is_cost(heap: UndoHeap, extent: Extent) {
     == full_total(slots, heap.histories, :serials, extent.start, end)
 }
 
+spec fn UndoHeap.is_in_holes(self, extent: Extent) -> Bool {
+  @contains(extent) and every span in @spans.slots {
+    span.state is :hole or not window.overlaps(span, extent.start, extent.start + extent.size)
+  }
+}
+
 // A block that's put in a hole loses nothing, which can't be beaten.
 proof fn hole_is_free(heap: UndoHeap, hole: Extent) {
-  require heap.contains(hole)
-  require every span in heap.spans.slots {
-    span.state is :hole or not window.overlaps(span, hole.start, hole.start + hole.size)
-  }
+  require heap.is_in_holes(hole)
 
   claim heap.is_available(hole), every ticket: Ticket { not heap.would_lose(ticket, hole) }
   claim every start: Size {
@@ -559,8 +579,27 @@ spec fn UndoHeap.carries_on_from(self, before: UndoHeap) -> Bool {
   @moves_nothing(before) and @revives_nothing(before) and @leaves_no_gap(before)
 }
 
+proof fn carries_on_in_turn(first: UndoHeap, second: UndoHeap, third: UndoHeap) {
+  require second.carries_on_from(first), third.carries_on_from(second)
+  claim third.carries_on_from(first)
+}
+
 spec fn UndoHeap.has_met_request(self, before: UndoHeap, size: Size, block: Block) -> Bool {
   @carries_on_from(before) and @has_allocated(before, [size], [block])
+}
+
+// A new block has cost just the tickets that its place does, and no other place would have cost
+// less.
+spec fn UndoHeap.has_lost_least(self, before: UndoHeap, block: Block) -> Bool {
+  place = @extent_of(block)
+  before.is_available(place)
+    and (every ticket: Ticket {
+      @keeps(ticket) == (before.keeps(ticket) and not before.would_lose(ticket, place))
+    })
+    and every start: Size {
+      other = Extent { start, size: place.size }
+      if before.is_available(other) { before.loss_at(place) <= before.loss_at(other) }
+    }
 }
 
 proof fn requests_add_up(
