@@ -56,15 +56,8 @@ fn UndoHeap.save_victims(self, victims: Victims, edit checkpoint: Checkpoint) {
   var ids = copy victims.chosen
   ids.sort_by_int(id => Int(id))
   ids.extend(victims.older)
-  for at, id in ids {
-    invariant if (old checkpoint).undoes(self) { checkpoint.undoes(self) }
-    invariant every done in ids[..at] { checkpoint.has(self, done) }
-
-    prefetch.steps_and_histories(@histories, ids[at..])
-    prefetch.groups_and_blocks(@groups, ids[at..])
-    @histories.save_step(id, edit checkpoint.histories)
-    @groups.save_group(id, edit checkpoint.groups)
-  }
+  @histories.save_steps(ids, edit checkpoint.histories)
+  @groups.save_groups(ids, edit checkpoint.groups)
 }
 
 fn UndoHeap.roll_back(edit self, take checkpoint: Checkpoint) {

@@ -1,6 +1,7 @@
 // The groups of freed blocks that can still be restored.
 
 import ./excerpts { Excerpt }
+import ./prefetch
 import ./undelete { Block, Value }
 import ./usage { Usage }
 
@@ -74,22 +75,27 @@ pub proof fn keeps_undoing(saved: SavedGroups, before: Groups, after: Groups) {
   claim saved.undoes(after)
 }
 
-// Each group has to be added to this, by `save_group`, before it's removed.
+// Each group has to be added to this, by `save_groups`, before it's removed.
 internal fn Groups.save(self) -> SavedGroups {
   claim identical(result.original, self), result.undoes(self)
 
   SavedGroups { slots: Excerpt(@slots), usage: @usage, original: proof_only(self) }
 }
 
-internal fn Groups.save_group(self, id: GroupId, edit saved: SavedGroups) {
+internal fn Groups.save_groups(self, ids: [GroupId], edit saved: SavedGroups) {
+  claim never panics
+  claim terminates
   claim identical(saved.original, old saved.original)
   claim if (old saved).undoes(self) { saved.undoes(self) }
-  claim @get(id) is none or saved.has(id)
-  claim every other: GroupId {
-    if (old saved).has(other) { saved.has(other) }
-  }
+  claim every id in ids { @get(id) is none or saved.has(id) }
 
-  saved.slots.add(@slots, Int(id))
+  for at, id in ids {
+    invariant if (old saved).undoes(self) { saved.undoes(self) }
+    invariant every done in ids[..at] { @get(done) is none or saved.has(done) }
+
+    prefetch.groups_and_blocks(self, ids[at..])
+    saved.slots.add(@slots, Int(id))
+  }
 }
 
 internal fn Groups.put_back(edit self, take saved: SavedGroups) {

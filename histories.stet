@@ -82,6 +82,10 @@ pub fn Histories.step(self, group: GroupId) -> Step? { try @steps.get(Int(group)
 
 pub fn Histories.prefetch(self, history: HistoryId) { @slots.prefetch(Int(history)) }
 
+pub fn Histories.prefetch_bottom(self, history: HistoryId) {
+  @roster.entries.prefetch(@place_of(history))
+}
+
 pub fn Histories.prefetch_step(self, group: GroupId) { @steps.prefetch(Int(group)) }
 
 // Returns a history's steps, oldest first.
@@ -273,7 +277,7 @@ internal inline fn Histories.cut_all(edit self, groups: [GroupId]) {
         }
     }
 
-    prefetch.steps_and_histories(self, groups[at..])
+    prefetch.steps_and_bottoms(self, groups[at..])
     spec before = self
     @cut(group)
     proof cuts_in_turn(old self, before, self)
@@ -393,7 +397,7 @@ pub type SavedHistories {
   claim identical(@slots.original, @original.slots), identical(@steps.original, @original.steps)
   claim identical(@places.original, @original.roster.places), @places.is_complete(0)
 
-// Each step has to be added to this, by `save_step`, before it's cut.
+// Each step has to be added to this, by `save_steps`, before it's cut.
 internal fn Histories.save(self) -> SavedHistories {
   claim never panics
   claim identical(result.original, self), result.undoes(self)
@@ -410,19 +414,23 @@ internal fn Histories.save(self) -> SavedHistories {
   }
 }
 
-// Saves a group's step and that step's history, if it's in one.
-internal inline fn Histories.save_step(self, group: GroupId, edit saved: SavedHistories) {
+// Saves the steps among these groups, and their histories.
+internal fn Histories.save_steps(self, groups: [GroupId], edit saved: SavedHistories) {
   claim never panics
+  claim terminates
   claim identical(saved.original, old saved.original)
   claim if (old saved).undoes(self) { saved.undoes(self) }
-  claim @step(group) is none or saved.has(group)
-  claim every other: GroupId {
-    if (old saved).has(other) { saved.has(other) }
-  }
+  claim every group in groups { @step(group) is none or saved.has(group) }
 
-  step = @step(group) else return
-  saved.slots.add(@slots, Int(step.history))
-  saved.steps.add(@steps, Int(group))
+  for at, group in groups {
+    invariant if (old saved).undoes(self) { saved.undoes(self) }
+    invariant every done in groups[..at] { @step(done) is none or saved.has(done) }
+
+    prefetch.steps_and_histories(self, groups[at..])
+    step = @step(group) else continue
+    saved.slots.add(@slots, Int(step.history))
+    saved.steps.add(@steps, Int(group))
+  }
 }
 
 internal fn Histories.put_back(edit self, take saved: SavedHistories) {

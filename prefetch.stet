@@ -17,7 +17,7 @@ const blocks_lead = lead * 3 / 4
 const span_lead = lead / 2
 const neighbors_lead = lead / 4
 
-// A step leads to its history.
+// A step leads to its history, and to that history's bottom.
 const step_lead = lead
 const history_lead = lead / 2
 
@@ -26,7 +26,7 @@ const history_lead = lead / 2
 const zones_at_once = 32
 const spans_to_walk = 2 * spans_per_zone
 
-// In these four, the list has what's left of the loop, starting with its present turn.
+// In each of these, `coming` has what's left of the loop, starting with its present turn.
 
 pub inline fn slots<T>(table: [T], coming: [Size]) {
   if coming.size > lead { table.prefetch(coming[lead]) }
@@ -56,6 +56,12 @@ pub inline fn steps_and_histories(histories: Histories, coming: [GroupId]) {
   if coming.size <= lead { return }
   histories.prefetch_step(coming[step_lead])
   if histories.step(coming[history_lead]) is some(step) { histories.prefetch(step.history) }
+}
+
+pub inline fn steps_and_bottoms(histories: Histories, coming: [GroupId]) {
+  if coming.size <= lead { return }
+  steps_and_histories(histories, coming)
+  if histories.step(coming[history_lead]) is some(step) { histories.prefetch_bottom(step.history) }
 }
 
 // Fetches the spans for a loop that goes up through the heap's addresses.
