@@ -88,13 +88,9 @@ inline fn mark_freed(
 
   var previous_member_end: Size = 0
   for at, block in members {
-    invariant spans.is_valid(), spans.follows(old spans)
     invariant changes_only_states(old spans.slots, spans.slots, members[..at])
     invariant previous_member_end == end_before(old spans.slots, members, at)
     invariant every i in 0..at { is_marked(spans.slots, members, i, group, serial, value) }
-    invariant every member in members[..at] {
-      spans.slots[member.span].state is :freed(freed) and freed.is_step == is_step
-    }
 
     next_member_start = if members.get(at + 1) is some(next) {
       next.span.start

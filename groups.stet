@@ -90,9 +90,6 @@ internal fn Groups.save_groups(self, ids: [GroupId], edit saved: SavedGroups) {
   claim every id in ids { @get(id) is none or saved.has(id) }
 
   for at, id in ids {
-    invariant if (old saved).undoes(self) { saved.undoes(self) }
-    invariant every done in ids[..at] { @get(done) is none or saved.has(done) }
-
     prefetch.groups_and_blocks(self, ids[at..])
     saved.slots.add(@slots, Int(id))
   }

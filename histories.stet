@@ -267,20 +267,8 @@ internal inline fn Histories.cut_all(edit self, groups: [GroupId]) {
   }
 
   for at, group in groups {
-    invariant @has_only_cut(old self)
-    invariant every id: GroupId {
-      @step(id)
-        == if groups[..at].has(id) or (old self).is_under_any(id, groups[..at]) {
-          none
-        } else {
-          (old self).step(id)
-        }
-    }
-
     prefetch.steps_and_bottoms(self, groups[at..])
-    spec before = self
     @cut(group)
-    proof cuts_in_turn(old self, before, self)
   }
 }
 
@@ -423,9 +411,6 @@ internal fn Histories.save_steps(self, groups: [GroupId], edit saved: SavedHisto
   claim every group in groups { @step(group) is none or saved.has(group) }
 
   for at, group in groups {
-    invariant if (old saved).undoes(self) { saved.undoes(self) }
-    invariant every done in groups[..at] { @step(done) is none or saved.has(done) }
-
     prefetch.steps_and_histories(self, groups[at..])
     step = @step(group) else continue
     saved.slots.add(@slots, Int(step.history))

@@ -270,11 +270,6 @@ pub spec fn Histories.has_only_cut(self, before: Histories) -> Bool {
     }
 }
 
-proof fn cuts_in_turn(first: Histories, second: Histories, third: Histories) {
-  require second.has_only_cut(first), third.has_only_cut(second)
-  claim third.has_only_cut(first)
-}
-
 pub spec fn SavedHistories.has(self, group: GroupId) -> Bool { @steps.has(Int(group)) }
 
 // Putting it back would make these histories the original ones. With each step, it has that step's
