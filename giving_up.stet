@@ -16,6 +16,7 @@ inline fn UndoHeap.victims(self, chosen: [GroupId]) -> Victims {
   Victims { chosen, older: @histories.older_steps(chosen) }
 }
 
+// Cuts the victims from their histories, and turns their blocks into holes.
 inline fn UndoHeap.give_up(edit self, victims: Victims, order: Order) {
   proved require victims.is_complete(@histories)
   claim terminates

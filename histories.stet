@@ -272,6 +272,7 @@ internal inline fn Histories.cut_all(edit self, groups: [GroupId]) {
   }
 }
 
+// Does that for one group, and then finds its history's new bottom.
 inline fn Histories.cut(edit self, group: GroupId) {
   claim terminates
   claim every id: GroupId {
