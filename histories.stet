@@ -254,7 +254,7 @@ pub fn Histories.older_steps(self, groups: [GroupId]) -> List<GroupId> {
 }
 
 // Takes these groups out of any histories that they're in, along with the older steps.
-internal inline fn Histories.cut_all(edit self, groups: [GroupId]) {
+internal fn Histories.cut_all(edit self, groups: [GroupId]) {
   claim terminates
   claim @has_only_cut(old self)
   claim every id: GroupId {
